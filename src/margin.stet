@@ -1,0 +1,56 @@
+// How much good the outside air would do a bin, as one number for the thresholds to act on.
+import ./grain { Grain }
+import ./readings { Air, Cable }
+import ./units { Celsius, Moisture, Points }
+
+// Between them is the dead band.
+pub data Thresholds { on: Moisture = 1.5, off: Moisture = 1 }
+  where 0 < off < on, "off has to be above 0 and below on"
+
+// The grain in a bin, beside the air outside it.
+pub data Conditions {
+  grain_moisture: Moisture,
+  grain_temperature: Celsius,
+  air_equilibrium: Moisture,
+  air_temperature: Celsius,
+}
+
+// The grain's moisture is the probes' average. Its temperature is the warmest probe's, since grain
+// spoils first at a hot spot.
+pub fn Conditions.of(grain: Grain, cable: Cable, air: Air) -> Conditions {
+  warmest = cable.max_by(probe => probe.temperature) else panic("a cable has a probe")
+  Conditions {
+    grain_moisture: cable.sum(probe => probe.moisture).div(cable.size, :floor),
+    grain_temperature: warmest.temperature,
+    air_equilibrium: grain.equilibrium(air.temperature, air.humidity),
+    air_temperature: air.temperature,
+  }
+}
+
+pub fn Conditions.would_dry(self) -> Bool { @air_equilibrium < @grain_moisture }
+pub fn Conditions.would_wet(self) -> Bool { @air_equilibrium > @grain_moisture }
+pub fn Conditions.would_cool(self) -> Bool { @air_temperature < @grain_temperature }
+
+// It's negative for air that would wet the grain.
+pub fn Conditions.drying(self) -> Points { @grain_moisture - @air_equilibrium }
+
+const credit_per_tenth_degree: Points = 0.02
+
+// The credit stops at the off threshold, so that no amount of cooling can make up for wetting.
+pub fn Conditions.cooling_credit(self, thresholds: Thresholds) -> Points {
+  if not @would_cool() { return 0 }
+  min(credit_per_tenth_degree * (@grain_temperature - @air_temperature).units, thresholds.off)
+}
+
+pub fn Conditions.margin(self, thresholds: Thresholds) -> Points {
+  // A margin that can keep a fan running means that the air does the grain good.
+  claim if result >= thresholds.off {
+    @air_equilibrium < @grain_moisture
+      or (@air_equilibrium == @grain_moisture and @air_temperature < @grain_temperature)
+  }
+
+  // Air that's dry enough counts in full, however warm it is.
+  claim result >= @grain_moisture - @air_equilibrium
+
+  @drying() + @cooling_credit(thresholds)
+}
