@@ -1,0 +1,138 @@
+// Decides what one bin's fan should do. Nothing here touches the system.
+import ./fan { Command, Switch }
+import ./farm { Bin, Farm }
+import ./margin { Conditions }
+import ./readings { Air, Cable }
+
+// What was found in a logger's file.
+pub type Found<T> = parsed(value: T, modified: Moment) | unreadable(why: Text)
+
+pub data Readings { cable: Found<Cable>, air: Found<Air> }
+
+pub type Source = probes | weather
+
+pub type Reason =
+  | judged(Conditions, Switch)
+  | stale(Source, modified: Moment)
+  | future_dated(Source, modified: Moment)
+  | unreadable(Source, why: Text)
+
+// Only `decide` makes one, so a command can't be parted from the readings that it rests on.
+pub type Decision {
+  pub readonly bin: Bin,
+  pub readonly time: Moment,
+  pub readonly readings: Readings,
+  pub readonly command: Command,
+  pub readonly reason: Reason,
+}
+
+// How long a running fan waits for a file that can't be read, as its logger may be rewriting it.
+const rewrite_grace = 1m
+
+// How far ahead of this machine's clock a logger's may be. A file that's dated any later would
+// look fresh long after its logger had died.
+const clock_tolerance = 1m
+
+// `previous` is the command that the fan controller has now.
+pub fn decide(
+  farm: Farm,
+  bin: Bin,
+  readings: Readings,
+  previous: Command,
+  now: Moment,
+) -> Decision {
+  claim result.bin == bin and result.readings == readings and result.time == now
+
+  spec has_good_readings = is_fresh_at(now, readings.cable, bin.fresh_minutes)
+    and is_fresh_at(now, readings.air, farm.weather_fresh_minutes)
+    and not is_far_ahead(now, readings.cable)
+    and not is_far_ahead(now, readings.air)
+
+  // Bad readings never start a fan or lengthen its run, and they stop it within a minute.
+  claim if not has_good_readings and result.command is :on(until) {
+    previous is :on(previous_end) and now <= until <= previous_end and until <= now + 1m
+  }
+
+  claim if has_good_readings
+      and readings.cable is :parsed(cable, _)
+      and readings.air is :parsed(air, _) {
+    conditions = Conditions.of(bin.grain, cable, air)
+    margin = conditions.margin(farm.thresholds)
+    was_running = previous is :on(previous_end) and now <= previous_end
+
+    (result.command is :on(_))
+      == if was_running { margin >= farm.thresholds.off } else { margin > farm.thresholds.on }
+  }
+
+  // The harm that must never happen: the air that a fan is told to run on never wets the grain.
+  claim if has_good_readings
+      and result.command is :on(_)
+      and readings.cable is :parsed(cable, _)
+      and readings.air is :parsed(air, _) {
+    conditions = Conditions.of(bin.grain, cable, air)
+    conditions.air_equilibrium < conditions.grain_moisture
+      or (conditions.air_equilibrium == conditions.grain_moisture
+        and conditions.air_temperature < conditions.grain_temperature)
+  }
+
+  // A run lasts exactly as long as both files stay fresh.
+  claim if has_good_readings and result.command is :on(until) {
+    every time: Moment {
+      (time <= until)
+        == (is_fresh_at(time, readings.cable, bin.fresh_minutes)
+          and is_fresh_at(time, readings.air, farm.weather_fresh_minutes))
+    }
+  }
+
+  (command, reason) = choose(farm, bin, readings, previous, now)
+  Decision { bin, time: now, readings, command, reason }
+}
+
+spec fn is_fresh_at<T>(time: Moment, found: Found<T>, minutes: Int) -> Bool {
+  found is :parsed(_, modified) and time.micros() - modified.micros() <= minutes * 60_000_000
+}
+
+spec fn is_far_ahead<T>(now: Moment, found: Found<T>) -> Bool {
+  found is :parsed(_, modified) and modified.micros() - now.micros() > 60_000_000
+}
+
+fn choose(
+  farm: Farm,
+  bin: Bin,
+  readings: Readings,
+  previous: Command,
+  now: Moment,
+) -> (Command, Reason) {
+  probe_limit = bin.fresh_minutes * 1m
+  weather_limit = farm.weather_fresh_minutes * 1m
+  if date_problem(:probes, readings.cable, probe_limit, now) is some(reason) {
+    return (:off, reason)
+  }
+
+  if date_problem(:weather, readings.air, weather_limit, now) is some(reason) {
+    return (:off, reason)
+  }
+
+  match (readings.cable, readings.air) {
+    (:unreadable(why), _) => (wind_down(previous, now), :unreadable(:probes, why))
+    (_, :unreadable(why)) => (wind_down(previous, now), :unreadable(:weather, why))
+    (:parsed(cable, probed), :parsed(air, measured)) => {
+      conditions = Conditions.of(bin.grain, cable, air)
+      switch = Switch.of(previous.runs_at(now), conditions.margin(farm.thresholds), farm.thresholds)
+      fresh_until = min(probed + probe_limit, measured + weather_limit)
+      (if switch.runs { :on(fresh_until) } else { :off }, :judged(conditions, switch))
+    }
+  }
+}
+
+fn date_problem<T>(source: Source, found: Found<T>, limit: Duration, now: Moment) -> Reason? {
+  :parsed(_, modified) = found else return none
+  if now - modified > limit { return :stale(source, modified) }
+  if modified - now > clock_tolerance { return :future_dated(source, modified) }
+  none
+}
+
+// Asking again doesn't put the end off, so a file that stays unreadable does stop the fan.
+fn wind_down(previous: Command, now: Moment) -> Command {
+  if previous is :on(until) and now <= until { :on(min(until, now + rewrite_grace)) } else { :off }
+}

@@ -1,0 +1,68 @@
+import ./readings { Probe }
+import ./units { Humidity }
+
+const noon = Moment.from_seconds(1_799_323_200)
+const north = Bin { name: "north", grain: :corn, probes: 1, fresh_minutes: 10 }
+const one_bin = Farm { bins: [north], weather_fresh_minutes: 20 }
+const running = Command.on(noon + 5m)
+
+// Corn at 16% and 15 C. In air at 15 C, its margin is 2.65 at 60% humidity, 1.24 at 68% and 0.86 at
+// 70%.
+fn cable_aged(age: Duration) -> Found<Cable> {
+  :parsed([Probe { moisture: 16, temperature: 15 }], noon - age)
+}
+
+fn air_aged(age: Duration, humidity: Humidity = 60) -> Found<Air> {
+  :parsed(Air { temperature: 15, humidity }, noon - age)
+}
+
+fn at_noon(cable: Found<Cable>, air: Found<Air>, previous: Command) -> Decision {
+  decide(one_bin, north, Readings { cable, air }, previous, noon)
+}
+
+test "the fan follows the humidity, but doesn't switch inside the dead band" {
+  var command = Command.off, runs = List<Bool>()
+  for humidity in [68, 60, 68, 70, 68, 60] {
+    command = at_noon(cable_aged(0s), air_aged(0s, Humidity(humidity)), command).command
+    runs.push(command.runs_at(noon))
+  }
+
+  expect runs == [false, true, true, false, false, true]
+}
+
+test "a fan whose command has ended counts as off" {
+  expect at_noon(cable_aged(0s), air_aged(0s, 68), :on(noon - 1s)).command == :off
+}
+
+test "a run ends when the first of its files goes stale" {
+  expect at_noon(cable_aged(3m), air_aged(0s), :off).command == :on(noon + 7m)
+  expect at_noon(cable_aged(3m), air_aged(18m), :off).command == :on(noon + 2m)
+  expect at_noon(cable_aged(10m), air_aged(20m), :off).command == :on(noon)
+}
+
+test "a stale file means off" {
+  previous = each(Command.off, running)
+  old_probes = at_noon(cable_aged(601s), air_aged(0s), previous)
+  expect old_probes.command == :off and old_probes.reason == :stale(:probes, noon - 601s)
+  old_weather = at_noon(:unreadable("torn"), air_aged(21m), previous)
+  expect old_weather.command == :off and old_weather.reason == :stale(:weather, noon - 21m)
+}
+
+test "a file that's dated over a minute ahead means off" {
+  expect at_noon(cable_aged(-1m), air_aged(0s), :off).command == :on(noon + 11m)
+  decision = at_noon(cable_aged(-61s), air_aged(0s), running)
+  expect decision.command == :off and decision.reason == :future_dated(:probes, noon + 61s)
+}
+
+test "an unreadable file starts no fan, and leaves a running one a minute" {
+  readings = each(
+    Readings { cable: :unreadable("torn"), air: air_aged(0s) },
+    Readings { cable: cable_aged(0s), air: :unreadable("torn") },
+  )
+  expect decide(one_bin, north, readings, :off, noon).command == :off
+
+  last_minute = decide(one_bin, north, readings, running, noon).command
+  expect last_minute == :on(noon + 1m)
+  expect decide(one_bin, north, readings, last_minute, noon + 50s).command == last_minute
+  expect decide(one_bin, north, readings, last_minute, noon + 61s).command == :off
+}
