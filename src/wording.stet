@@ -1,0 +1,60 @@
+// Puts a decision into words for the farmer.
+import time
+import ./decision { Decision, Source }
+import ./fan { Switch }
+import ./margin { Conditions, Thresholds }
+
+pub fn summary(decision: Decision, thresholds: Thresholds) -> Text {
+  state = if decision.command is :off { "OFF" } else { "ON" }
+  "{to_the_second(decision.time)} {decision.bin.name} {state}: {reason(decision, thresholds)}"
+}
+
+pub fn reason(decision: Decision, thresholds: Thresholds) -> Text {
+  match decision.reason {
+    :judged(conditions, switch) => {
+      comparison = compared(switch, conditions, thresholds)
+      "the air would {effect(conditions)}, and {comparison} ({figures(conditions)})"
+    }
+    :stale(source, modified) =>
+      "the {file(source)} is stale (last written {to_the_second(modified)})"
+    :future_dated(source, modified) =>
+      "the {file(source)} is dated in the future ({to_the_second(modified)})"
+    :unreadable(source, why) => {
+      problem = "the {file(source)} can't be used: {why}"
+      :on(until) = decision.command else return problem
+      "{problem}. Unless it's mended, the fan stops at {to_the_second(until)}"
+    }
+  }
+}
+
+fn effect(conditions: Conditions) -> Str {
+  if conditions.would_wet() { return "wet the grain" }
+  match (conditions.would_dry(), conditions.would_cool()) {
+    (true, true) => "dry and cool the grain"
+    (true, false) => "dry the grain"
+    (false, true) => "cool the grain"
+    (false, false) => "neither dry nor cool the grain"
+  }
+}
+
+fn compared(switch: Switch, conditions: Conditions, thresholds: Thresholds) -> Text {
+  margin = "the margin of {conditions.margin(thresholds)}"
+  match switch {
+    :starts => "{margin} is above {thresholds.on}, so the fan starts"
+    :stays_on => "{margin} isn't below {thresholds.off}, so the fan stays on"
+    :stops => "{margin} is below {thresholds.off}, so the fan stops"
+    :stays_off => "{margin} isn't above {thresholds.on}, so the fan stays off"
+  }
+}
+
+fn figures(conditions: Conditions) -> Text {
+  grain = "grain {conditions.grain_moisture}% at {conditions.grain_temperature} C"
+  "{grain}, equilibrium {conditions.air_equilibrium}% at {conditions.air_temperature} C"
+}
+
+table file(source: Source) -> Str {
+  :probes  => "probe file"
+  :weather => "weather file"
+}
+
+fn to_the_second(moment: Moment) -> Text { "{time.format(moment)[..19]}Z" }

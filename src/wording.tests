@@ -1,0 +1,51 @@
+import ./decision { Found, Readings, decide }
+import ./fan { Command }
+import ./farm { Bin, Farm }
+import ./readings { Air, Cable, Probe }
+
+const noon = Moment.from_seconds(1_799_323_200)
+const north = Bin { name: "north", grain: :corn, probes: 1 }
+const running = Command.on(noon + 5m)
+
+fn cable_of(modified: Moment) -> Found<Cable> {
+  :parsed([Probe { moisture: 16, temperature: 15 }], modified)
+}
+
+fn decided(cable: Found<Cable>, air: Air, previous: Command) -> Decision {
+  decide(Farm { bins: [north] }, north, Readings { cable, air: :parsed(air, noon) }, previous, noon)
+}
+
+const dry_air = Air { temperature: 15, humidity: 60 }
+
+test "a summary has the time, the bin, the command and the figures" {
+  expect summary(decided(cable_of(noon), dry_air, :off), Thresholds {})
+    == "2027-01-07T12:00:00Z north ON: the air would dry the grain, and the margin of 2.65 is above "
+      + "1.50, so the fan starts (grain 16.00% at 15.0 C, equilibrium 13.35% at 15.0 C)"
+}
+
+fn reason_in(air: Air, previous: Command) -> Text {
+  reason(decided(cable_of(noon), air, previous), Thresholds {})
+}
+
+test "a reason says what the air would do, and which threshold counts" {
+  expect reason_in(Air { temperature: 10, humidity: 60 }, running)
+    .starts_with("the air would dry and cool the grain, and the margin of 3.14 isn't below 1.00")
+  expect reason_in(Air { temperature: 15, humidity: 75 }, running)
+    .starts_with("the air would wet the grain, and the margin of -0.14 is below 1.00")
+  expect reason_in(Air { temperature: 15, humidity: 70 }, :off)
+    .starts_with("the air would dry the grain, and the margin of 0.86 isn't above 1.50")
+}
+
+fn reason_for(cable: Found<Cable>, previous: Command) -> Text {
+  reason(decided(cable, dry_air, previous), Thresholds {})
+}
+
+test "a reason says what's wrong with a file" {
+  expect reason_for(cable_of(noon - 1h), :off)
+    == "the probe file is stale (last written 2027-01-07T11:00:00Z)"
+  expect reason_for(cable_of(noon + 1h), :off)
+    == "the probe file is dated in the future (2027-01-07T13:00:00Z)"
+  expect reason_for(:unreadable("torn"), :off) == "the probe file can't be used: torn"
+  expect reason_for(:unreadable("torn"), running)
+    == "the probe file can't be used: torn. Unless it's mended, the fan stops at 2027-01-07T12:01:00Z"
+}
