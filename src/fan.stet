@@ -5,6 +5,12 @@ import ./units { Points }
 // A command to run has an end, so that the fan stops if nothing renews it.
 pub type Command = off | on(until: Moment)
 
+pub Command is Shown {
+  fn text(self) -> Text {
+    if self is :on(until) { "on until {until}" } else { "off" }
+  }
+}
+
 pub fn Command.runs_at(self, time: Moment) -> Bool { self is :on(until) and time <= until }
 
 pub table Switch | runs: Bool {

@@ -1,4 +1,4 @@
-// aeration --farm FILE --readings FOLDER
+// aeration --farm FILE --readings FOLDER --log FOLDER
 import cli
 import io
 import settings
@@ -9,11 +9,13 @@ import ./farm { Farm }
 data Options {
   farm: cli.File,      // the JSON file that lists the bins
   readings: cli.File,  // where the loggers write their files
+  log: cli.File,       // where to log the decisions, in a file for each day
 }
 
 Options is cli.Cli {
   farm as "--farm FILE"
   readings as "--readings FOLDER"
+  log as "--log FOLDER"
 }
 
 fn main() -> u8 {
@@ -22,6 +24,7 @@ fn main() -> u8 {
     return io.report(2, "aeration: {e}")
   }
 
-  advisor.run(farm, Folders { readings: options.readings.path() })
+  folders = Folders { readings: options.readings.path(), log: options.log.path() }
+  advisor.run(farm, folders) catch e { return io.report(1, "aeration: {e}") }
   0
 }

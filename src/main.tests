@@ -1,7 +1,7 @@
 // These tests run the real main on a simulated machine, whose clock starts at 09:00 on 2027-03-01.
-import server/scenarios { run_command, write_file }
+import server/scenarios { read_file, run_command, write_file }
 
-const arguments = "--farm farm.json --readings readings"
+const arguments = "--farm farm.json --readings readings --log log"
 
 const farm_json = """
   \{"bins": [
@@ -38,6 +38,18 @@ test "each bin's decision is shown with its reason" with scenarios {
     expect shown.lines().size == 2
     expect shown.contains("north ON: the air would dry the grain")
     expect shown.contains("south OFF: the air would wet the grain")
+  })
+}
+
+fn log_lines() -> List<Text> {
+  (read_file("log/2027-03-01.jsonl") else "").lines().map(line => Text(line))
+}
+
+test "each decision is logged with its readings" with scenarios {
+  on_the_farm(() => {
+    _ = run_command(arguments)
+    lines = log_lines()
+    expect lines.size == 2 and lines[0].contains("15.50% at 15.0 C, 16.50% at 14.0 C")
   })
 }
 
