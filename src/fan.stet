@@ -1,4 +1,5 @@
 // What a fan can be told, and the hysteresis that switches it.
+import time
 import ./margin { Thresholds }
 import ./units { Points }
 
@@ -11,7 +12,12 @@ pub Command is Shown {
   }
 }
 
-pub fn Command.runs_at(self, time: Moment) -> Bool { self is :on(until) and time <= until }
+pub fn Command.parse(text: Str) -> Command? {
+  if text == "off" { return :off }
+  :on(try time.parse(try text.strip_prefix("on until ")))
+}
+
+pub fn Command.runs_at(self, moment: Moment) -> Bool { self is :on(until) and moment <= until }
 
 pub table Switch | runs: Bool {
   starts         | true

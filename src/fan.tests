@@ -11,3 +11,10 @@ test "a command to run ends by itself" {
   expect Command.on(end).runs_at(end) and not Command.on(end).runs_at(end + 1us)
   expect not Command.off.runs_at(end)
 }
+
+test "a command reads back exactly" (seconds: u32, micros: u32) {
+  command = each(Command.off, Command.on(Moment.from_seconds(seconds) + Int(micros) * 1us))
+  expect Command.parse("{command}") == command
+}
+
+expect Command.parse("on") is none and Command.parse("on until 2027-03-01T09:1") is none

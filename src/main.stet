@@ -1,21 +1,47 @@
-// aeration --farm FILE --readings FOLDER --log FOLDER
+// aeration --farm FILE --readings FOLDER --commands FOLDER --log FOLDER
 import cli
 import io
 import settings
-import ./advisor { Folders }
+import ./advisor { Advisor, Folders }
+import ./commands
 import ./farm { Farm }
+import ./journal
+
+// A command is written only once its decision, which holds the readings, has been logged.
+claim before commands.write(_, commanded) {
+  last journal.record(_, logged, _) returned _ and logged == commanded
+}
+
+// Nothing else writes a file.
+claim never uses files except [files.read, journal.record, commands.write, io.make_folders, io.lock]
 
 // Decides when to run each grain bin's aeration fans.
 data Options {
   farm: cli.File,      // the JSON file that lists the bins
   readings: cli.File,  // where the loggers write their files
+  commands: cli.File,  // where to write commands for the fan controller
   log: cli.File,       // where to log the decisions, in a file for each day
 }
 
 Options is cli.Cli {
   farm as "--farm FILE"
   readings as "--readings FOLDER"
+  commands as "--commands FOLDER"
   log as "--log FOLDER"
+}
+
+fn run(take farm: Farm, take folders: Folders) -> u8 {
+  io.make_folders(folders.commands)
+  io.make_folders(folders.log)
+
+  // Two advisors with different settings would switch the same fans back and forth.
+  _lock = io.lock("{folders.commands}/", 0s) catch io.Error { reason: :busy, .. } {
+    return io.report(1, "aeration: another advisor is using {folders.commands.display()}")
+  }
+
+  var advisor = Advisor(farm, folders)
+  advisor.advise_all()
+  0
 }
 
 fn main() -> u8 {
@@ -24,7 +50,11 @@ fn main() -> u8 {
     return io.report(2, "aeration: {e}")
   }
 
-  folders = Folders { readings: options.readings.path(), log: options.log.path() }
-  advisor.run(farm, folders) catch e { return io.report(1, "aeration: {e}") }
-  0
+  folders = Folders {
+    readings: options.readings.path(),
+    commands: options.commands.path(),
+    log: options.log.path(),
+  }
+
+  run(farm, folders) catch e { io.report(1, "aeration: {e}") }
 }

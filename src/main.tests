@@ -1,7 +1,8 @@
 // These tests run the real main on a simulated machine, whose clock starts at 09:00 on 2027-03-01.
+import sim
 import server/scenarios { read_file, run_command, write_file }
 
-const arguments = "--farm farm.json --readings readings --log log"
+const arguments = "--farm farm.json --readings readings --commands commands --log log"
 
 const farm_json = """
   \{"bins": [
@@ -50,6 +51,27 @@ test "each decision is logged with its readings" with scenarios {
     _ = run_command(arguments)
     lines = log_lines()
     expect lines.size == 2 and lines[0].contains("15.50% at 15.0 C, 16.50% at 14.0 C")
+  })
+}
+
+fn command(bin: Str) -> Text { read_file("commands/{bin}.fan") else "none" }
+
+test "each bin's command is written" with scenarios {
+  sim.set_max_delay(0ms)  // The command has an exact time in it.
+  on_the_farm(() => {
+    _ = run_command(arguments)
+    expect command("north") == "on until 2027-03-01T09:15:00.000Z\n" and command("south") == "off\n"
+  })
+}
+
+test "inside the dead band, a restart leaves each fan as it was" with scenarios {
+  earlier = each(Weather.dry, Weather.damp)
+  on_the_farm(() => {
+    for weather in [earlier, :marginal] {
+      write_file("readings/weather.csv", weather_file(weather))
+      _ = run_command(arguments)
+      expect command("north").starts_with("on") == (earlier is :dry)
+    }
   })
 }
 
