@@ -1,21 +1,30 @@
-// Advises on each bin in turn.
+// Advises on each bin in turn, whenever the readings may have changed.
 import logging
+import tasks
 import ./commands
-import ./decision { Found, Readings, decide }
+import ./decision { Decision, Found, Readings, decide }
 import ./farm { Bin, Farm }
 import ./journal
 import ./logger_files
 import ./readings { Air }
+import ./refreshes { Refreshes }
 import ./wording
 
 pub data Folders { readings: Path, commands: Path, log: Path }
 
-pub type Advisor { farm: Farm, folders: Folders }
+// `latest` has the last decision that was carried out for each bin, by the bin's name.
+type Advisor { farm: Farm, folders: Folders, latest: Map<Text, Decision> = Map() }
 
-pub fn Advisor.new(take farm: Farm, take folders: Folders) -> Advisor { Advisor { farm, folders } }
+pub fn run(take farm: Farm, take folders: Folders) {
+  var refreshes = Refreshes.watch(folders.readings), advisor = Advisor { farm, folders }
+  while not tasks.is_canceled() {
+    advisor.advise_all()
+    refreshes.wait()
+  }
+}
 
 // A bin that fails keeps its last command, which ends by itself.
-pub fn Advisor.advise_all(edit self) {
+fn Advisor.advise_all(edit self) {
   air = logger_files.read_air(@folders.readings)
   for bin in copy @farm.bins {
     @advise(bin, air) catch e {
@@ -28,8 +37,20 @@ fn Advisor.advise(edit self, bin: Bin, air: Found<Air>) {
   readings = Readings { cable: logger_files.read_cable(@folders.readings, bin), air }
   previous = commands.current(@folders.commands, bin)
   decision = decide(@farm, bin, readings, previous else :off, Clock.now())
+  if previous == decision.command and @has_carried_out(decision) { return }
 
   journal.record(@folders.log, decision, @farm.thresholds)
   commands.write(@folders.commands, decision)
   Console.print(wording.summary(decision, @farm.thresholds))
+  @latest[bin.name] = decision
+}
+
+// Without this, every bin would be logged again whenever any file changed.
+fn Advisor.has_carried_out(self, decision: Decision) -> Bool {
+  latest = @latest.get(decision.bin.name) else return false
+
+  // On the same readings, a fan that "starts" goes on to "stay on", which is no news.
+  is_same_reason = latest.reason == decision.reason
+    or (latest.reason is :judged(_, _) and decision.reason is :judged(_, _))
+  latest.readings == decision.readings and latest.command == decision.command and is_same_reason
 }

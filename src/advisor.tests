@@ -18,8 +18,8 @@ fn advise_two_bins() {
     Bin { name: "north", grain: :corn, probes: 1 },
     Bin { name: "south", grain: :corn, probes: 1 },
   ]
-  var advisor =
-    Advisor(Farm { bins }, Folders { readings: "readings", commands: "commands", log: "log" })
+  folders = Folders { readings: "readings", commands: "commands", log: "log" }
+  var advisor = Advisor { farm: Farm { bins }, folders }
   advisor.advise_all()
 }
 

@@ -1,8 +1,10 @@
 // aeration --farm FILE --readings FOLDER --commands FOLDER --log FOLDER
+//
+// It runs until a signal ends it. That needs no cleanup, since each command to run ends by itself.
 import cli
 import io
 import settings
-import ./advisor { Advisor, Folders }
+import ./advisor { Folders }
 import ./commands
 import ./farm { Farm }
 import ./journal
@@ -39,8 +41,7 @@ fn run(take farm: Farm, take folders: Folders) -> u8 {
     return io.report(1, "aeration: another advisor is using {folders.commands.display()}")
   }
 
-  var advisor = Advisor(farm, folders)
-  advisor.advise_all()
+  advisor.run(farm, folders)
   0
 }
 

@@ -1,6 +1,8 @@
 // These tests run the real main on a simulated machine, whose clock starts at 09:00 on 2027-03-01.
 import sim
-import server/scenarios { read_file, run_command, write_file }
+import server/scenarios {
+  HostProcess, consistently, read_file, remove_file, run_command, start_command, wait, write_file,
+}
 
 const arguments = "--farm farm.json --readings readings --commands commands --log log"
 
@@ -33,34 +35,64 @@ fn on_the_farm(scene: fn()) {
   })
 }
 
+// Returns once the advisor has had time to decide on every bin.
+fn start_advisor() -> HostProcess {
+  process = start_command(arguments)
+  wait(1s)
+  process
+}
+
+// Returns long before the advisor would read the files unprompted.
+fn refresh(name: Str, contents: Str) {
+  write_file("readings/{name}.csv", contents)
+  wait(1s)
+}
+
+fn command(bin: Str) -> Text { read_file("commands/{bin}.fan") else "none" }
+fn is_on(bin: Str) -> Bool { command(bin).starts_with("on until ") }
+
+fn log_lines() -> List<Text> {
+  (read_file("log/2027-03-01.jsonl") else "").lines().map(line => Text(line))
+}
+
 test "each bin's decision is shown with its reason" with scenarios {
   on_the_farm(() => {
-    shown = run_command(arguments).stdout
+    shown = start_advisor().stdout()
     expect shown.lines().size == 2
     expect shown.contains("north ON: the air would dry the grain")
     expect shown.contains("south OFF: the air would wet the grain")
   })
 }
 
-fn log_lines() -> List<Text> {
-  (read_file("log/2027-03-01.jsonl") else "").lines().map(line => Text(line))
-}
-
-test "each decision is logged with its readings" with scenarios {
+test "each decision is logged with its readings, and only once" with scenarios {
   on_the_farm(() => {
-    _ = run_command(arguments)
-    lines = log_lines()
-    expect lines.size == 2 and lines[0].contains("15.50% at 15.0 C, 16.50% at 14.0 C")
+    _ = start_advisor()
+    wait(2m)
+    expect log_lines().size == 2 and log_lines()[0].contains("15.50% at 15.0 C, 16.50% at 14.0 C")
+    refresh("south", south_probes)
+    expect log_lines().size == 3
   })
 }
-
-fn command(bin: Str) -> Text { read_file("commands/{bin}.fan") else "none" }
 
 test "each bin's command is written" with scenarios {
   sim.set_max_delay(0ms)  // The command has an exact time in it.
   on_the_farm(() => {
-    _ = run_command(arguments)
+    _ = start_advisor()
     expect command("north") == "on until 2027-03-01T09:15:00.000Z\n" and command("south") == "off\n"
+  })
+}
+
+test "a fan follows the weather file as it's refreshed, but not inside the dead band"
+    with scenarios {
+  on_the_farm(() => {
+    _ = start_advisor()
+    var runs = List<Bool>()
+    for weather in [Weather.marginal, :damp, :marginal, :dry] {
+      refresh("weather", weather_file(weather))
+      runs.push(is_on("north"))
+    }
+
+    expect runs == [true, false, false, true]
   })
 }
 
@@ -68,19 +100,68 @@ test "inside the dead band, a restart leaves each fan as it was" with scenarios 
   earlier = each(Weather.dry, Weather.damp)
   on_the_farm(() => {
     for weather in [earlier, :marginal] {
-      write_file("readings/weather.csv", weather_file(weather))
-      _ = run_command(arguments)
-      expect command("north").starts_with("on") == (earlier is :dry)
+      refresh("weather", weather_file(weather))
+      process = start_advisor()
+      expect is_on("north") == (earlier is :dry)
+      process.signal(:term)
+      _ = process.wait_for_exit(1s)
     }
   })
 }
 
 test "a probe file that doesn't parse affects only its own bin" with scenarios {
   on_the_farm(() => {
-    write_file("readings/south.csv", "moisture_pct,temp_c\nERR,15\n")
-    shown = run_command(arguments).stdout
+    refresh("south", "moisture_pct,temp_c\nERR,15\n")
+    shown = start_advisor().stdout()
     expect shown.contains("north ON")
     expect shown.contains("south OFF: the probe file can't be used: line 2: moisture_pct isn't")
+  })
+}
+
+test "a fan stops when its logger goes quiet, and starts when it's back" with scenarios {
+  on_the_farm(() => {
+    process = start_advisor()
+    wait(14m)
+    refresh("weather", weather_file(:dry))
+    expect is_on("north")
+    wait(90s)
+    expect command("north") == "off\n"
+    expect process.stdout().contains("north OFF: the probe file is stale")
+    expect process.stdout().contains("south OFF: the probe file is stale")
+    refresh("north", north_probes)
+    expect is_on("north")
+  })
+}
+
+test "a half-written file doesn't cycle a fan, but one that stays broken stops it" with scenarios {
+  on_the_farm(() => {
+    _ = start_advisor()
+    refresh("weather", weather_file(:marginal))
+    refresh("north", north_probes[..30])
+    wait(50s)
+    refresh("north", north_probes)
+    expect consistently(2m, () => is_on("north"))
+
+    refresh("north", north_probes[..30])
+    wait(90s)
+    expect command("north") == "off\n"
+  })
+}
+
+test "a command file that has gone missing is written again" with scenarios {
+  on_the_farm(() => {
+    _ = start_advisor()
+    remove_file("commands/south.fan")
+    wait(31s)
+    expect command("south") == "off\n"
+  })
+}
+
+test "a second advisor refuses to start" with scenarios {
+  on_the_farm(() => {
+    _ = start_advisor()
+    refused = run_command(arguments)
+    expect refused.exit_code == 1 and refused.stderr.contains("another advisor is using")
   })
 }
 

@@ -2,12 +2,45 @@
 # Runs the built program, $PROGRAM, on real files. It starts in an empty folder.
 set -eu
 
+# Waits for a file to contain some text. The limit is below the advisor's own interval, so this
+# passes only if the advisor is told of each change.
+await() {
+  for _ in $(seq 200); do
+    if grep -qsF -- "$2" "$1"; then return; fi
+    sleep 0.1
+  done
+  echo "expected '$2' in $1, but got: $(cat "$1")"
+  exit 1
+}
+
+weather() { printf 'temp_c,humidity_pct\n15,%s\n' "$1"; }
+
 mkdir readings
 echo '{"bins": [{"name": "north", "grain": "corn", "probes": 1}]}' > farm.json
 printf 'moisture_pct,temp_c\n16,15\n' > readings/north.csv
-printf 'temp_c,humidity_pct\n15,60\n' > readings/weather.csv
+weather 60 > readings/weather.csv
 
-"$PROGRAM" --farm farm.json --readings readings --commands commands --log log > shown
-grep -q 'north ON' shown
+timeout 100 "$PROGRAM" --farm farm.json --readings readings --commands commands --log log > shown &
+advisor=$!
+trap 'kill $advisor' EXIT
+
+await shown 'north ON'
+await commands/north.fan 'on until '
 grep -q '16.00% at 15.0 C' log/*.jsonl
-grep -q '^on until ' commands/north.fan
+
+# One logger rewrites its file in place, and another renames a new one over it.
+weather 68 > readings/weather.csv
+await shown 'so the fan stays on'
+weather 70 > readings/weather.new
+mv readings/weather.new readings/weather.csv
+await commands/north.fan off
+
+# Dry air starts nothing while the probe file is old, or is a pipe that nobody writes to.
+touch -d '1 hour ago' readings/north.csv
+weather 60 > readings/weather.csv
+await shown 'north OFF: the probe file is stale'
+mkfifo readings/pipe
+mv readings/pipe readings/north.csv
+await shown "north OFF: the probe file can't be used"
+[ "$(cat commands/north.fan)" = off ]
+[ "$(grep -c 'so the fan starts' shown)" = 1 ]

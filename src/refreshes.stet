@@ -1,0 +1,48 @@
+// Waits for the loggers to refresh their files.
+import file_watch { TreeWatch }
+import logging
+import tasks
+import unix
+
+// No event says that a file has gone stale, or that another machine has written to a network
+// folder. So the files are read at least this often.
+const recheck_interval = 30s
+
+pub unique type Refreshes { folder: Path, watch: TreeWatch? }
+
+// Call this before the files are first read, so that no refresh can slip between the two.
+pub fn Refreshes.watch(take folder: Path) -> Refreshes {
+  watch = file_watch.watch_tree(folder, [])
+  Refreshes { folder, watch }
+}
+
+// Returns when it's time to read the files again.
+pub fn Refreshes.wait(edit self) {
+  if edit @watch is some(watch) {
+    tasks.limit_waits(recheck_interval, () => wait_for_refresh(edit watch)) catch e {
+      logging.warn("lost the watch on the readings", [("cause", "{e}")])
+      @watch = none
+    }
+  } else {
+    // The folder may have been replaced, or its disk unplugged. If it isn't back yet, each bin's
+    // decision says that its files are missing.
+    _ = tasks.sleep(recheck_interval)
+    @watch = file_watch.watch_tree(@folder, []) catch _ { none }
+  }
+}
+
+fn wait_for_refresh(edit watch: TreeWatch) {
+  while watch.next() is some(changes) {
+    if changes.any(is_refresh) { return }
+  }
+}
+
+fn is_refresh(change: unix.Change) -> Bool {
+  match change.kind {
+    // The name is tested since the advisor's own files may be in this folder too.
+    :closed_after_write | :moved_here => change.name.ends_with(".csv")
+    :events_lost | :watch_ended => true
+    // A logger is partway through its work, and its file would look broken.
+    :created | :written | :removed | :moved_away | :metadata_changed | :unreadable => false
+  }
+}
