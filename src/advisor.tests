@@ -45,3 +45,9 @@ test "a command file that can't be written holds up no other bin" {
   advise_two_bins()
   expect io.list_names("commands") == ["south.fan"] and Log.lines.size == 1
 }
+
+test "the log's folder is made again if it has been removed" {
+  io.remove_tree("log")
+  advise_two_bins()
+  expect io.list_names("log").size == 1 and io.list_names("commands").size == 2
+}
