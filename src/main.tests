@@ -1,7 +1,8 @@
 // These tests run the real main on a simulated machine, whose clock starts at 09:00 on 2027-03-01.
 import sim
 import server/scenarios {
-  HostProcess, consistently, read_file, remove_file, run_command, start_command, wait, write_file,
+  HostProcess, consistently, power_loss, read_file, remove_file, run_command, set_disk_fault,
+  start_command, wait, write_file,
 }
 
 const arguments = "--farm farm.json --readings readings --commands commands --log log"
@@ -154,6 +155,42 @@ test "a command file that has gone missing is written again" with scenarios {
     remove_file("commands/south.fan")
     wait(31s)
     expect command("south") == "off\n"
+  })
+}
+
+test "whatever fails, a command is whole and has been logged" with scenarios {
+  on_the_farm(() => {
+    simulate(() => {
+      process = start_advisor()
+      process.signal(:kill)
+      _ = process.wait_for_exit(1m)
+    })
+
+    power_loss()
+
+    for bin in ["north", "south"] {
+      written = read_file("commands/{bin}.fan") else continue
+      expect written.ends_with("\n")
+      expect log_lines().any(line => {
+        line.contains("\"bin\":\"{bin}\",\"grain\":\"corn\",\"command\":\"{written.trim()}\"")
+          and line.ends_with("}")
+      })
+    }
+  })
+}
+
+test "with a full disk no command changes, and the advisor catches up afterward" with scenarios {
+  on_the_farm(() => {
+    process = start_advisor()
+    first_command = command("north")
+    set_disk_fault(:full)
+    wait(16m)
+    expect command("north") == first_command
+    expect process.stderr().contains("the fan's command wasn't updated")
+
+    set_disk_fault(:ok)
+    wait(31s)
+    expect command("north") == "off\n"
   })
 }
 
