@@ -11,12 +11,34 @@
   below its market moisture.
 - **Should warm air be kept off very cold grain?** Water can condense on grain that's below the air's
   dew point. The spec judges wetting by equilibrium moisture alone, and so does the program.
+- **Do the constants and defaults suit this farm?** The grains' constants (ASAE D245) were written
+  from memory, and checked only against a second equation, also from memory. Check them against the
+  standard before real fans depend on them. They're extrapolated below freezing, where nothing else
+  keeps a fan off.
 
 ## Rules that must always hold
-1. A fan is only told to run on air that would dry my grain, or cool it without wetting it.
+1. A fan is only started or kept going for air that would dry my grain, or cool it without wetting
+   it.
 2. No fan cycles inside the dead band. A running fan stays on until the margin falls below the off
    threshold, and a stopped one stays off until it exceeds the on threshold, even across a restart.
 3. At a fixed temperature, equilibrium moisture rises as humidity rises.
 4. A probe or weather file that's stale, missing or doesn't parse never turns a fan on.
 5. A fan command is written only after the readings that it rests on have been logged.
 6. No command keeps a fan running after the readings that it rests on have gone stale.
+
+## Other rules
+- A file doesn't parse if any reading is outside its range: 1 to 50% moisture, -45 to 80 C, or 0 to
+  100% humidity. So one broken probe stops its bin's fans. Nor does a file over 1 MB.
+- Moisture is rounded to 0.01, and temperature and humidity to 0.1.
+- A file that's dated more than a minute in the future counts as stale.
+- The files are read when a logger closes one or renames one into place, and at least every 30 s.
+- A decision is logged and shown only if the bin's readings, command or kind of reason has changed,
+  or its command file has. Every bin is logged at the start.
+- If the log or a command can't be written, that bin keeps its last command, even where the new one
+  was "off". The error goes to standard error, and it's tried again at the next reading.
+- Stopping the advisor leaves each command to run out, so that a restart cycles no fan.
+- A bin's name is made of a-z, 0-9, - and _, and can't be "weather". The off threshold is above 0
+  and below the on threshold.
+- It exits with 2 for a bad option or farm file. It exits with 1 if, at the start, the readings
+  folder is missing, the other folders can't be made, or another advisor has the commands folder.
+  If the readings folder goes missing later, it waits for it to come back.
