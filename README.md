@@ -50,6 +50,8 @@ place, since they're how the advisor knows which fans are running.
 removed at any time.
 
 ## What's proved
+- At a fixed temperature, equilibrium moisture rises as humidity rises. Rounded to 0.01 for use, it
+  may stay level for a step, but never falls.
 - With fresh readings, a fan is told to run only if the equilibrium moisture is below the grain's,
   or is equal to it and the air is cooler.
 - With fresh readings, a stopped fan starts exactly when the margin exceeds the on threshold, and a
@@ -60,8 +62,6 @@ removed at any time.
 - A command is written only after the decision that it comes from has been added to the log.
 
 ## What's only tested
-- Equilibrium moisture rises with humidity. That's tested for every grain, temperature and humidity
-  that's accepted. Rounded to 0.01 for use, it may stay level for a step, but never falls.
 - The figures that the proofs start from: the equilibrium moisture, which is compared with a second
   equation, the probes' average and warmest, and the size of the credit for cooling.
 - Parsing and dating the files, and reading back which fans are running.

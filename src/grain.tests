@@ -1,11 +1,18 @@
-import ./units { Degrees, Percent }
-
 expect Grain.corn.equilibrium(25, 60) == 12.49  // The equation gives 12.48 and a little more.
 expect Grain.corn.equilibrium(25, 0) == 0
 expect Grain.corn.equilibrium(25, 100) == 100
 
+// The equation as the standard writes it, with no tables.
+fn Grain.unrounded_equilibrium(self, temperature: Celsius, humidity: Humidity) -> F64 {
+  if humidity == 100 { return 100.0 }
+
+  sorption = -(1.0 - F64(humidity) / 100.0).ln()
+  dry_basis = (sorption / (@k * (F64(temperature) + @c))).pow(1.0 / @n)
+  100.0 * dry_basis / (100.0 + dry_basis)
+}
+
 // This leaves out no grain, temperature or humidity that the types allow.
-test "at a fixed temperature, equilibrium moisture rises as humidity rises" {
+test "equilibrium moisture is the equation's, rounded up, and rises as humidity rises" {
   set_time_limit(120s)
   grain = each(Grain.all)
   for tenths in -450..=800 {
@@ -15,6 +22,7 @@ test "at a fixed temperature, equilibrium moisture rises as humidity rises" {
       humidity = Percent.units(step)
       unrounded = grain.unrounded_equilibrium(temperature, humidity)
       rounded = grain.equilibrium(temperature, humidity)
+      expect rounded == Points.from_float(unrounded, :up)
       expect unrounded > unrounded_before and rounded >= before
       (unrounded_before, before) = (unrounded, rounded)
     }
