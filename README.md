@@ -52,8 +52,9 @@ removed at any time.
 ## What's proved
 - At a fixed temperature, equilibrium moisture rises as humidity rises. Rounded to 0.01 for use, it
   may stay level for a step, but never falls.
-- With fresh readings, a fan is told to run only if the equilibrium moisture is below the grain's,
-  or is equal to it and the air is cooler.
+- With fresh readings, a fan is told to run only if the equilibrium moisture is below the probes'
+  average, or is equal to it and the air is cooler than some probe.
+- The margin is as "How it decides" says, with the probes' average rounded down to 0.01.
 - With fresh readings, a stopped fan starts exactly when the margin exceeds the on threshold, and a
   running one stops exactly when it falls below the off threshold. The run ends when either file
   would go stale.
@@ -62,8 +63,8 @@ removed at any time.
 - A command is written only after the decision that it comes from has been added to the log.
 
 ## What's only tested
-- The figures that the proofs start from: the equilibrium moisture, which is compared with a second
-  equation, the probes' average and warmest, and the size of the credit for cooling.
+- The equilibrium moisture's value. It's the Henderson equation's for every grain, temperature and
+  humidity that's accepted, and within a point of a second equation's in ordinary weather.
 - Parsing and dating the files, and reading back which fans are running.
 - That a log entry has the readings in it, and outlasts a kill, a power cut or a failing disk.
 - Watching the folder, including with a dozen real loggers writing at once.

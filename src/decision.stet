@@ -3,6 +3,7 @@ import ./fan { Command, Switch }
 import ./farm { Bin, Farm }
 import ./margin { Conditions }
 import ./readings { Air, Cable }
+import ./units { Celsius, Moisture }
 
 // What was found in a logger's file.
 pub type Found<T> = parsed(value: T, modified: Moment) | unreadable(why: Text)
@@ -69,10 +70,7 @@ pub fn decide(
       and result.command is :on(_)
       and readings.cable is :parsed(cable, _)
       and readings.air is :parsed(air, _) {
-    conditions = Conditions.of(bin.grain, cable, air)
-    conditions.air_equilibrium < conditions.grain_moisture
-      or (conditions.air_equilibrium == conditions.grain_moisture
-        and conditions.air_temperature < conditions.grain_temperature)
+    does_good(bin.grain.equilibrium(air.temperature, air.humidity), air.temperature, cable)
   }
 
   // A run lasts exactly as long as both files stay fresh.
@@ -86,6 +84,12 @@ pub fn decide(
 
   (command, reason) = choose(farm, bin, readings, previous, now)
   Decision { bin, time: now, readings, command, reason }
+}
+
+// This goes by the probes themselves, so that it can't share a mistake with `Conditions`.
+spec fn does_good(equilibrium: Moisture, air_temperature: Celsius, cable: Cable) -> Bool {
+  water_lost = cable.sum(probe => probe.moisture.units) - cable.size * equilibrium.units
+  water_lost > 0 or (water_lost == 0 and any probe in cable { probe.temperature > air_temperature })
 }
 
 spec fn is_fresh_at<T>(time: Moment, found: Found<T>, minutes: Int) -> Bool {

@@ -18,6 +18,17 @@ pub data Conditions {
 // The grain's moisture is the probes' average. Its temperature is the warmest probe's, since grain
 // spoils first at a hot spot.
 pub fn Conditions.of(grain: Grain, cable: Cable, air: Air) -> Conditions {
+  // The average is rounded down, so that rounding never makes the grain look wetter than it is.
+  spec total = cable.sum(probe => probe.moisture.units)
+  spec average = result.grain_moisture.units
+  claim average * cable.size <= total < (average + 1) * cable.size
+
+  claim any probe in cable { probe.temperature == result.grain_temperature }
+  claim every probe in cable { probe.temperature <= result.grain_temperature }
+  claim result.air_equilibrium == grain.equilibrium(air.temperature, air.humidity)
+  claim result.air_temperature == air.temperature
+  claim never panics
+
   warmest = cable.max_by(probe => probe.temperature) else panic("a cable has a probe")
   Conditions {
     grain_moisture: cable.sum(probe => probe.moisture).div(cable.size, :floor),
@@ -38,6 +49,10 @@ const credit_per_tenth_degree: Points = 0.02
 
 // The credit stops at the off threshold, so that no amount of cooling can make up for wetting.
 pub fn Conditions.cooling_credit(self, thresholds: Thresholds) -> Points {
+  // In hundredths of a point, it's 2 for each tenth of a degree.
+  spec tenths_cooler = max(@grain_temperature.units - @air_temperature.units, 0)
+  claim result.units == min(2 * tenths_cooler, thresholds.off.units)
+
   if not @would_cool() { return 0 }
   min(credit_per_tenth_degree * (@grain_temperature - @air_temperature).units, thresholds.off)
 }
@@ -51,6 +66,8 @@ pub fn Conditions.margin(self, thresholds: Thresholds) -> Points {
 
   // Air that's dry enough counts in full, however warm it is.
   claim result >= @grain_moisture - @air_equilibrium
+
+  claim result == @grain_moisture - @air_equilibrium + @cooling_credit(thresholds)
 
   @drying() + @cooling_credit(thresholds)
 }

@@ -30,3 +30,10 @@ test "each degree of cooling adds 0.2, up to the off threshold" {
 }
 
 test "the coldest air can't make up for the least wetting" { expect margin_in(15.01, -45) == 0.99 }
+
+test "a long, frozen cable is judged as a short one is" {
+  var cable: Cable = List.filled(100_000, Probe { moisture: 50, temperature: -45 })
+  cable[each(0, 50_000, 99_999)] = Probe { moisture: 49.99, temperature: -44.9 }
+  conditions = Conditions.of(:corn, cable, Air { temperature: 15, humidity: 60 })
+  expect conditions.grain_moisture == 49.99 and conditions.grain_temperature == -44.9
+}
