@@ -82,6 +82,26 @@ pub fn decide(
     }
   }
 
+  // The reason is true: it has the figures that were judged, or a fault that the file really has.
+  claim (result.reason is :judged(_, _)) == has_good_readings
+  claim match result.reason {
+    :judged(conditions, switch) => readings.cable is :parsed(cable, _)
+      and readings.air is :parsed(air, _)
+      and conditions == Conditions.of(bin.grain, cable, air)
+      and switch.runs == (result.command is :on(_))
+      and (switch is :stays_on | :stops) == (previous is :on(end) and now <= end)
+    :stale(:probes, date) =>
+      is_dated(readings.cable, date) and not is_fresh_at(now, readings.cable, bin.fresh_minutes)
+    :stale(:weather, date) => is_dated(readings.air, date)
+      and not is_fresh_at(now, readings.air, farm.weather_fresh_minutes)
+    :future_dated(:probes, date) =>
+      is_dated(readings.cable, date) and is_far_ahead(now, readings.cable)
+    :future_dated(:weather, date) =>
+      is_dated(readings.air, date) and is_far_ahead(now, readings.air)
+    :unreadable(:probes, why) => readings.cable == :unreadable(why)
+    :unreadable(:weather, why) => readings.air == :unreadable(why)
+  }
+
   (command, reason) = choose(farm, bin, readings, previous, now)
   Decision { bin, time: now, readings, command, reason }
 }
@@ -94,6 +114,10 @@ spec fn does_good(equilibrium: Moisture, air_temperature: Celsius, cable: Cable)
 
 spec fn is_fresh_at<T>(time: Moment, found: Found<T>, minutes: Int) -> Bool {
   found is :parsed(_, modified) and time.micros() - modified.micros() <= minutes * 60_000_000
+}
+
+spec fn is_dated<T>(found: Found<T>, date: Moment) -> Bool {
+  found is :parsed(_, modified) and modified == date
 }
 
 spec fn is_far_ahead<T>(now: Moment, found: Found<T>) -> Bool {

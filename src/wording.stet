@@ -28,6 +28,14 @@ pub fn reason(decision: Decision, thresholds: Thresholds) -> Text {
 }
 
 fn effect(conditions: Conditions) -> Str {
+  spec drying = conditions.grain_moisture.units - conditions.air_equilibrium.units
+  spec is_cooler = conditions.air_temperature < conditions.grain_temperature
+  claim (result == "wet the grain") == (drying < 0)
+  claim (result == "dry and cool the grain") == (drying > 0 and is_cooler)
+  claim (result == "dry the grain") == (drying > 0 and not is_cooler)
+  claim (result == "cool the grain") == (drying == 0 and is_cooler)
+  claim (result == "neither dry nor cool the grain") == (drying == 0 and not is_cooler)
+
   if conditions.would_wet() { return "wet the grain" }
   match (conditions.would_dry(), conditions.would_cool()) {
     (true, true) => "dry and cool the grain"
