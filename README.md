@@ -60,6 +60,7 @@ removed at any time.
   would go stale.
 - Readings that are stale or were found unreadable never start a fan or lengthen its run, and the
   command that follows them ends within a minute.
+- A file's date is taken from the open file before its contents are read.
 - A decision's reason has the figures that were judged, or a fault that the file really has. The
   words for what the air would do (wet, dry, cool, both or neither) fit those figures.
 - A command is written only after the decision that it comes from has been added to the log.
@@ -68,6 +69,6 @@ removed at any time.
 - The equilibrium moisture's value. It's the Henderson equation's for every grain, temperature and
   humidity that's accepted, and within a point of a second equation's in ordinary weather.
 - The rest of a reason's wording.
-- Parsing and dating the files, and reading back which fans are running.
+- Parsing the files, and reading back which fans are running.
 - That a log entry has the readings in it, and outlasts a kill, a power cut or a failing disk.
 - Watching the folder, including with a dozen real loggers writing at once.

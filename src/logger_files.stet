@@ -1,4 +1,5 @@
 // Reads the folder that the loggers write to.
+import file_details
 import io
 import ./decision { Found }
 import ./farm { Bin, weather_file }
@@ -15,14 +16,33 @@ pub fn read_air(folder: Path) -> Found<Air> { read("{folder}/{weather_file}", pa
 
 fn read<T: Owned>(path: Path, parse: fn([u8]) -> T fails Malformed) -> Found<T> {
   {
-    // The date is read first, so that old contents can never get the date of newer ones.
-    stat = io.stat(path) else fail io.error(path, :missing)
-    if stat.kind is not :file { fail io.error(path, :not_file) }  // A pipe would hold up the read.
-    Found<T>.parsed(parse(io.read(path, max_file_bytes)), stat.modified.moment())
+    (contents, modified) = read_with_date(path)
+    Found<T>.parsed(parse(contents), modified)
   } catch e {
     match e {
       Malformed(malformed) => :unreadable(malformed.why)
       io.Error(error) => :unreadable(error.unquoted())
     }
   }
+}
+
+// Old contents must never get the date of newer ones. So the date is read first, and from the open
+// file, since its name may be given to another at any moment.
+fn read_with_date(path: Path) -> (List<u8>, Moment) {
+  claim before io.File.read_all(file, _) {
+    any io.File.stat(dated) returned _ { dated == file }
+  }
+
+  claim after io.File.read_all(_, _) returned _ { io.File.stat never called }
+  claim if succeeds {
+    any io.File.stat(_) returned stat { result.1 == stat.modified.moment() }
+  }
+
+  claim if succeeds {
+    last io.File.read_all returned contents and result.0 == contents
+  }
+
+  file = file_details.open_regular_file(path)  // A pipe would hold up the read.
+  modified = file.stat().modified.moment()
+  (file.read_all(max_file_bytes), modified)
 }
