@@ -31,11 +31,13 @@
   100% humidity. So one broken probe stops its bin's fans. Nor does a file over 1 MB.
 - Moisture is rounded to 0.01, and temperature and humidity to 0.1.
 - A file that's dated more than a minute in the future counts as stale.
+- A command file that's missing or damaged counts as "off", and is written again.
 - The files are read when a logger closes one or renames one into place, and at least every 30 s.
 - A decision is logged and shown only if the bin's readings, command or kind of reason has changed,
   or its command file has. Every bin is logged at the start.
-- If the log or a command can't be written, that bin keeps its last command, even where the new one
-  was "off". The error goes to standard error, and it's tried again at the next reading.
+- If the log can't be written, or a command file can't be read or written, that bin keeps its last
+  command, even where the new one was "off". The error goes to standard error, and it's tried again
+  at the next reading.
 - Stopping the advisor leaves each command to run out, so that a restart cycles no fan.
 - A bin's name is made of a-z, 0-9, - and _, and can't be "weather". The off threshold is above 0
   and below the on threshold.

@@ -60,6 +60,8 @@ removed at any time.
   would go stale.
 - Readings that are stale or were found unreadable never start a fan or lengthen its run, and the
   command that follows them ends within a minute.
+- A fan counts as running only if its command file says "on until" and a valid time. A command's
+  text reads back as the same command, if it ends by the year 9999.
 - A file's date is taken from the open file before its contents are read.
 - A decision's reason has the figures that were judged, or a fault that the file really has. The
   words for what the air would do (wet, dry, cool, both or neither) fit those figures.
@@ -69,6 +71,6 @@ removed at any time.
 - The equilibrium moisture's value. It's the Henderson equation's for every grain, temperature and
   humidity that's accepted, and within a point of a second equation's in ordinary weather.
 - The rest of a reason's wording.
-- Parsing the files, and reading back which fans are running.
+- Parsing the loggers' files.
 - That a log entry has the readings in it, and outlasts a kill, a power cut or a failing disk.
 - Watching the folder, including with a dozen real loggers writing at once.

@@ -37,7 +37,10 @@ fn Advisor.advise(edit self, bin: Bin, air: Found<Air>) {
   readings = Readings { cable: logger_files.read_cable(@folders.readings, bin), air }
   previous = commands.current(@folders.commands, bin)
   decision = decide(@farm, bin, readings, previous else :off, Clock.now())
-  if previous == decision.command and @has_carried_out(decision) { return }
+
+  // The texts are compared, since a very distant end doesn't read back exactly.
+  is_written = previous is some(command) and "{command}" == "{decision.command}"
+  if is_written and @has_carried_out(decision) { return }
 
   journal.record(@folders.log, decision, @farm.thresholds)
   commands.write(@folders.commands, decision)

@@ -6,15 +6,30 @@ import ./units { Points }
 // A command to run has an end, so that the fan stops if nothing renews it.
 pub type Command = off | on(until: Moment)
 
+// An end after the year 9999, which RFC 3339 can't write, is brought forward to that year's end.
 pub Command is Shown {
   fn text(self) -> Text {
-    if self is :on(until) { "on until {until}" } else { "off" }
+    if self is :on(until) { "on until {time.format(until)}" } else { "off" }
   }
 }
 
 pub fn Command.parse(text: Str) -> Command? {
+  claim (result == :off) == (text == "off")
+  claim every until: Moment { (result == :on(until)) == says_on_until(text, until) }
+
   if text == "off" { return :off }
   :on(try time.parse(try text.strip_prefix("on until ")))
+}
+
+pub spec fn says_on_until(text: Str, until: Moment) -> Bool {
+  text.starts_with("on until ") and time.parse(text.bytes[9..]) == until
+}
+
+// A command reads back exactly, so a running fan isn't taken for a stopped one.
+pub proof fn reads_back(command: Command) {
+  require if command is :on(until) { time.min_millis <= until.ms() <= time.max_millis }
+
+  claim Command.parse("{command}") == command
 }
 
 pub fn Command.runs_at(self, moment: Moment) -> Bool { self is :on(until) and moment <= until }

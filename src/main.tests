@@ -158,6 +158,42 @@ test "a command file that has gone missing is written again" with scenarios {
   })
 }
 
+test "a damaged command file counts as off, and is written again" with scenarios {
+  damaged = each(
+    "",
+    "garbage\n",
+    "on\n",
+    "on until \n",
+    "on until 2027-03-01T09:1",
+    "on until 2027-02-30T09:15:00.000Z\n",
+    "on until 2027-03-01T09:15:00.000Z\noff\n",
+    "ON UNTIL 2027-03-01T09:15:00.000Z\n",
+  )
+  ending: List<u8> = each([], [0], [0xff])
+  on_the_farm(() => {
+    refresh("weather", weather_file(:marginal))
+    write_file("commands/north.fan", concat([damaged, ending]))
+    expect start_advisor().stdout().contains("so the fan stays off")
+    expect command("north") == "off\n"
+  })
+}
+
+test "a freshness limit that outlasts the calendar still has a dead band" with scenarios {
+  on_the_farm(() => {
+    write_file(
+      "farm.json",
+      """
+        \{"weather_fresh_minutes": 9999999999,
+         "bins": [\{"name": "north", "grain": "corn", "probes": 2, "fresh_minutes": 9999999999}]}
+        """,
+    )
+    _ = start_advisor()
+    refresh("weather", weather_file(:marginal))
+    wait(2m)
+    expect command("north") == "on until 9999-12-31T23:59:59.999999Z\n" and log_lines().size == 2
+  })
+}
+
 test "whatever fails, a command is whole and has been logged" with scenarios {
   on_the_farm(() => {
     simulate(() => {
