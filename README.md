@@ -65,6 +65,8 @@ removed at any time.
 - A file's date is taken from the open file before its contents are read.
 - A decision's reason has the figures that were judged, or a fault that the file really has. The
   words for what the air would do (wet, dry, cool, both or neither) fit those figures.
+- A decision goes by the latest reading of the clock, the weather, and that bin's probes and command.
+  Unless an error is reported, the bin's command file is left saying what was decided.
 - A command is written only after the decision that it comes from has been added to the log.
 
 ## What's only tested

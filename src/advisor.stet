@@ -34,6 +34,13 @@ fn Advisor.advise_all(edit self) {
 }
 
 fn Advisor.advise(edit self, bin: Bin, air: Found<Air>) {
+  // Unless this fails, the bin is left with the command that was decided, so no "off" is skipped.
+  claim if succeeds {
+    last decide returned made
+      and (commands.write returned _
+        or (last commands.current returned some(held) and "{held}" == "{made.command}"))
+  }
+
   readings = Readings { cable: logger_files.read_cable(@folders.readings, bin), air }
   previous = commands.current(@folders.commands, bin)
   decision = decide(@farm, bin, readings, previous else :off, Clock.now())

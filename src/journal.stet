@@ -15,6 +15,8 @@ pub fn record(folder: Path, decision: Decision, thresholds: Thresholds) {
     any io.append_lines(_, lines, _, _) returned _ { lines == entry(decision, thresholds).bytes }
   }
 
+  claim never uses files except [io.make_folders, io.append_lines]
+
   io.make_folders(folder)  // Someone who clears out old logs may remove the whole folder.
   io.append_lines("{folder}/{time.date(decision.time)}.jsonl", entry(decision, thresholds))
 }

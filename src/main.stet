@@ -6,13 +6,37 @@ import io
 import settings
 import ./advisor { Folders }
 import ./commands
+import ./decision
 import ./farm { Farm }
 import ./journal
+import ./logger_files
 
 // A command is written only once its decision, which holds the readings, has been logged.
 claim before commands.write(_, commanded) {
   last journal.record(_, logged, _) returned _ and logged == commanded
 }
+
+// It comes from the latest decision.
+claim before commands.write(_, commanded) {
+  last decision.decide returned made and made == commanded
+}
+
+// A decision goes by what was last read from that bin's own files, the weather's and the clock.
+claim before decision.decide(_, bin, readings, _, _) {
+  last logger_files.read_cable(_, probed) returned cable
+    and probed == bin
+    and readings.cable == cable
+}
+
+claim before decision.decide(_, bin, _, previous, _) {
+  last commands.current(_, asked) returned held and asked == bin and previous == (held else :off)
+}
+
+claim before decision.decide(_, _, readings, _, _) {
+  last logger_files.read_air returned air and readings.air == air
+}
+
+claim before decision.decide(_, _, _, _, now) { last Clock.now returned told and now == told }
 
 // Nothing else writes a file.
 claim never uses files except [files.read, journal.record, commands.write, io.make_folders, io.lock]
