@@ -75,4 +75,5 @@ removed at any time.
 - The rest of a reason's wording.
 - Parsing the loggers' files.
 - That a log entry has the readings in it, and outlasts a kill, a power cut or a failing disk.
-- Watching the folder, including with a dozen real loggers writing at once.
+- Watching the folder, including after it has gone missing and come back, and with a dozen real
+  loggers writing at once.

@@ -1,8 +1,8 @@
 // These tests run the real main on a simulated machine, whose clock starts at 09:00 on 2027-03-01.
 import sim
 import server/scenarios {
-  HostProcess, consistently, power_loss, read_file, remove_file, run_command, set_disk_fault,
-  start_command, wait, write_file,
+  HostProcess, consistently, main_host, power_loss, read_file, remove_file, run_command,
+  set_disk_fault, start_command, wait, write_file,
 }
 
 const arguments = "--farm farm.json --readings readings --commands commands --log log"
@@ -194,6 +194,62 @@ test "a freshness limit that outlasts the calendar still has a dead band" with s
   })
 }
 
+fn change_disk(change: fn() fails io.Error) {
+  main_host().run_function(() => change() catch e { panic("the disk wasn't changed: {e}") })
+}
+
+test "a readings folder that goes missing is watched again once it's back" with scenarios {
+  (is_moved, absence) = (each(true, false), each(0s, 10s, 5m))
+  on_the_farm(() => {
+    process = start_advisor()
+    for outage in 1..=2 {
+      change_disk(() => if is_moved {
+        io.rename("readings", "old-{outage}")
+      } else {
+        io.remove_tree("readings")
+      })
+
+      wait(absence)
+      if absence > 90s { expect command("north") == "off\n" }
+
+      refresh("north", north_probes)
+      refresh("weather", weather_file(:dry))
+      wait(31s)
+      expect_refreshes_are_noticed_at_once()
+      expect process.stderr().count("lost the watch on the readings") == outage
+    }
+  })
+}
+
+// An advisor that only read the files every 30 s could pass one of these checks, but not two.
+fn expect_refreshes_are_noticed_at_once() {
+  for weather in [Weather.damp, :dry, :damp, :dry] {
+    refresh("weather", weather_file(weather))
+    expect is_on("north") == (weather is :dry)
+  }
+}
+
+test "other files' changes don't put off the check for stale readings" with scenarios {
+  on_the_farm(() => {
+    _ = start_advisor()
+    for _ in 0..94 {
+      write_file("readings/logger.txt", "alive\n")
+      wait(10s)
+    }
+
+    expect command("north") == "off\n"
+  })
+}
+
+test "a readings folder that's missing at the start is reported" with scenarios {
+  on_the_farm(() => {
+    change_disk(() => io.remove_tree("readings"))
+    refused = run_command(arguments)
+    expect refused.exit_code == 1 and refused.stderr.contains("readings")
+    expect command("north") == "none"
+  })
+}
+
 test "whatever fails, a command is whole and has been logged" with scenarios {
   on_the_farm(() => {
     simulate(() => {
@@ -243,5 +299,12 @@ test "a mistake in the farm's file is reported" with scenarios {
     write_file("farm.json", farm_json.replace("probes", "probe"))
     refused = run_command(arguments)
     expect refused.exit_code == 2 and refused.stderr.contains("probe")
+  })
+}
+
+test "a missing option is reported" with scenarios {
+  on_the_farm(() => {
+    refused = run_command(arguments.replace(" --log log", ""))
+    expect refused.exit_code == 2 and refused.stderr.contains("--log")
   })
 }
