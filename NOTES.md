@@ -38,6 +38,8 @@
 - If the log can't be written, or a command file can't be read or written, that bin keeps its last
   command, even where the new one was "off". The error goes to standard error, and it's tried again
   at the next reading.
+- After a start or a failed write, the day's log is replaced by a copy of itself before it's added
+  to. That needs room for the copy, and a reader has to follow the log by name, as `tail -F` does.
 - Stopping the advisor leaves each command to run out, so that a restart cycles no fan.
 - A bin's name is made of a-z, 0-9, - and _, and can't be "weather". The off threshold is above 0
   and below the on threshold.

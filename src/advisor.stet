@@ -4,7 +4,7 @@ import tasks
 import ./commands
 import ./decision { Decision, Found, Readings, decide }
 import ./farm { Bin, Farm }
-import ./journal
+import ./journal { Journal }
 import ./logger_files
 import ./readings { Air }
 import ./refreshes { Refreshes }
@@ -13,10 +13,11 @@ import ./wording
 pub data Folders { readings: Path, commands: Path, log: Path }
 
 // `latest` has the last decision that was carried out for each bin, by the bin's name.
-type Advisor { farm: Farm, folders: Folders, latest: Map<Text, Decision> = Map() }
+type Advisor { farm: Farm, folders: Folders, journal: Journal, latest: Map<Text, Decision> = Map() }
 
 pub fn run(take farm: Farm, take folders: Folders) {
-  var refreshes = Refreshes.watch(folders.readings), advisor = Advisor { farm, folders }
+  var refreshes = Refreshes.watch(folders.readings)
+  var advisor = Advisor { farm, folders, journal: Journal(folders.log) }
   while not tasks.is_canceled() {
     advisor.advise_all()
     refreshes.wait()
@@ -49,7 +50,7 @@ fn Advisor.advise(edit self, bin: Bin, air: Found<Air>) {
   is_written = previous is some(command) and "{command}" == "{decision.command}"
   if is_written and @has_carried_out(decision) { return }
 
-  journal.record(@folders.log, decision, @farm.thresholds)
+  @journal.record(decision, @farm.thresholds)
   commands.write(@folders.commands, decision)
   Console.print(wording.summary(decision, @farm.thresholds))
   @latest[bin.name] = decision

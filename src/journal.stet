@@ -9,16 +9,45 @@ import ./margin { Thresholds }
 import ./readings { Air, Cable }
 import ./wording
 
+// `sound_day` is the day whose file is known to be all on the disk, since this run's last write
+// went to it and succeeded.
+pub type Journal { folder: Path, sound_day: time.Date? }
+
+pub fn Journal.new(take folder: Path) -> Journal { Journal { folder, sound_day: none } }
+
 // Once this returns, the entry will survive a power cut.
-pub fn record(folder: Path, decision: Decision, thresholds: Thresholds) {
+pub fn Journal.record(edit self, decision: Decision, thresholds: Thresholds) {
   claim if succeeds {
     any io.append_lines(_, lines, _, _) returned _ { lines == entry(decision, thresholds).bytes }
   }
 
-  claim never uses files except [io.make_folders, io.append_lines]
+  // Nothing is added to a file that's in doubt, and any failure puts it in doubt.
+  claim before io.append_lines(_, _, _, _) {
+    old @sound_day == time.date(decision.time) or write_afresh returned _
+  }
 
-  io.make_folders(folder)  // Someone who clears out old logs may remove the whole folder.
-  io.append_lines("{folder}/{time.date(decision.time)}.jsonl", entry(decision, thresholds))
+  claim @sound_day == if succeeds { some(time.date(decision.time)) } else { none }
+  claim never uses files except [io.make_folders, write_afresh, io.append_lines]
+
+  day = time.date(decision.time)
+  is_sound = @sound_day.take() == day
+  file: Path = "{@folder}/{day}.jsonl"
+  io.make_folders(@folder)  // Someone who clears out old logs may remove the whole folder.
+  if not is_sound { write_afresh(file) }
+  io.append_lines(file, entry(decision, thresholds))
+  @sound_day = day
+}
+
+// If a sync fails and its bytes stay in the file, a power cut can lose what's added after them,
+// even though that was synced. A new copy of the file has no such bytes.
+fn write_afresh(path: Path) {
+  claim before io.save_with(saved) { saved == path }
+  claim never uses files except [files.read, io.open_appender, io.save_with]
+
+  turn = io.open_appender(path)  // Another advisor that shares the log has to wait for the copy.
+  if turn.size > 0 {
+    io.save_with(path, add => turn.file.read_with(piece => add(piece)))
+  }
 }
 
 fn entry(decision: Decision, thresholds: Thresholds) -> Text {

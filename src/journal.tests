@@ -1,4 +1,5 @@
 import json
+import system { FakeDisk }
 import ./decision { Readings, decide }
 import ./farm { Bin, Farm }
 import ./readings { Probe }
@@ -33,4 +34,57 @@ test "no probe of a long cable is left out" {
 
 test "an entry says why a file couldn't be read" {
   expect logged(:unreadable("a \"bad\"\nfile"), "probes") == "unreadable: a \"bad\"\nfile"
+}
+
+with Fs, Disk, FileInfo, FileControl = FakeDisk.new()
+
+fn record_at(edit journal: Journal, now: Moment) {
+  north = Bin { name: "north", grain: :corn, probes: 1 }
+  readings = Readings { cable: :unreadable("torn"), air: :unreadable("torn") }
+  journal.record(decide(Farm { bins: [north] }, north, readings, :off, now), Thresholds {})
+}
+
+fn times_logged_on(day: Str) -> List<Text> {
+  lines = io.read_text("log/{day}.jsonl").lines()
+  lines.filter_map(line => (json.parse(line) catch _ { return none }).at("time").text() catch _ {
+    none
+  })
+}
+
+test "each day in UTC has its own file" {
+  var journal = Journal("log")
+  for now in [noon, noon + 12h - 1ms, noon + 12h] { record_at(edit journal, now) }
+  expect times_logged_on("2027-01-07") == ["{noon}", "2027-01-07T23:59:59.999Z"]
+  expect times_logged_on("2027-01-08") == ["2027-01-08T00:00:00.000Z"]
+}
+
+// Leaves the log as an entry does if its sync fails and it isn't cut off again.
+fn leave_unsynced_bytes() {
+  var turn = io.open_appender("log/2027-01-07.jsonl", append_only: true)
+  turn.add("x".repeat(5000))
+  Fs.failing_syncs = 1
+  expect turn.sync() fails io.Error { .. }
+}
+
+test "an entry outlasts a power cut, even if it follows one that the disk lost" {
+  var journal = Journal("log")
+  record_at(edit journal, noon)
+  is_restarted = each(true, false)
+  if is_restarted {
+    journal = Journal("log")
+  } else {
+    Fs.failing_syncs = 1
+    expect record_at(edit journal, noon + 1m) fails io.Error { .. }
+  }
+
+  leave_unsynced_bytes()
+  record_at(edit journal, noon + 2m)
+  Disk.restart(each(0..10))
+  expect times_logged_on("2027-01-07") == ["{noon}", "{noon + 2m}"]
+}
+
+test "the file isn't copied for each entry" {
+  var journal = Journal("log")
+  for minutes in 0..3 { record_at(edit journal, noon + minutes * 1m) }
+  expect Disk.draft never called
 }

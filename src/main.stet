@@ -8,12 +8,12 @@ import ./advisor { Folders }
 import ./commands
 import ./decision
 import ./farm { Farm }
-import ./journal
+import ./journal { Journal }
 import ./logger_files
 
 // A command is written only once its decision, which holds the readings, has been logged.
 claim before commands.write(_, commanded) {
-  last journal.record(_, logged, _) returned _ and logged == commanded
+  last Journal.record(_, logged, _) returned _ and logged == commanded
 }
 
 // It comes from the latest decision.
@@ -39,7 +39,7 @@ claim before decision.decide(_, _, readings, _, _) {
 claim before decision.decide(_, _, _, _, now) { last Clock.now returned told and now == told }
 
 // Nothing else writes a file.
-claim never uses files except [files.read, journal.record, commands.write, io.make_folders, io.lock]
+claim never uses files except [files.read, Journal.record, commands.write, io.make_folders, io.lock]
 
 // Decides when to run each grain bin's aeration fans.
 data Options {
