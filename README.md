@@ -75,5 +75,6 @@ removed at any time.
 - The rest of a reason's wording.
 - Parsing the loggers' files.
 - That a log entry has the readings in it, and outlasts a kill, a power cut or a failing disk.
+- The whole program, against a plain model of one fan, through refreshes, broken files and crashes.
 - Watching the folder, including after it has gone missing and come back, and with a dozen real
   loggers writing at once.

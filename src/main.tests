@@ -1,5 +1,6 @@
 // These tests run the real main on a simulated machine, whose clock starts at 09:00 on 2027-03-01.
 import sim
+import time
 import server/scenarios {
   HostProcess, consistently, main_host, power_loss, read_file, remove_file, run_command,
   set_disk_fault, start_command, wait, write_file,
@@ -306,5 +307,105 @@ test "a missing option is reported" with scenarios {
   on_the_farm(() => {
     refused = run_command(arguments.replace(" --log log", ""))
     expect refused.exit_code == 2 and refused.stderr.contains("--log")
+  })
+}
+
+// What can happen to the north bin. None for the weather is a file that doesn't parse.
+type Event =
+  | weather_written(Weather?)
+  | probes_written(are_whole: Bool)
+  | time_passes(Pause)
+  | command_damaged
+  | advisor_killed
+  | power_cut
+
+type Events = List<Event> where it.size <= 20
+
+table Pause | length: Duration {
+  brief     | 20s
+  short     | 70s
+  long      | 8m
+}
+
+// The rules in NOTES.md for one fan, written without the program's code.
+type Model {
+  weather: Weather? = :dry,
+  are_probes_whole: Bool = true,
+  weather_written: Moment,
+  probes_written: Moment,
+  run_ends: Moment? = none,
+}
+
+fn Model.decide(edit self, now: Moment) {
+  if @run_ends is some(end) and end < now { @run_ends = none }
+  if @weather is some(weather) and @are_probes_whole {
+    fresh_until = min(@weather_written, @probes_written) + 15m
+    is_wanted = weather is :dry or (weather is :marginal and @run_ends is not none)
+    @run_ends = if is_wanted and now <= fresh_until { fresh_until } else { none }
+  } else {
+    @run_ends = @run_ends.map(end => min(end, now + 1m))
+  }
+}
+
+// The fake disk's clock is a little behind the machine's.
+fn date_of(name: Str) -> Moment {
+  stat = main_host().run_function(() => io.stat("readings/{name}.csv") catch _ { none })
+  (stat else panic("the file has been written")).modified.moment()
+}
+
+// When the controller would stop the north fan, or none if it isn't running.
+fn run_end() -> Moment? {
+  end = try time.parse(try command("north").trim().strip_prefix("on until "))
+  if end < Clock.now() { none } else { end }
+}
+
+test "whatever happens, a fan runs when a plain model says, on logged readings" (events: Events)
+    with scenarios {
+  sim.set_max_delay(0ms)  // The commands have exact times in them.
+  on_the_farm(() => {
+    var model = Model { weather_written: date_of("weather"), probes_written: date_of("north") }
+    model.decide(Clock.now())
+    var process = start_advisor()
+    for event in events {
+      match event {
+        :weather_written(weather) => {
+          write_file("readings/weather.csv", weather.map(weather_file) else "temp_c,hum")
+          (model.weather, model.weather_written) = (weather, date_of("weather"))
+        }
+        :probes_written(are_whole) => {
+          write_file(
+            "readings/north.csv",
+            if are_whole { north_probes } else { north_probes[..30] },
+          )
+          (model.are_probes_whole, model.probes_written) = (are_whole, date_of("north"))
+        }
+        :time_passes(pause) => wait(pause.length)
+        :command_damaged => {
+          write_file("commands/north.fan", "on")
+          model.run_ends = none
+          wait(31s)
+        }
+        :advisor_killed | :power_cut => {
+          if event is :power_cut { power_loss() } else { process.signal(:kill) }
+          _ = process.wait_for_exit(1s)
+          process = start_command(arguments)
+        }
+      }
+
+      model.decide(Clock.now())
+      wait(1s)
+      model.decide(Clock.now())
+      expect run_end() == model.run_ends
+
+      entry = log_lines().last_where(line => line.contains(`"bin":"north"`)) else panic("no entry")
+      expect entry.contains("\"command\":\"{command("north").trim()}\"")
+      expect entry.contains("16.50% at 14.0 C, written {model.probes_written}")
+        == model.are_probes_whole
+      if model.weather is some(weather) {
+        expect entry.contains(
+          "{weather.humidity}.0% humidity at 15.0 C, written {model.weather_written}"
+        )
+      }
+    }
   })
 }
