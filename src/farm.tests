@@ -24,3 +24,13 @@ test "the thresholds have to leave a dead band above zero" {
     "\{\"bins\": [{north}], \"thresholds\": {thresholds}}"
   ) fails json.Error { .. }
 }
+
+test "a bin needs a probe, and a freshness limit is at least a minute" {
+  farm = each(
+    `{"bins": [{"name": "north", "grain": "corn", "probes": 0}]}`,
+    `{"bins": [{"name": "north", "grain": "corn", "probes": 1, "fresh_minutes": 0}]}`,
+    `{"bins": [{"name": "north", "grain": "corn", "probes": 1}], "weather_fresh_minutes": 0}`,
+  )
+  expect json.decode_strict<Farm>(farm) fails json.Error { .. }
+  expect json.decode_strict<Farm>(farm.replace("0", "1")) succeeds
+}

@@ -120,6 +120,30 @@ test "a probe file that doesn't parse affects only its own bin" with scenarios {
   })
 }
 
+test "a probe file that ends between two rows starts no fan" with scenarios {
+  on_the_farm(() => {
+    refresh("north", "moisture_pct,temp_c\n15.5,15\n")
+    expect start_advisor()
+      .stdout()
+      .contains("north OFF: the probe file can't be used: it has 1 row")
+  })
+}
+
+test "the farm's own grain and thresholds are obeyed, shown and logged" with scenarios {
+  on_the_farm(() => {
+    write_file(
+      "farm.json",
+      """
+        \{"bins": [\{"name": "north", "grain": "soybeans", "probes": 2}],
+         "thresholds": \{"on": 6, "off": 2}}
+        """,
+    )
+    reason = "isn't above 6.00, so the fan stays off (grain 16.00% at 15.0 C, equilibrium 10.56%"
+    expect start_advisor().stdout().contains(reason) and log_lines()[0].contains(reason)
+    expect command("north") == "off\n"
+  })
+}
+
 test "a fan stops when its logger goes quiet, and starts when it's back" with scenarios {
   on_the_farm(() => {
     process = start_advisor()

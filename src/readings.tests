@@ -12,6 +12,13 @@ test "spaces are ignored, and extra digits are rounded" {
     == Air { temperature: 10.4, humidity: 62 }
 }
 
+test "each reading is rounded to the nearest" {
+  expect parse_cable("moisture_pct,temp_c\n17.254,12.54\n17.256,12.56\n", 2)
+    == [Probe { moisture: 17.25, temperature: 12.5 }, Probe { moisture: 17.26, temperature: 12.6 }]
+  expect parse_air("temp_c,humidity_pct\n-2.06,61.94\n")
+    == Air { temperature: -2.1, humidity: 61.9 }
+}
+
 test "the ends of each range are accepted" {
   expect parse_cable("moisture_pct,temp_c\n1,-45\n50,80\n", 2).size == 2
   expect parse_air("temp_c,humidity_pct\n0,{each(0, 100)}\n").temperature == 0
