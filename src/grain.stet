@@ -17,6 +17,14 @@ pub table Grain | k: F64     | n: F64 | c: F64 {
 // It's rounded up, so that rounding never makes the air look drier than it is.
 pub fn Grain.equilibrium(self, temperature: Celsius, humidity: Humidity) -> Moisture {
   claim never panics
+  claim (result == 100) == (humidity == 100)
+
+  // It's the water's share of the whole weight, so it follows the dry basis.
+  claim if humidity < 100 {
+    water = @dry_basis(temperature, humidity)
+    whole = water + 100 * one * one
+    (result.units - 1) * whole < 10_000 * water <= result.units * whole
+  }
 
   // The equation has no finite answer for saturated air, in which grain never stops taking up
   // water.
@@ -42,7 +50,6 @@ pub proof fn rises_with_humidity(
 
   if high < 100 {
     rises_over_any_span(factors[Int(grain)].by_humidity, low.units, high.units)
-    prove factors[Int(grain)].by_temperature[temperature.units + 450] > 0
     prove grain.dry_basis(temperature, low) < grain.dry_basis(temperature, high)
     wet_basis_keeps_order(grain.dry_basis(temperature, low), grain.dry_basis(temperature, high))
   }

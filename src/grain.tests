@@ -53,3 +53,21 @@ test "in ordinary weather, a second equation agrees to within a point" {
     }
   }
 }
+
+// These were worked out apart from the program, from the same constants. So they only show that no
+// constant has been changed by accident.
+table recorded_equilibria(grain: Grain) -> (Moisture, Moisture) {
+  :barley      => (18.60, 10.25)
+  :corn        => (24.71, 10.61)
+  :durum_wheat => (21.38, 11.15)
+  :hard_wheat  => (22.43, 11.50)
+  :rough_rice  => (20.72, 10.81)
+  :soft_wheat  => (19.45, 10.85)
+  :sorghum     => (19.34, 11.46)
+  :soybeans    => (22.64, 7.98)
+}
+
+test "each grain keeps its recorded figures" {
+  grain = each(Grain.all)
+  expect (grain.equilibrium(-10, 90), grain.equilibrium(30, 50)) == recorded_equilibria(grain)
+}
