@@ -50,31 +50,43 @@ place, since they're how the advisor knows which fans are running.
 removed at any time.
 
 ## What's proved
+**The figures**
 - At a fixed temperature, equilibrium moisture rises as humidity rises. Rounded to 0.01 for use, it
-  may stay level for a step, but never falls.
+  may stay level for a step, but never falls. The proof starts from tables of the equation's two
+  factors, which are worked out and checked when the program is built.
+- The margin comes from the equilibrium moisture, the probes' average (rounded down to 0.01) and the
+  warmest probe, just as "How it decides" says.
+
+**The decision**
 - With fresh readings, a fan is told to run only if the equilibrium moisture is below the probes'
   average, or is equal to it and the air is cooler than some probe.
-- The margin is as "How it decides" says, with the probes' average rounded down to 0.01.
 - With fresh readings, a stopped fan starts exactly when the margin exceeds the on threshold, and a
   running one stops exactly when it falls below the off threshold. The run ends when either file
   would go stale.
 - Readings that are stale or were found unreadable never start a fan or lengthen its run, and the
   command that follows them ends within a minute.
+- Its reason has the figures that were judged, or a fault that was really found in that file. The
+  choice of "wet", "dry", "cool", both of the last two or neither is right for any figures.
+
+**The files**
+- A logger's file is dated once it's open, and before its contents are read.
 - A fan counts as running only if its command file says "on until" and a valid time. A command's
   text reads back as the same command, if it ends by the year 9999.
-- A file's date is taken from the open file before its contents are read.
-- A decision's reason has the figures that were judged, or a fault that the file really has. The
-  words for what the air would do (wet, dry, cool, both or neither) fit those figures.
-- A decision goes by the latest reading of the clock, the weather, and that bin's probes and command.
-  Unless an error is reported, the bin's command file is left saying what was decided.
+- A decision goes by the latest reading of the clock, the weather, and that bin's probes and
+  command. Its command is then written, unless the file already says that or an error stops it.
 - A command is written only after the decision that it comes from has been added to the log.
 
 ## What's only tested
 - The equilibrium moisture's value. It's the Henderson equation's for every grain, temperature and
   humidity that's accepted, and within a point of a second equation's in ordinary weather.
-- The rest of a reason's wording.
-- Parsing the loggers' files.
+- Finding and parsing the loggers' files, and handing on their readings with their dates.
+- That every bin is decided, with the farm's own settings.
+- Putting a reason together as a sentence, and showing it.
 - That a log entry has the readings in it, and outlasts a kill, a power cut or a failing disk.
-- The whole program, against a plain model of one fan, through refreshes, broken files and crashes.
 - Watching the folder, including after it has gone missing and come back, and with a dozen real
   loggers writing at once.
+- The whole program, against a plain model of one fan, through refreshes, broken files and crashes.
+
+## What's checked as it runs
+The farm's settings and each reading's range are checked whenever they're read. Nothing here can
+check that the controller obeys a command's end, or that a file's date is when it was measured.
