@@ -1,5 +1,4 @@
 // The moisture that each grain settles at, in air of a given temperature and humidity.
-import arrays
 import ./units { Celsius, Degrees, Humidity, Moisture, Percent, Points }
 
 // The constants of the modified Henderson equation, as in the standard ASAE D245.
@@ -70,7 +69,7 @@ type TemperatureFactors = List<Factor> where it.size == 1251 and it.all(factor =
 
 type Factors { by_humidity: HumidityFactors, by_temperature: TemperatureFactors }
 
-const factors = arrays.map(Grain.all, grain => Factors.of(grain))
+const factors = Grain.all.map(grain => Factors.of(grain))
 
 fn Factors.of(grain: Grain) -> Factors {
   by_humidity = List.filled_by(1000, step => {
