@@ -1,5 +1,7 @@
 // These tests run the real main on a simulated machine, whose clock starts at 09:00 on 2027-03-01.
+import file_details
 import sim
+import system { FileTime }
 import time
 import server/scenarios {
   HostProcess, consistently, main_host, power_loss, read_file, remove_file, run_command,
@@ -221,6 +223,27 @@ test "a freshness limit that outlasts the calendar still has a dead band" with s
 
 fn change_disk(change: fn() fails io.Error) {
   main_host().run_function(() => change() catch e { panic("the disk wasn't changed: {e}") })
+}
+
+// Gives a file the date that a logger would, if its clock were ahead of this machine's.
+fn date_ahead(name: Str, lead: Duration) {
+  date = FileTime.of(Clock.now() + lead)
+  change_disk(() => file_details.set_times("readings/{name}.csv", date, date))
+}
+
+test "a dead logger's file starts no fan once the clock catches up with its date" with scenarios {
+  on_the_farm(() => {
+    date_ahead("north", 1h)
+    _ = start_advisor()
+    for _ in 0..16 {
+      refresh("weather", weather_file(:dry))
+      wait(5m)
+      expect command("north") == "off\n"
+    }
+
+    refresh("north", north_probes)
+    expect is_on("north")
+  })
 }
 
 test "a readings folder that goes missing is watched again once it's back" with scenarios {
