@@ -456,3 +456,50 @@ test "whatever happens, a fan runs when a plain model says, on logged readings" 
     }
   })
 }
+
+// What a logger with a wrong clock can do. Its file may also be out of reach for a while.
+type ClockEvent = written(Lead) | hidden(Pause) | time_passes(Pause)
+type ClockEvents = List<ClockEvent> where it.size <= 8
+
+table Lead    | length: Duration {
+  none_at_all | 0s
+  tolerated   | 50s
+  slight      | 2m
+  large       | 12m
+}
+
+fn good_file(name: Str) -> Text {
+  if name == "weather" { weather_file(:dry) } else { north_probes }
+}
+
+// This goes by when the file was really written, and not by its date.
+test "whatever a logger's clock says, no fan runs on its old readings" (
+  is_weather: Bool,
+  events: ClockEvents,
+) with scenarios {
+  sim.set_max_delay(0ms)
+  (suspect, other) = if is_weather { ("weather", "north") } else { ("north", "weather") }
+  on_the_farm(() => {
+    var written = Clock.now(), lead = 0s
+    _ = start_advisor()
+    for event in events {
+      match event {
+        :written(ahead) => {
+          write_file("readings/{suspect}.csv", good_file(suspect))
+          date_ahead(suspect, ahead.length)
+          (written, lead) = (Clock.now(), ahead.length)
+        }
+        :hidden(pause) => {
+          change_disk(() => io.rename("readings/{suspect}.csv", "hidden"))
+          wait(pause.length)
+          change_disk(() => io.rename("hidden", "readings/{suspect}.csv"))
+        }
+        :time_passes(pause) => wait(pause.length)
+      }
+
+      refresh(other, good_file(other))
+      if run_end() is some(end) { expect end <= written + 16m }
+      if lead < 1m and Clock.now() < written + 14m { expect is_on("north") }
+    }
+  })
+}
