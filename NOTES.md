@@ -30,7 +30,8 @@
 - A file doesn't parse if any reading is outside its range: 1 to 50% moisture, -45 to 80 C, or 0 to
   100% humidity. So one broken probe stops its bin's fans. Nor does a file over 1 MB.
 - Moisture is rounded to 0.01, and temperature and humidity to 0.1.
-- A file that's dated more than a minute in the future counts as stale.
+- A file that's dated more than a minute in the future counts as stale. It stays so until its date
+  changes, even once the clock has caught up. A restart forgets that.
 - A command file that's missing or damaged counts as "off", and is written again.
 - The files are read when a logger closes one or renames one into place, and at least every 30 s.
 - A decision is logged and shown only if the bin's readings, command or kind of reason has changed,

@@ -5,7 +5,7 @@ import ./commands
 import ./decision { Decision, Found, Readings, decide }
 import ./farm { Bin, Farm }
 import ./journal { Journal }
-import ./logger_files
+import ./logger_files { LoggerFiles }
 import ./readings { Air }
 import ./refreshes { Refreshes }
 import ./wording
@@ -13,11 +13,26 @@ import ./wording
 pub data Folders { readings: Path, commands: Path, log: Path }
 
 // `latest` has the last decision that was carried out for each bin, by the bin's name.
-type Advisor { farm: Farm, folders: Folders, journal: Journal, latest: Map<Text, Decision> = Map() }
+type Advisor {
+  farm: Farm,
+  folders: Folders,
+  logger_files: LoggerFiles,
+  journal: Journal,
+  latest: Map<Text, Decision> = Map(),
+}
+
+fn Advisor.new(take farm: Farm, take folders: Folders) -> Advisor {
+  Advisor {
+    farm,
+    folders,
+    logger_files: LoggerFiles(folders.readings),
+    journal: Journal(folders.log),
+  }
+}
 
 pub fn run(take farm: Farm, take folders: Folders) {
   var refreshes = Refreshes.watch(folders.readings)
-  var advisor = Advisor { farm, folders, journal: Journal(folders.log) }
+  var advisor = Advisor(farm, folders)
   while not tasks.is_canceled() {
     advisor.advise_all()
     refreshes.wait()
@@ -26,7 +41,7 @@ pub fn run(take farm: Farm, take folders: Folders) {
 
 // A bin that fails keeps its last command, which ends by itself.
 fn Advisor.advise_all(edit self) {
-  air = logger_files.read_air(@folders.readings)
+  air = @logger_files.read_air()
   for bin in copy @farm.bins {
     @advise(bin, air) catch e {
       logging.error("the fan's command wasn't updated", [("bin", "{bin.name}"), ("cause", "{e}")])
@@ -42,7 +57,7 @@ fn Advisor.advise(edit self, bin: Bin, air: Found<Air>) {
         or (last commands.current returned some(held) and "{held}" == "{made.command}"))
   }
 
-  readings = Readings { cable: logger_files.read_cable(@folders.readings, bin), air }
+  readings = Readings { cable: @logger_files.read_cable(bin), air }
   previous = commands.current(@folders.commands, bin)
   decision = decide(@farm, bin, readings, previous else :off, Clock.now())
 

@@ -19,7 +19,7 @@ fn advise_two_bins() {
     Bin { name: "south", grain: :corn, probes: 1 },
   ]
   folders = Folders { readings: "readings", commands: "commands", log: "log" }
-  var advisor = Advisor { farm: Farm { bins }, folders, journal: Journal("log") }
+  var advisor = Advisor(Farm { bins }, folders)
   advisor.advise_all()
 }
 

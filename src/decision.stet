@@ -5,8 +5,9 @@ import ./margin { Conditions }
 import ./readings { Air, Cable }
 import ./units { Celsius, Moisture }
 
-// What was found in a logger's file.
-pub type Found<T> = parsed(value: T, modified: Moment) | unreadable(why: Text)
+// What was found in a logger's file. `seen` is the earliest time that the clock has shown while the
+// file had this date.
+pub type Found<T> = parsed(value: T, modified: Moment, seen: Moment) | unreadable(why: Text)
 
 pub data Readings { cable: Found<Cable>, air: Found<Air> }
 
@@ -31,7 +32,7 @@ pub type Decision {
 const rewrite_grace = 1m
 
 // How far ahead of this machine's clock a logger's may be. A file that's dated any later would
-// look fresh long after its logger had died.
+// look fresh long after its logger had died, so it's refused even once the clock has caught up.
 const clock_tolerance = 1m
 
 // `previous` is the command that the fan controller has now.
@@ -55,8 +56,8 @@ pub fn decide(
   }
 
   claim if has_good_readings
-      and readings.cable is :parsed(cable, _)
-      and readings.air is :parsed(air, _) {
+      and readings.cable is :parsed(cable, _, _)
+      and readings.air is :parsed(air, _, _) {
     conditions = Conditions.of(bin.grain, cable, air)
     margin = conditions.margin(farm.thresholds)
     was_running = previous is :on(previous_end) and now <= previous_end
@@ -68,8 +69,8 @@ pub fn decide(
   // The harm that must never happen: the air that a fan is told to run on never wets the grain.
   claim if has_good_readings
       and result.command is :on(_)
-      and readings.cable is :parsed(cable, _)
-      and readings.air is :parsed(air, _) {
+      and readings.cable is :parsed(cable, _, _)
+      and readings.air is :parsed(air, _, _) {
     does_good(bin.grain.equilibrium(air.temperature, air.humidity), air.temperature, cable)
   }
 
@@ -82,11 +83,20 @@ pub fn decide(
     }
   }
 
+  // However a file is dated, it can't run a fan for long after it was known to have been written.
+  claim if has_good_readings
+      and result.command is :on(until)
+      and readings.cable is :parsed(_, _, cable_seen)
+      and readings.air is :parsed(_, _, air_seen) {
+    until.micros() - cable_seen.micros() <= (i128(bin.fresh_minutes) + 1) * 60_000_000
+      and until.micros() - air_seen.micros() <= (i128(farm.weather_fresh_minutes) + 1) * 60_000_000
+  }
+
   // The reason is true: it has the figures that were judged, or a fault that the file really has.
   claim (result.reason is :judged(_, _)) == has_good_readings
   claim match result.reason {
-    :judged(conditions, switch) => readings.cable is :parsed(cable, _)
-      and readings.air is :parsed(air, _)
+    :judged(conditions, switch) => readings.cable is :parsed(cable, _, _)
+      and readings.air is :parsed(air, _, _)
       and conditions == Conditions.of(bin.grain, cable, air)
       and switch.runs == (result.command is :on(_))
       and (switch is :stays_on | :stops) == (previous is :on(end) and now <= end)
@@ -113,15 +123,17 @@ spec fn does_good(equilibrium: Moisture, air_temperature: Celsius, cable: Cable)
 }
 
 spec fn is_fresh_at<T>(time: Moment, found: Found<T>, minutes: Int) -> Bool {
-  found is :parsed(_, modified) and time.micros() - modified.micros() <= minutes * 60_000_000
+  found is :parsed(_, modified, _) and time.micros() - modified.micros() <= minutes * 60_000_000
 }
 
 spec fn is_dated<T>(found: Found<T>, date: Moment) -> Bool {
-  found is :parsed(_, modified) and modified == date
+  found is :parsed(_, modified, _) and modified == date
 }
 
 spec fn is_far_ahead<T>(now: Moment, found: Found<T>) -> Bool {
-  found is :parsed(_, modified) and modified.micros() - now.micros() > 60_000_000
+  found is :parsed(_, modified, seen)
+    and (modified.micros() - now.micros() > 60_000_000
+      or modified.micros() - seen.micros() > 60_000_000)
 }
 
 fn choose(
@@ -144,7 +156,7 @@ fn choose(
   match (readings.cable, readings.air) {
     (:unreadable(why), _) => (wind_down(previous, now), :unreadable(:probes, why))
     (_, :unreadable(why)) => (wind_down(previous, now), :unreadable(:weather, why))
-    (:parsed(cable, probed), :parsed(air, measured)) => {
+    (:parsed(cable, probed, _), :parsed(air, measured, _)) => {
       conditions = Conditions.of(bin.grain, cable, air)
       switch = Switch.of(previous.runs_at(now), conditions.margin(farm.thresholds), farm.thresholds)
       fresh_until = min(probed + probe_limit, measured + weather_limit)
@@ -154,9 +166,9 @@ fn choose(
 }
 
 fn date_problem<T>(source: Source, found: Found<T>, limit: Duration, now: Moment) -> Reason? {
-  :parsed(_, modified) = found else return none
+  :parsed(_, modified, seen) = found else return none
   if now - modified > limit { return :stale(source, modified) }
-  if modified - now > clock_tolerance { return :future_dated(source, modified) }
+  if modified - min(seen, now) > clock_tolerance { return :future_dated(source, modified) }
   none
 }
 

@@ -9,11 +9,11 @@ const running = Command.on(noon + 5m)
 // Corn at 16% and 15 C. In air at 15 C, its margin is 2.65 at 60% humidity, 1.24 at 68% and 0.86 at
 // 70%.
 fn cable_aged(age: Duration) -> Found<Cable> {
-  :parsed([Probe { moisture: 16, temperature: 15 }], noon - age)
+  :parsed([Probe { moisture: 16, temperature: 15 }], noon - age, noon)
 }
 
 fn air_aged(age: Duration, humidity: Humidity = 60) -> Found<Air> {
-  :parsed(Air { temperature: 15, humidity }, noon - age)
+  :parsed(Air { temperature: 15, humidity }, noon - age, noon)
 }
 
 fn at_noon(cable: Found<Cable>, air: Found<Air>, previous: Command) -> Decision {
@@ -52,6 +52,14 @@ test "a file that's dated over a minute ahead means off" {
   expect at_noon(cable_aged(-1m), air_aged(0s), :off).command == :on(noon + 11m)
   decision = at_noon(cable_aged(-61s), air_aged(0s), running)
   expect decision.command == :off and decision.reason == :future_dated(:probes, noon + 61s)
+}
+
+test "a file that was first seen over a minute before its date means off" {
+  :parsed(cable, modified, _) = cable_aged(0s) else panic("it's parsed")
+  expect at_noon(:parsed(cable, modified, noon - 60s), air_aged(0s), :off).command
+    == :on(noon + 10m)
+  decision = at_noon(:parsed(cable, modified, noon - 61s), air_aged(0s), running)
+  expect decision.command == :off and decision.reason == :future_dated(:probes, noon)
 }
 
 test "an unreadable file starts no fan, and leaves a running one a minute" {

@@ -69,7 +69,7 @@ fn entry(decision: Decision, thresholds: Thresholds) -> Text {
 
 fn described<T>(found: Found<T>, text: fn(T) -> Text) -> Text {
   match found {
-    :parsed(value, modified) => "{text(value)}, written {modified}"
+    :parsed(value, modified, _) => "{text(value)}, written {modified}"
     :unreadable(why) => "unreadable: {why}"
   }
 }

@@ -8,7 +8,11 @@ const noon = Moment.from_seconds(1_799_323_200)
 
 fn logged(cable: Found<Cable>, field: Str) -> Text {
   north = Bin { name: "north", grain: :corn, probes: 2 }
-  readings = Readings { cable, air: :parsed(Air { temperature: 10, humidity: 60.5 }, noon - 1m) }
+  readings = Readings {
+    cable,
+    air: :parsed(Air { temperature: 10, humidity: 60.5 }, noon - 1m, noon),
+  }
+
   line = entry(decide(Farm { bins: [north] }, north, readings, :off, noon), Thresholds {})
   expect line.count("\n") == 1 and line.ends_with("\n")
   json.parse(line).at(field).text()
@@ -17,6 +21,7 @@ fn logged(cable: Found<Cable>, field: Str) -> Text {
 test "an entry has the readings, the command and the reason" {
   cable = Found<Cable>.parsed(
     [Probe { moisture: 15.5, temperature: 15 }, Probe { moisture: 16.5, temperature: -1 }],
+    noon,
     noon,
   )
   expect logged(cable, "time") == "2027-01-07T12:00:00.000Z" and logged(cable, "bin") == "north"
@@ -28,7 +33,7 @@ test "an entry has the readings, the command and the reason" {
 }
 
 test "no probe of a long cable is left out" {
-  cable = Found<Cable>.parsed(List.filled(500, Probe { moisture: 16, temperature: 15 }), noon)
+  cable = Found<Cable>.parsed(List.filled(500, Probe { moisture: 16, temperature: 15 }), noon, noon)
   expect logged(cable, "probes").count("16.00% at 15.0 C") == 500
 }
 

@@ -8,22 +8,46 @@ import ./readings { Air, Cable, Malformed, parse_air, parse_cable }
 // This is far more than any cable writes. It keeps one runaway logger from stopping every bin.
 const max_file_bytes = 1 << 20
 
-pub fn read_cable(folder: Path, bin: Bin) -> Found<Cable> {
-  read("{folder}/{bin.probe_file()}", contents => parse_cable(contents, bin.probes))
+// `sightings` has each file's latest date, by the file's name.
+pub type LoggerFiles { folder: Path, sightings: Map<Text, Sighting> }
+type Sighting { modified: Moment, earliest: Moment }
+
+pub fn LoggerFiles.new(take folder: Path) -> LoggerFiles {
+  LoggerFiles { folder, sightings: Map() }
 }
 
-pub fn read_air(folder: Path) -> Found<Air> { read("{folder}/{weather_file}", parse_air) }
+pub fn LoggerFiles.read_cable(edit self, bin: Bin) -> Found<Cable> {
+  @read(bin.probe_file(), contents => parse_cable(contents, bin.probes))
+}
 
-fn read<T: Owned>(path: Path, parse: fn([u8]) -> T fails Malformed) -> Found<T> {
+pub fn LoggerFiles.read_air(edit self) -> Found<Air> { @read(weather_file, parse_air) }
+
+fn LoggerFiles.read<T: Owned>(
+  edit self,
+  name: Str,
+  parse: fn([u8]) -> T fails Malformed,
+) -> Found<T> {
   {
-    (contents, modified) = read_with_date(path)
-    Found<T>.parsed(parse(contents), modified)
+    (contents, modified) = read_with_date("{@folder}/{name}")
+    Found<T>.parsed(parse(contents), modified, @note_date(name, modified, Clock.now()))
   } catch e {
     match e {
       Malformed(malformed) => :unreadable(malformed.why)
       io.Error(error) => :unreadable(error.unquoted())
     }
   }
+}
+
+// Returns the earliest time at which the file has been seen with this date.
+fn LoggerFiles.note_date(edit self, name: Str, modified: Moment, now: Moment) -> Moment {
+  earliest = if @sightings.get(name) is some(last) and last.modified == modified {
+    min(last.earliest, now)
+  } else {
+    now
+  }
+
+  @sightings[name] = Sighting { modified, earliest }
+  earliest
 }
 
 // Old contents must never get the date of newer ones. So the date is read first, and from the open

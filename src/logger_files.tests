@@ -2,6 +2,11 @@ import system { At, FakeDisk, FileAccess, FileTime, OpenFile, OpenMode }
 
 with Fs, Disk, FileInfo, FileControl = FakeDisk.new()
 
+fn read_air(folder: Path) -> Found<Air> {
+  var files = LoggerFiles(folder)
+  files.read_air()
+}
+
 fn at_hour(hour: Int) -> Moment { Moment.epoch() + hour * 1h }
 
 // The air's temperature is the hour that it was measured at, so a reading shows its own age.
@@ -61,12 +66,12 @@ fn read_during(refresh: Refresh) -> Found<Air> {
 }
 
 fn is_dated_no_later_than_measured(found: Found<Air>) -> Bool {
-  found is :parsed(air, modified) and modified <= at_hour(air.temperature.to_int(:floor))
+  found is :parsed(air, modified, _) and modified <= at_hour(air.temperature.to_int(:floor))
 }
 
 test "readings have their file's date" {
   write_weather("weather.csv", 10)
-  expect read_air(".") == :parsed(Air { temperature: 10, humidity: 60 }, at_hour(10))
+  expect read_air(".") == :parsed(Air { temperature: 10, humidity: 60 }, at_hour(10), Clock.now())
 }
 
 test "old readings don't pass as fresh if their file is rewritten as it's read" {
@@ -85,7 +90,7 @@ test "old readings don't pass as fresh if their file is replaced as it's read" {
 test "a link is dated by the file that it leads to" {
   write_weather("station.csv", 10)
   file_details.make_symlink("station.csv", "weather.csv")
-  expect read_air(".") == :parsed(Air { temperature: 10, humidity: 60 }, at_hour(10))
+  expect read_air(".") == :parsed(Air { temperature: 10, humidity: 60 }, at_hour(10), Clock.now())
 }
 
 test "what's missing, forbidden or no file is unreadable" {

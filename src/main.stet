@@ -9,7 +9,7 @@ import ./commands
 import ./decision
 import ./farm { Farm }
 import ./journal { Journal }
-import ./logger_files
+import ./logger_files { LoggerFiles }
 
 // A command is written only once its decision, which holds the readings, has been logged.
 claim before commands.write(_, commanded) {
@@ -23,7 +23,7 @@ claim before commands.write(_, commanded) {
 
 // A decision goes by what was last read from that bin's own files, the weather's and the clock.
 claim before decision.decide(_, bin, readings, _, _) {
-  last logger_files.read_cable(_, probed) returned cable
+  last LoggerFiles.read_cable(_, probed) returned cable
     and probed == bin
     and readings.cable == cable
 }
@@ -33,7 +33,7 @@ claim before decision.decide(_, bin, _, previous, _) {
 }
 
 claim before decision.decide(_, _, readings, _, _) {
-  last logger_files.read_air returned air and readings.air == air
+  last LoggerFiles.read_air returned air and readings.air == air
 }
 
 claim before decision.decide(_, _, _, _, now) { last Clock.now returned told and now == told }

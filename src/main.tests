@@ -4,7 +4,7 @@ import sim
 import system { FileTime }
 import time
 import server/scenarios {
-  HostProcess, consistently, main_host, power_loss, read_file, remove_file, run_command,
+  HostProcess, consistently, main_host, move_clock, power_loss, read_file, remove_file, run_command,
   set_disk_fault, start_command, wait, write_file,
 }
 
@@ -243,6 +243,19 @@ test "a dead logger's file starts no fan once the clock catches up with its date
 
     refresh("north", north_probes)
     expect is_on("north")
+  })
+}
+
+test "a dead logger's file starts no fan after this machine's clock is put back" with scenarios {
+  on_the_farm(() => {
+    _ = start_advisor()
+    move_clock(-1h)
+    for _ in 0..16 {
+      write_file("readings/weather.csv", weather_file(:dry))
+      date_ahead("weather", 0s)
+      wait(5m)
+      expect command("north") == "off\n"
+    }
   })
 }
 

@@ -17,8 +17,10 @@ pub fn reason(decision: Decision, thresholds: Thresholds) -> Text {
     }
     :stale(source, modified) =>
       "the {file(source)} is stale (last written {to_the_second(modified)})"
-    :future_dated(source, modified) =>
-      "the {file(source)} is dated in the future ({to_the_second(modified)})"
+    :future_dated(source, modified) => {
+      verb = if modified > decision.time { "is" } else { "was" }
+      "the {file(source)} {verb} dated in the future ({to_the_second(modified)})"
+    }
     :unreadable(source, why) => {
       problem = "the {file(source)} can't be used: {why}"
       :on(until) = decision.command else return problem

@@ -8,11 +8,17 @@ const north = Bin { name: "north", grain: :corn, probes: 1 }
 const running = Command.on(noon + 5m)
 
 fn cable_of(modified: Moment) -> Found<Cable> {
-  :parsed([Probe { moisture: 16, temperature: 15 }], modified)
+  :parsed([Probe { moisture: 16, temperature: 15 }], modified, noon)
 }
 
 fn decided(cable: Found<Cable>, air: Air, previous: Command) -> Decision {
-  decide(Farm { bins: [north] }, north, Readings { cable, air: :parsed(air, noon) }, previous, noon)
+  decide(
+    Farm { bins: [north] },
+    north,
+    Readings { cable, air: :parsed(air, noon, noon) },
+    previous,
+    noon,
+  )
 }
 
 const dry_air = Air { temperature: 15, humidity: 60 }
@@ -43,7 +49,7 @@ fn reason_with_no_drying(air: Air, previous: Command) -> Text {
     temperature: 15,
   }
 
-  reason(decided(:parsed([probe], noon), air, previous), Thresholds {})
+  reason(decided(:parsed([probe], noon, noon), air, previous), Thresholds {})
 }
 
 test "air that wouldn't dry the grain isn't said to" {
@@ -66,6 +72,8 @@ test "a reason says what's wrong with a file" {
     == "the probe file is stale (last written 2027-01-07T11:00:00Z)"
   expect reason_for(cable_of(noon + 1h), :off)
     == "the probe file is dated in the future (2027-01-07T13:00:00Z)"
+  expect reason_for(:parsed([Probe { moisture: 16, temperature: 15 }], noon, noon - 1h), :off)
+    == "the probe file was dated in the future (2027-01-07T12:00:00Z)"
   expect reason_for(:unreadable("torn"), :off) == "the probe file can't be used: torn"
   expect reason_for(:unreadable("torn"), running)
     == "the probe file can't be used: torn. Unless it's mended, the fan stops at 2027-01-07T12:01:00Z"
@@ -73,9 +81,9 @@ test "a reason says what's wrong with a file" {
 
 test "a summary says ON just when the command does, and names the weather file if it's at fault" {
   (air, previous, expected) = each(
-    (Found<Air>.parsed(dry_air, noon - 1h), running, "OFF: the weather file is stale"),
+    (Found<Air>.parsed(dry_air, noon - 1h, noon), running, "OFF: the weather file is stale"),
     (
-      Found<Air>.parsed(dry_air, noon + 1h),
+      Found<Air>.parsed(dry_air, noon + 1h, noon),
       running,
       "OFF: the weather file is dated in the future",
     ),
