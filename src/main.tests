@@ -347,6 +347,48 @@ test "with a full disk no command changes, and the advisor catches up afterward"
   })
 }
 
+// Holds the lock that a backup, or another advisor, would take on the day's log.
+fn with_log_locked(scene: fn()) {
+  change_disk(() => {
+    _lock = io.lock("log/2027-03-01.jsonl")
+    scene()
+  })
+}
+
+test "a fan whose run ends while the log is locked isn't started inside the dead band"
+    with scenarios {
+  on_the_farm(() => {
+    _ = start_advisor()
+    wait(10m)
+    refresh("north", north_probes)
+    wait(4m + 55s)
+    with_log_locked(() => {
+      refresh("weather", weather_file(:marginal))
+      wait(4s)
+      expect run_end() is none
+    })
+
+    expect consistently(1m, () => run_end() is none)
+  })
+}
+
+test "no fan is started on weather that has turned damp while the log was locked" with scenarios {
+  on_the_farm(() => {
+    refresh("weather", weather_file(:damp))
+    process = start_advisor()
+    with_log_locked(() => {
+      refresh("weather", weather_file(:dry))
+      wait(5m)
+      refresh("weather", weather_file(:damp))
+      wait(5m)
+    })
+
+    wait(1m)
+    expect not process.stdout().contains("north ON")
+    expect process.stderr().contains("the fan's command wasn't updated")
+  })
+}
+
 test "a second advisor refuses to start" with scenarios {
   on_the_farm(() => {
     _ = start_advisor()
