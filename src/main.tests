@@ -558,3 +558,31 @@ test "whatever a logger's clock says, no fan runs on its old readings" (
     }
   })
 }
+
+type Tenths = Int where 1 <= it <= 40
+
+// It watches the command as a controller would, so it doesn't matter which step is the slow one.
+test "however slow the disk is, a fan that has stopped stays off inside the dead band" (
+  sync_time: Tenths,
+  time_left: Tenths,
+) with scenarios {
+  sim.set_max_delay(0ms)
+  on_the_farm(() => {
+    _ = start_advisor()
+    wait(10m)
+    refresh("north", north_probes)
+    end = run_end() else panic("the air is dry")
+    wait(end - Clock.now() - time_left * 100ms)
+    set_disk_fault(:slow(sync_time * 20ms), optional: true)
+    write_file("readings/weather.csv", weather_file(:marginal))
+
+    var has_stopped = false
+    for _ in 0..200 {
+      wait(50ms)
+      if run_end() is none { has_stopped = true } else { expect not has_stopped }
+    }
+
+    // A renewal takes only a few syncs.
+    if time_left * 100ms > 10 * sync_time * 20ms { expect not has_stopped }
+  })
+}
