@@ -38,7 +38,8 @@
   or its command file has. Every bin is logged at the start.
 - If the log can't be written, or a command file can't be read or written, that bin keeps its last
   command, even where the new one was "off". The error goes to standard error, and it's tried again
-  at the next reading.
+  at the next reading. The same goes if something else has the log's lock for 2 s, or if a run ends
+  before the command that renews it can be written.
 - After a start or a failed write, the day's log is replaced by a copy of itself before it's added
   to. That needs room for the copy, and a reader has to follow the log by name, as `tail -F` does.
 - Stopping the advisor leaves each command to run out, so that a restart cycles no fan.

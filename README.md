@@ -83,6 +83,8 @@ removed at any time.
 - That every bin is decided, with the farm's own settings.
 - Putting a reason together as a sentence, and showing it.
 - That a log entry has the readings in it, and outlasts a kill, a power cut or a failing disk.
+- That a command which comes too late to renew a run doesn't start the fan again. The proofs judge a
+  command at the moment that it's decided.
 - Watching the folder, including after it has gone missing and come back, and with a dozen real
   loggers writing at once.
 - The whole program, against a plain model of one fan, through refreshes, broken files and crashes.

@@ -2,11 +2,11 @@
 import logging
 import tasks
 import ./commands
-import ./decision { Decision, Found, Readings, decide }
+import ./decision { Decision, Readings, decide }
+import ./fan { Command }
 import ./farm { Bin, Farm }
 import ./journal { Journal }
 import ./logger_files { LoggerFiles }
-import ./readings { Air }
 import ./refreshes { Refreshes }
 import ./wording
 
@@ -41,15 +41,14 @@ pub fn run(take farm: Farm, take folders: Folders) {
 
 // A bin that fails keeps its last command, which ends by itself.
 fn Advisor.advise_all(edit self) {
-  air = @logger_files.read_air()
   for bin in copy @farm.bins {
-    @advise(bin, air) catch e {
+    @advise(bin) catch e {
       logging.error("the fan's command wasn't updated", [("bin", "{bin.name}"), ("cause", "{e}")])
     }
   }
 }
 
-fn Advisor.advise(edit self, bin: Bin, air: Found<Air>) {
+fn Advisor.advise(edit self, bin: Bin) {
   // Unless this fails, the bin is left with the command that was decided, so no "off" is skipped.
   claim if succeeds {
     last decide returned made
@@ -57,7 +56,8 @@ fn Advisor.advise(edit self, bin: Bin, air: Found<Air>) {
         or (last commands.current returned some(held) and "{held}" == "{made.command}"))
   }
 
-  readings = Readings { cable: @logger_files.read_cable(bin), air }
+  // The weather is read for each bin, since the ones before it may have waited for the disk.
+  readings = Readings { cable: @logger_files.read_cable(bin), air: @logger_files.read_air() }
   previous = commands.current(@folders.commands, bin)
   decision = decide(@farm, bin, readings, previous else :off, Clock.now())
 
@@ -66,9 +66,22 @@ fn Advisor.advise(edit self, bin: Bin, air: Found<Air>) {
   if is_written and @has_carried_out(decision) { return }
 
   @journal.record(decision, @farm.thresholds)
-  commands.write(@folders.commands, decision)
+  tasks.limit_waits(
+    time_to_write(decision, previous),
+    () => commands.write(@folders.commands, decision),
+  )
   Console.print(wording.summary(decision, @farm.thresholds))
   @latest[bin.name] = decision
+}
+
+// A run has to be renewed before it ends. Any later, the command would start a fan that has
+// stopped, on a margin that may only be enough to keep one going.
+fn time_to_write(decision: Decision, previous: Command?) -> Duration {
+  if decision.reason is :judged(_, :stays_on) and previous is some(:on(end)) {
+    end - Clock.now()
+  } else {
+    forever
+  }
 }
 
 // Without this, every bin would be logged again whenever any file changed.

@@ -13,6 +13,9 @@ import ./wording
 // went to it and succeeded.
 pub type Journal { folder: Path, sound_day: time.Date? }
 
+// How long to wait for whoever else has the file's lock. The decision gets older all the while.
+const lock_wait = 2s
+
 pub fn Journal.new(take folder: Path) -> Journal { Journal { folder, sound_day: none } }
 
 // Once this returns, the entry will survive a power cut.
@@ -34,7 +37,7 @@ pub fn Journal.record(edit self, decision: Decision, thresholds: Thresholds) {
   file: Path = "{@folder}/{day}.jsonl"
   io.make_folders(@folder)  // Someone who clears out old logs may remove the whole folder.
   if not is_sound { write_afresh(file) }
-  io.append_lines(file, entry(decision, thresholds))
+  io.append_lines(file, entry(decision, thresholds), wait: lock_wait)
   @sound_day = day
 }
 
@@ -44,7 +47,8 @@ fn write_afresh(path: Path) {
   claim before io.save_with(saved) { saved == path }
   claim never uses files except [files.read, io.open_appender, io.save_with]
 
-  turn = io.open_appender(path)  // Another advisor that shares the log has to wait for the copy.
+  // Another advisor that shares the log has to wait for the copy.
+  turn = io.open_appender(path, wait: lock_wait)
   if turn.size > 0 {
     io.save_with(path, add => turn.file.read_with(piece => add(piece)))
   }

@@ -378,9 +378,9 @@ test "no fan is started on weather that has turned damp while the log was locked
     process = start_advisor()
     with_log_locked(() => {
       refresh("weather", weather_file(:dry))
-      wait(5m)
+      wait(40s)
       refresh("weather", weather_file(:damp))
-      wait(5m)
+      wait(40s)
     })
 
     wait(1m)
