@@ -42,6 +42,8 @@
   before the command that renews it can be written.
 - After a start or a failed write, the day's log is replaced by a copy of itself before it's added
   to. That needs room for the copy, and a reader has to follow the log by name, as `tail -F` does.
+- Output that nobody reads is dropped, after holding the advisor up for 5 s a minute at most. A closed
+  pipe doesn't stop it either. The log still has each decision.
 - Stopping the advisor leaves each command to run out, so that a restart cycles no fan.
 - A bin's name is made of a-z, 0-9, - and _, and can't be "weather". The off threshold is above 0
   and below the on threshold.

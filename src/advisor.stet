@@ -1,5 +1,6 @@
 // Advises on each bin in turn, whenever the readings may have changed.
 import logging
+import serving
 import tasks
 import ./commands
 import ./decision { Decision, Readings, decide }
@@ -31,6 +32,9 @@ fn Advisor.new(take farm: Farm, take folders: Folders) -> Advisor {
 }
 
 pub fn run(take farm: Farm, take folders: Folders) {
+  // The fans come first: output that nobody reads is dropped, and doesn't stop the program.
+  _serving = serving.begin()
+
   var refreshes = Refreshes.watch(folders.readings)
   var advisor = Advisor(farm, folders)
   while not tasks.is_canceled() {

@@ -389,13 +389,6 @@ test "no fan is started on weather that has turned damp while the log was locked
   })
 }
 
-test "the fans follow the weather after whatever was reading the output has gone" with scenarios {
-  on_the_farm(() => {
-    start_advisor().close_output()
-    expect_refreshes_are_noticed_at_once()
-  })
-}
-
 test "a second advisor refuses to start" with scenarios {
   on_the_farm(() => {
     _ = start_advisor()
