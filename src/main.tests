@@ -397,6 +397,26 @@ test "a second advisor refuses to start" with scenarios {
   })
 }
 
+test "a commands folder that has been removed is made again" with scenarios {
+  on_the_farm(() => {
+    _ = start_advisor()
+    change_disk(() => io.remove_tree("commands"))
+    wait(31s)
+    expect is_on("north") and command("south") == "off\n"
+  })
+}
+
+test "two advisors don't share a commands folder that has been made again" with scenarios {
+  on_the_farm(() => {
+    first = start_advisor()
+    change_disk(() => io.remove_tree("commands"))
+    second = start_advisor()
+    wait(31s)
+    expect first.exit_code() == 1 and first.stderr().contains("another advisor is using")
+    expect second.exit_code() is none and is_on("north")
+  })
+}
+
 test "a mistake in the farm's file is reported" with scenarios {
   on_the_farm(() => {
     write_file("farm.json", farm_json.replace("probes", "probe"))
