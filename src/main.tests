@@ -438,6 +438,8 @@ type Event =
   | probes_written(are_whole: Bool)
   | time_passes(Pause)
   | command_damaged
+  | commands_lost(is_folder_replaced: Bool)
+  | rival_started
   | advisor_killed
   | power_cut
 
@@ -507,6 +509,16 @@ test "whatever happens, a fan runs when a plain model says, on logged readings" 
           model.run_ends = none
           wait(31s)
         }
+        :commands_lost(is_folder_replaced) => {
+          change_disk(() => {
+            io.remove_tree("commands")
+            if is_folder_replaced { io.make_folders("commands") }
+          })
+
+          model.run_ends = none
+          wait(31s)
+        }
+        :rival_started => expect start_command(arguments).wait_for_exit(1s) == 1
         :advisor_killed | :power_cut => {
           if event is :power_cut { power_loss() } else { process.signal(:kill) }
           _ = process.wait_for_exit(1s)
