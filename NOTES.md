@@ -32,7 +32,8 @@
 - Moisture is rounded to 0.01, and temperature and humidity to 0.1.
 - A file that's dated more than a minute in the future counts as stale. It stays so until its date
   changes, even once the clock has caught up. A restart forgets that.
-- A command file that's missing or damaged counts as "off", and is written again.
+- A command file that's missing or damaged counts as "off", and is written again. The
+  commands folder and the log's are made again if they go missing.
 - The files are read when a logger closes one or renames one into place, and at least every 30 s.
 - A decision is logged and shown only if the bin's readings, command or kind of reason has changed,
   or its command file has. Every bin is logged at the start.
@@ -48,5 +49,5 @@
 - A bin's name is made of a-z, 0-9, - and _, and can't be "weather". The off threshold is above 0
   and below the on threshold.
 - It exits with 2 for a bad option or farm file. It exits with 1 if, at the start, the readings
-  folder is missing, the other folders can't be made, or another advisor has the commands folder.
-  If the readings folder goes missing later, it waits for it to come back.
+  folder is missing or the other folders can't be made. It does so too whenever another advisor has
+  the commands folder. If the readings folder goes missing later, it waits for it to come back.

@@ -1,4 +1,5 @@
 // Advises on each bin in turn, whenever the readings may have changed.
+import io
 import logging
 import serving
 import tasks
@@ -6,6 +7,7 @@ import ./commands
 import ./decision { Decision, Readings, decide }
 import ./fan { Command }
 import ./farm { Bin, Farm }
+import ./folder_lock { FolderLock }
 import ./journal { Journal }
 import ./logger_files { LoggerFiles }
 import ./refreshes { Refreshes }
@@ -19,6 +21,7 @@ type Advisor {
   folders: Folders,
   logger_files: LoggerFiles,
   journal: Journal,
+  commands_lock: FolderLock,
   latest: Map<Text, Decision> = Map(),
 }
 
@@ -28,6 +31,7 @@ fn Advisor.new(take farm: Farm, take folders: Folders) -> Advisor {
     folders,
     logger_files: LoggerFiles(folders.readings),
     journal: Journal(folders.log),
+    commands_lock: FolderLock(folders.commands),
   }
 }
 
@@ -35,8 +39,9 @@ pub fn run(take farm: Farm, take folders: Folders) {
   // The fans come first: output that nobody reads is dropped, and doesn't stop the program.
   _serving = serving.begin()
 
-  var refreshes = Refreshes.watch(folders.readings)
   var advisor = Advisor(farm, folders)
+  advisor.commands_lock.hold()
+  var refreshes = Refreshes.watch(folders.readings)
   while not tasks.is_canceled() {
     advisor.advise_all()
     refreshes.wait()
@@ -46,7 +51,7 @@ pub fn run(take farm: Farm, take folders: Folders) {
 // A bin that fails keeps its last command, which ends by itself.
 fn Advisor.advise_all(edit self) {
   for bin in copy @farm.bins {
-    @advise(bin) catch e {
+    @advise(bin) catch io.Error(e) {
       logging.error("the fan's command wasn't updated", [("bin", "{bin.name}"), ("cause", "{e}")])
     }
   }
@@ -59,6 +64,8 @@ fn Advisor.advise(edit self, bin: Bin) {
       and (commands.write returned _
         or (last commands.current returned some(held) and "{held}" == "{made.command}"))
   }
+
+  @commands_lock.hold()
 
   // The weather is read for each bin, since the ones before it may have waited for the disk.
   readings = Readings { cable: @logger_files.read_cable(bin), air: @logger_files.read_air() }

@@ -8,6 +8,7 @@ import ./advisor { Folders }
 import ./commands
 import ./decision
 import ./farm { Farm }
+import ./folder_lock { FolderLock, InUse }
 import ./journal { Journal }
 import ./logger_files { LoggerFiles }
 
@@ -20,6 +21,9 @@ claim before commands.write(_, commanded) {
 claim before commands.write(_, commanded) {
   last decision.decide returned made and made == commanded
 }
+
+// It isn't written if the latest try to lock the commands folder has failed.
+claim before commands.write(_, _) { last FolderLock.hold returned _ }
 
 // A decision goes by what was last read from that bin's own files, the weather's and the clock.
 claim before decision.decide(_, bin, readings, _, _) {
@@ -39,7 +43,13 @@ claim before decision.decide(_, _, readings, _, _) {
 claim before decision.decide(_, _, _, _, now) { last Clock.now returned told and now == told }
 
 // Nothing else writes a file.
-claim never uses files except [files.read, Journal.record, commands.write, io.make_folders, io.lock]
+claim never uses files except [
+  files.read,
+  Journal.record,
+  commands.write,
+  io.make_folders,
+  FolderLock.hold,
+]
 
 // Decides when to run each grain bin's aeration fans.
 data Options {
@@ -57,15 +67,11 @@ Options is cli.Cli {
 }
 
 fn run(take farm: Farm, take folders: Folders) -> u8 {
-  io.make_folders(folders.commands)
   io.make_folders(folders.log)
-
-  // Two advisors with different settings would switch the same fans back and forth.
-  _lock = io.lock("{folders.commands}/", 0s) catch io.Error { reason: :busy, .. } {
+  advisor.run(farm, folders) catch InUse(_) {
     return io.report(1, "aeration: another advisor is using {folders.commands.display()}")
   }
 
-  advisor.run(farm, folders)
   0
 }
 
