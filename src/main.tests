@@ -290,6 +290,40 @@ fn expect_refreshes_are_noticed_at_once() {
   }
 }
 
+// Unlike `refresh`, this follows links.
+fn save_readings(folder: Path, weather: Weather) {
+  change_disk(() => {
+    io.make_folders(folder)
+    io.save("{folder}/north.csv", north_probes)
+    io.save("{folder}/weather.csv", weather_file(weather))
+  })
+
+  wait(1s)
+}
+
+fn point_link(name: Path, target: Path) {
+  change_disk(() => {
+    io.remove(name)
+    file_details.make_symlink(target, name)
+  })
+}
+
+test "a readings folder is watched again after its link is pointed elsewhere" with scenarios {
+  on_the_farm(() => {
+    save_readings("first", :dry)
+    save_readings("second", :dry)
+    point_link("link", "first")
+    _ = start_command(arguments.replace("--readings readings", "--readings link"))
+    wait(1s)
+    point_link("link", "second")
+    wait(31s)
+    for weather in [Weather.damp, :dry, :damp, :dry] {
+      save_readings("link", weather)
+      expect is_on("north") == (weather is :dry)
+    }
+  })
+}
+
 test "other files' changes don't put off the check for stale readings" with scenarios {
   on_the_farm(() => {
     _ = start_advisor()
