@@ -324,6 +324,39 @@ test "a readings folder is watched again after its link is pointed elsewhere" wi
   })
 }
 
+// The ways that site/readings can come to name another folder.
+type Move = relinked | parent_replaced | folder_moved | folder_removed
+type Moves = List<Move> where it.size <= 4
+
+test "wherever the readings have moved to, refreshes are soon noticed at once" (moves: Moves)
+    with scenarios {
+  sim.set_max_delay(0ms)
+  on_the_farm(() => {
+    save_readings("site/readings", :dry)
+    _ = start_command(arguments.replace("--readings readings", "--readings site/readings"))
+    wait(1s)
+    for number, move in moves {
+      change_disk(() => match move {
+        :relinked => {
+          io.make_folders("site/new-{number}")
+          io.rename("site/readings", "old-{number}")
+          file_details.make_symlink(system.any_path("new-{number}"), "site/readings")
+        }
+        :parent_replaced => io.rename("site", "old-{number}")
+        :folder_moved => io.rename("site/readings", "old-{number}")
+        :folder_removed => io.remove_tree("site/readings")
+      })
+
+      save_readings("site/readings", :dry)
+      wait(31s)
+      for weather in [Weather.damp, :dry, :damp, :dry] {
+        save_readings("site/readings", weather)
+        expect is_on("north") == (weather is :dry)
+      }
+    }
+  })
+}
+
 test "other files' changes don't put off the check for stale readings" with scenarios {
   on_the_farm(() => {
     _ = start_advisor()
