@@ -34,7 +34,8 @@
   changes, even once the clock has caught up. A restart forgets that.
 - A command file that's missing or damaged counts as "off", and is written again. The
   commands folder and the log's are made again if they go missing.
-- The files are read when a logger closes one or renames one into place, and at least every 30 s.
+- The files are read when a logger closes one or renames one into place, and at least every 30 s. If
+  the folder's path comes to lead elsewhere, the new one is watched after the next quiet 30 s.
 - A decision is logged and shown only if the bin's readings, command or kind of reason has changed,
   or its command file has. Every bin is logged at the start.
 - If the log can't be written, or a command file can't be read or written, that bin keeps its last

@@ -86,7 +86,7 @@ removed at any time.
 - That a command which comes too late to renew a run doesn't start the fan again. The proofs judge a
   command at the moment that it's decided.
 - That the fans are still controlled when nobody reads the output.
-- Watching the folder, including after it has gone missing and come back, and with a dozen real
+- Watching the folder, including after it has gone missing or been replaced, and with a dozen real
   loggers writing at once.
 - The whole program, against a plain model of one fan, through refreshes, broken files and crashes.
 

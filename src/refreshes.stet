@@ -18,23 +18,30 @@ pub fn Refreshes.watch(take folder: Path) -> Refreshes {
 
 // Returns when it's time to read the files again.
 pub fn Refreshes.wait(edit self) {
-  if edit @watch is some(watch) {
-    tasks.limit_waits(recheck_interval, () => wait_for_refresh(edit watch)) catch e {
-      logging.warn("lost the watch on the readings", [("cause", "{e}")])
-      @watch = none
+  {
+    if edit @watch is some(watch) {
+      if tasks.limit_waits(recheck_interval, () => wait_for_refresh(edit watch)) { return }
+    } else {
+      _ = tasks.sleep(recheck_interval)
     }
-  } else {
-    // The folder may have been replaced, or its disk unplugged. If it isn't back yet, each bin's
-    // decision says that its files are missing.
-    _ = tasks.sleep(recheck_interval)
-    @watch = file_watch.watch_tree(@folder, []) catch _ { none }
+
+    // No event says that the path leads to another folder, as after a mount or a link's change.
+    @watch = file_watch.watch_tree(@folder, [])
+  } catch e {
+    // Until the folder is back, each bin's decision says that its files are missing.
+    if @watch.take() is not none {
+      logging.warn("lost the watch on the readings", [("cause", "{e}")])
+    }
   }
 }
 
-fn wait_for_refresh(edit watch: TreeWatch) {
+// Returns false if the time runs out first.
+fn wait_for_refresh(edit watch: TreeWatch) -> Bool {
   while watch.next() is some(changes) {
-    if changes.any(is_refresh) { return }
+    if changes.any(is_refresh) { return true }
   }
+
+  false
 }
 
 fn is_refresh(change: unix.Change) -> Bool {
