@@ -88,6 +88,27 @@ test "an entry outlasts a power cut, even if it follows one that the disk lost" 
   expect times_logged_on("2027-01-07") == ["{noon}", "{noon + 2m}"]
 }
 
+const long_log = "an earlier entry\n".repeat(100_000)
+
+test "a long log is copied whole" {
+  Fs.files["log/2027-01-07.jsonl"] = long_log.bytes
+  var journal = Journal("log")
+  record_at(edit journal, noon)
+  expect Disk.draft called
+  expect io.read_text("log/2027-01-07.jsonl").starts_with(long_log)
+  expect times_logged_on("2027-01-07") == ["{noon}"]
+}
+
+test "with no room for the copy, the log is kept and nothing is added until the next day" {
+  Fs.files["log/2027-01-07.jsonl"] = long_log.bytes
+  Fs.free_bytes = long_log.size / 2
+  var journal = Journal("log")
+  expect record_at(edit journal, noon) fails io.Error { reason: :full, .. }
+  expect io.read_text("log/2027-01-07.jsonl") == long_log
+  record_at(edit journal, noon + 12h)
+  expect times_logged_on("2027-01-08") == ["{noon + 12h}"]
+}
+
 test "the file isn't copied for each entry" {
   var journal = Journal("log")
   for minutes in 0..3 { record_at(edit journal, noon + minutes * 1m) }

@@ -146,6 +146,22 @@ test "the farm's own grain and thresholds are obeyed, shown and logged" with sce
   })
 }
 
+test "the farm's own freshness limits are obeyed" with scenarios {
+  sim.set_max_delay(0ms)  // The command has an exact time in it.
+  (probes, weather) = each((2, 60), (60, 2), (40, 60), (60, 40))
+  on_the_farm(() => {
+    write_file(
+      "farm.json",
+      """
+        \{"weather_fresh_minutes": {weather},
+         "bins": [\{"name": "north", "grain": "corn", "probes": 2, "fresh_minutes": {probes}}]}
+        """,
+    )
+    _ = start_advisor()
+    expect run_end() == min(date_of("north") + probes * 1m, date_of("weather") + weather * 1m)
+  })
+}
+
 test "a fan stops when its logger goes quiet, and starts when it's back" with scenarios {
   on_the_farm(() => {
     process = start_advisor()
@@ -378,6 +394,15 @@ test "a readings folder that's missing at the start is reported" with scenarios 
   })
 }
 
+test "a folder that can't be made at the start is reported" with scenarios {
+  folder = each("commands", "log")
+  on_the_farm(() => {
+    write_file(folder, "This file is in the way.")
+    process = start_advisor()
+    expect process.exit_code() == 1 and process.stderr().contains(folder)
+  })
+}
+
 test "whatever fails, a command is whole and has been logged" with scenarios {
   on_the_farm(() => {
     simulate(() => {
@@ -424,14 +449,16 @@ fn with_log_locked(scene: fn()) {
 
 test "a fan whose run ends while the log is locked isn't started inside the dead band"
     with scenarios {
+  locked_for = each(1s, 5s)
   on_the_farm(() => {
     _ = start_advisor()
     wait(10m)
     refresh("north", north_probes)
-    wait(4m + 55s)
+    end = run_end() else panic("the air is dry")
+    wait(end - Clock.now() - 500ms)
     with_log_locked(() => {
-      refresh("weather", weather_file(:marginal))
-      wait(4s)
+      write_file("readings/weather.csv", weather_file(:marginal))
+      wait(locked_for)
       expect run_end() is none
     })
 
@@ -452,6 +479,7 @@ test "no fan is started on weather that has turned damp while the log was locked
 
     wait(1m)
     expect not process.stdout().contains("north ON")
+    expect not process.stdout().contains("equilibrium 13.35%")  // No bin went by the dry air.
     expect process.stderr().contains("the fan's command wasn't updated")
   })
 }
