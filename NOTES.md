@@ -11,6 +11,14 @@
   below its market moisture.
 - **Should warm air be kept off very cold grain?** Water can condense on grain that's below the air's
   dew point. The spec judges wetting by equilibrium moisture alone, and so does the program.
+- **Should cooling alone start a fan?** With the default thresholds it can't: the air also has to dry
+  by over half a point. So a 45 C hot spot in 14.5% corn gets no air at 10 C and 62% humidity, though
+  that would cool it without wetting it. The spec allows a fan then, but doesn't require one.
+- **Should wetting be judged by the driest probe?** It goes by the average, so corn with layers at 12%
+  and 20% gets air whose equilibrium is 14.2%.
+- **May a fan be stopped without a log entry?** The spec says that no command comes before its entry.
+  So while the log can't be written, a running fan goes on in any air until its command ends. A disk
+  with no room for a copy of the day's log has that effect too, from a restart until midnight UTC.
 - **Do the constants and defaults suit this farm?** The grains' constants (ASAE D245) were written
   from memory, and checked only against a second equation, also from memory. Check them against the
   standard before real fans depend on them. They're extrapolated below freezing, where nothing else
@@ -28,7 +36,9 @@
 
 ## Other rules
 - A file doesn't parse if any reading is outside its range: 1 to 50% moisture, -45 to 80 C, or 0 to
-  100% humidity. So one broken probe stops its bin's fans. Nor does a file over 1 MB.
+  100% humidity. So one broken probe stops its bin's fans. Nor does a file that's over 1 MB, isn't
+  UTF-8 or has two columns of the same name, even ones that aren't used.
+- A logger's file may be a link, but one that leads out of the readings folder can't be read.
 - Moisture is rounded to 0.01, and temperature and humidity to 0.1.
 - A file that's dated more than a minute in the future counts as stale. It stays so until its date
   changes, even once the clock has caught up. A restart forgets that.

@@ -65,6 +65,8 @@ removed at any time.
   would go stale.
 - Readings that are stale or were found unreadable never start a fan or lengthen its run, and the
   command that follows them ends within a minute.
+- Whatever date a file has, fresh readings never run a fan past that file's freshness limit and a
+  minute, counted from when it was first seen with that date. Remembering that time is only tested.
 - Its reason has the figures that were judged, or a fault that was really found in that file. The
   choice of "wet", "dry", "cool", both of the last two or neither is right for any figures.
 
@@ -74,7 +76,8 @@ removed at any time.
   text reads back as the same command, if it ends by the year 9999.
 - A decision goes by the latest reading of the clock, the weather, and that bin's probes and
   command. Its command is then written, unless the file already says that or an error stops it.
-- A command is written only after the decision that it comes from has been added to the log.
+- A command is written only after the decision that it comes from has been added to the log, and
+  the latest check of the lock on the commands folder has passed.
 
 ## What's only tested
 - The equilibrium moisture's value. It's the Henderson equation's for every grain, temperature and
@@ -85,6 +88,7 @@ removed at any time.
 - That a log entry has the readings in it, and outlasts a kill, a power cut or a failing disk.
 - That a command which comes too late to renew a run doesn't start the fan again. The proofs judge a
   command at the moment that it's decided.
+- That the lock keeps a second advisor out, even after the commands folder has been replaced.
 - That the fans are still controlled when nobody reads the output.
 - Watching the folder, including after it has gone missing or been replaced, and with a dozen real
   loggers writing at once.
