@@ -7,6 +7,7 @@ import server/scenarios {
   HostProcess, consistently, main_host, move_clock, power_loss, read_file, remove_file, run_command,
   set_disk_fault, start_command, wait, write_file,
 }
+import ./units { Celsius, Humidity, Moisture }
 
 const arguments = "--farm farm.json --readings readings --commands commands --log log"
 
@@ -711,5 +712,123 @@ test "however slow the disk is, a fan that has stopped stays off inside the dead
 
     // A renewal takes only a few syncs.
     if time_left * 100ms > 10 * sync_time * 20ms { expect not has_stopped }
+  })
+}
+
+// The farm has only north, and the air's equilibrium is 12.49%, with a dew point of 16.7 C.
+fn in_spring(scene: fn()) {
+  on_the_farm(() => {
+    write_file("farm.json", `{"bins": [{"name": "north", "grain": "corn", "probes": 2}]}`)
+    refresh("north", probes_at(20, 20))
+    refresh("weather", air_at(25, 60))
+    scene()
+  })
+}
+
+fn probes_at(first: Celsius, second: Celsius, moisture: Moisture = 15) -> Text {
+  "moisture_pct,temp_c\n{moisture},{first}\n{moisture},{second}\n"
+}
+
+fn air_at(temperature: Celsius, humidity: Humidity) -> Text {
+  "temp_c,humidity_pct\n{temperature},{humidity}\n"
+}
+
+// The latest line that was shown, without its time and its bin.
+fn last_shown(process: HostProcess) -> Text {
+  line = process.stdout().lines().last() else panic("a decision has been shown")
+  line.cut_text(" north ").1 else panic("it's about north")
+}
+
+fn kill_advisor(process: HostProcess) {
+  process.signal(:kill)
+  _ = process.wait_for_exit(1s)
+}
+
+test "no fan starts while water would condense on the coldest grain" with scenarios {
+  probes = each(probes_at(-5, 20), probes_at(20, -5))
+  in_spring(() => {
+    refresh("north", probes)
+    process = start_advisor()
+    reason = "water would condense on the grain, so the fan stays off "
+      + "(dew point 16.7 C, coldest probe -5.0 C)"
+    expect command("north") == "off\n" and last_shown(process) == "OFF: {reason}"
+    expect log_lines()[0].contains("\"reason\":\"{reason}\"")
+  })
+}
+
+test "a fan doesn't cycle within a degree of the dew point, even across a restart" with scenarios {
+  restart_before = each(1..=5)  // The last of these is never reached.
+  near = "OFF: the dew point is within 1.0 C of the grain, so the fan stays off"
+  drying = "ON: the air would dry the grain, and the margin of 2.51"
+  figures = "(grain 15.00% at 20.0 C, equilibrium 12.49% at 25.0 C)"
+  condensing = "OFF: water would condense on the grain, so the fan stops"
+  steps: List<(Celsius, Text)> = [
+    (17.7, "{near} (dew point 16.7 C, coldest probe 17.7 C)"),
+    (17.8, "{drying} is above 1.50, so the fan starts {figures}"),
+    (16.7, "{drying} isn't below 1.00, so the fan stays on {figures}"),
+    (16.6, "{condensing} (dew point 16.7 C, coldest probe 16.6 C)"),
+    (16.7, "{near} (dew point 16.7 C, coldest probe 16.7 C)"),
+  ]
+  in_spring(() => {
+    refresh("north", probes_at(20, 17.7))
+    var process = start_advisor()
+    for number, (coldest, shown) in steps {
+      if number == restart_before {
+        before = command("north")
+        kill_advisor(process)
+        process = start_advisor()
+        expect command("north") == before
+      }
+
+      refresh("north", probes_at(20, coldest))
+      wait(1m)  // Reading the same files again is no news.
+      expect last_shown(process) == shown and is_on("north") == shown.starts_with("ON")
+    }
+  })
+}
+
+test "a fan stops for condensation inside the margin's dead band, and stays off" with scenarios {
+  in_spring(() => {
+    process = start_advisor()
+    refresh("north", probes_at(20, 20, moisture: 13.7))
+    expect is_on("north")
+    refresh("north", probes_at(20, 16.6, moisture: 13.7))
+    expect last_shown(process)
+      .starts_with("OFF: water would condense on the grain, so the fan stops")
+    refresh("north", probes_at(20, 17, moisture: 13.7))
+    expect last_shown(process)
+      == "OFF: the air would dry the grain, and the margin of 1.21 isn't above 1.50, so the fan "
+        + "stays off (grain 13.70% at 20.0 C, equilibrium 12.49% at 25.0 C)"
+  })
+}
+
+test "a running fan goes by the dew point rounded up" with scenarios {
+  coldest: Celsius = each(15.3, 15.4)
+  in_spring(() => {
+    refresh("weather", air_at(25, 55))  // The dew point is 15.33 C.
+    _ = start_advisor()
+    expect is_on("north")
+    refresh("north", probes_at(coldest, 20))
+    expect is_on("north") == (coldest == 15.4)
+  })
+}
+
+test "air with no water in it is never held back" with scenarios {
+  in_spring(() => {
+    refresh("weather", air_at(25, 0))
+    refresh("north", probes_at(-45, -45))
+    expect last_shown(start_advisor())
+      .contains("the margin of 15.00 is above 1.50, so the fan starts")
+    expect is_on("north")
+  })
+}
+
+test "condensation is the reason even where the margin would keep the fan off" with scenarios {
+  in_spring(() => {
+    refresh("weather", air_at(10, 90))
+    refresh("north", probes_at(-5, -5))
+    expect last_shown(start_advisor())
+      == "OFF: water would condense on the grain, so the fan stays off "
+        + "(dew point 8.5 C, coldest probe -5.0 C)"
   })
 }
