@@ -1,4 +1,5 @@
 // Decides what one bin's fan should do. Nothing here touches the system.
+import ./dew { dew_point }
 import ./fan { Command, Switch }
 import ./farm { Bin, Farm }
 import ./margin { Conditions }
@@ -72,6 +73,15 @@ pub fn decide(
       and readings.cable is :parsed(cable, _, _)
       and readings.air is :parsed(air, _, _) {
     does_good(bin.grain.equilibrium(air.temperature, air.humidity), air.temperature, cable)
+  }
+
+  // Nor is any of the grain cold enough for that air's water to condense on it.
+  claim if has_good_readings
+      and result.command is :on(_)
+      and readings.cable is :parsed(cable, _, _)
+      and readings.air is :parsed(air, _, _)
+      and dew_point(air) is some(point) {
+    every probe in cable { probe.temperature >= point }
   }
 
   // A run lasts exactly as long as both files stay fresh.
