@@ -9,8 +9,6 @@
   that stops a fan if the advisor dies, or can't write its log.
 - **Should drying stop at a target moisture?** The spec has none, so a long dry spell can dry grain
   below its market moisture.
-- **Should warm air be kept off very cold grain?** Water can condense on grain that's below the air's
-  dew point. The spec judges wetting by equilibrium moisture alone, and so does the program.
 - **Should cooling alone start a fan?** With the default thresholds it can't: the air also has to dry
   by over half a point. So a 45 C hot spot in 14.5% corn gets no air at 10 C and 62% humidity, though
   that would cool it without wetting it. The spec allows a fan then, but doesn't require one.
@@ -26,9 +24,12 @@
 
 ## Rules that must always hold
 1. A fan is only started or kept going for air that would dry my grain, or cool it without wetting
-   it.
-2. No fan cycles inside the dead band. A running fan stays on until the margin falls below the off
-   threshold, and a stopped one stays off until it exceeds the on threshold, even across a restart.
+   it. Condensation is wetting: with fresh readings, no fan is told to run on air whose dew point is
+   above any of its bin's probes.
+2. No fan cycles inside either dead band, the margin's or the dew point's, even across a restart. A
+   running fan stays on until the margin falls below the off threshold, except that it stops,
+   whatever the margin, when the dew point is above the coldest probe. A stopped one stays off until
+   the margin exceeds the on threshold and the dew point is more than 1.0 C below the coldest probe.
 3. At a fixed temperature, equilibrium moisture rises as humidity rises.
 4. A probe or weather file that's stale, missing or doesn't parse never turns a fan on.
 5. A fan command is written only after the readings that it rests on have been logged.

@@ -22,8 +22,16 @@ Henderson equation. The *margin* is the probes' average moisture minus that, in 
 Each degree that the air is cooler than the warmest probe adds 0.2 to it, but never more than the
 off threshold in all, so cooling can't make up for wetting.
 
-A stopped fan starts when the margin exceeds the on threshold. A running fan stops when it falls
-below the off threshold.
+Water condenses on grain that's colder than the air's *dew point*. In C, that's
+243.04 g / (17.625 - g), rounded up to 0.1, where g = ln(humidity / 100) + 17.625 T / (243.04 + T)
+for air at T C. Air at 0% has none, and is never held back.
+
+A stopped fan starts when the margin exceeds the on threshold and the dew point is more than 1.0 C
+below the coldest probe. A running fan stops when the margin falls below the off threshold, or the
+dew point is above the coldest probe.
+
+Whenever water would condense, that's the reason that's given, unless the readings are bad. The
+1.0 C is the reason only when nothing else keeps the fan from starting.
 
 ## The files
 **The farm's file** is read at the start. This one has every setting, with the defaults for those
@@ -60,9 +68,10 @@ removed at any time.
 **The decision**
 - With fresh readings, a fan is told to run only if the equilibrium moisture is below the probes'
   average, or is equal to it and the air is cooler than some probe.
-- With fresh readings, a stopped fan starts exactly when the margin exceeds the on threshold, and a
-  running one stops exactly when it falls below the off threshold. The run ends when either file
-  would go stale.
+- With fresh readings, no fan is told to run on air whose dew point is above any of its bin's probes.
+  Working out the dew point is only tested.
+- With fresh readings, a fan starts and stops exactly when "How it decides" says, and the dew point
+  is its reason exactly when that says. The run ends when either file would go stale.
 - Readings that are stale or were found unreadable never start a fan or lengthen its run, and the
   command that follows them ends within a minute.
 - Whatever date a file has, fresh readings never run a fan past that file's freshness limit and a
@@ -82,6 +91,8 @@ removed at any time.
 ## What's only tested
 - The equilibrium moisture's value. It's the Henderson equation's for every grain, temperature and
   humidity that's accepted, and within a point of a second equation's in ordinary weather.
+- The dew point's value. It's the formula's, rounded up, for every temperature and humidity that's
+  accepted.
 - Finding and parsing the loggers' files, and handing on their readings with their dates.
 - That every bin is decided, with the farm's own settings.
 - Putting a reason together as a sentence, and showing it.

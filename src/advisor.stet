@@ -101,6 +101,6 @@ fn Advisor.has_carried_out(self, decision: Decision) -> Bool {
 
   // On the same readings, a fan that "starts" goes on to "stay on", which is no news.
   is_same_reason = latest.reason == decision.reason
-    or (latest.reason is :judged(_, _) and decision.reason is :judged(_, _))
+    or (latest.reason.is_about_the_air() and decision.reason.is_about_the_air())
   latest.readings == decision.readings and latest.command == decision.command and is_same_reason
 }

@@ -1,5 +1,5 @@
 // Decides what one bin's fan should do. Nothing here touches the system.
-import ./dew { dew_point }
+import ./dew { Dew, dew_point }
 import ./fan { Command, Switch }
 import ./farm { Bin, Farm }
 import ./margin { Conditions }
@@ -16,9 +16,15 @@ pub type Source = probes | weather
 
 pub type Reason =
   | judged(Conditions, Switch)
+  | condensing(Dew, was_running: Bool)
+  | near_dew_point(Dew)
   | stale(Source, modified: Moment)
   | future_dated(Source, modified: Moment)
   | unreadable(Source, why: Text)
+
+pub fn Reason.is_about_the_air(self) -> Bool {
+  self is :judged(_, _) | :condensing(_, _) | :near_dew_point(_)
+}
 
 // Only `decide` makes one, so a command can't be parted from the readings that it rests on.
 pub type Decision {
@@ -62,9 +68,16 @@ pub fn decide(
     conditions = Conditions.of(bin.grain, cable, air)
     margin = conditions.margin(farm.thresholds)
     was_running = previous is :on(previous_end) and now <= previous_end
+    would_condense = dew_point(air) is some(point) and cable.any(probe => probe.temperature < point)
+    is_near_dew_point = dew_point(air) is some(point)
+      and cable.any(probe => probe.temperature.units <= point.units + 10)
+    would_start = not was_running and margin > farm.thresholds.on
+    stays_on = was_running and margin >= farm.thresholds.off and not would_condense
 
-    (result.command is :on(_))
-      == if was_running { margin >= farm.thresholds.off } else { margin > farm.thresholds.on }
+    (result.command is :on(_)) == (stays_on or (would_start and not is_near_dew_point))
+      and (result.reason is :condensing(_, _)) == would_condense
+      and (result.reason is :near_dew_point(_))
+        == (would_start and is_near_dew_point and not would_condense)
   }
 
   // The harm that must never happen: the air that a fan is told to run on never wets the grain.
@@ -103,13 +116,16 @@ pub fn decide(
   }
 
   // The reason is true: it has the figures that were judged, or a fault that the file really has.
-  claim (result.reason is :judged(_, _)) == has_good_readings
+  claim result.reason.is_about_the_air() == has_good_readings
   claim match result.reason {
     :judged(conditions, switch) => readings.cable is :parsed(cable, _, _)
       and readings.air is :parsed(air, _, _)
       and conditions == Conditions.of(bin.grain, cable, air)
       and switch.runs == (result.command is :on(_))
       and (switch is :stays_on | :stops) == (previous is :on(end) and now <= end)
+    :condensing(dew, was_running) =>
+      is_dew_of(readings, dew) and was_running == (previous is :on(end) and now <= end)
+    :near_dew_point(dew) => is_dew_of(readings, dew)
     :stale(:probes, date) =>
       is_dated(readings.cable, date) and not is_fresh_at(now, readings.cable, bin.fresh_minutes)
     :stale(:weather, date) => is_dated(readings.air, date)
@@ -130,6 +146,12 @@ pub fn decide(
 spec fn does_good(equilibrium: Moisture, air_temperature: Celsius, cable: Cable) -> Bool {
   water_lost = cable.sum(probe => probe.moisture.units) - cable.size * equilibrium.units
   water_lost > 0 or (water_lost == 0 and any probe in cable { probe.temperature > air_temperature })
+}
+
+spec fn is_dew_of(readings: Readings, dew: Dew) -> Bool {
+  readings.cable is :parsed(cable, _, _)
+    and readings.air is :parsed(air, _, _)
+    and Dew.of(cable, air) == dew
 }
 
 spec fn is_fresh_at<T>(time: Moment, found: Found<T>, minutes: Int) -> Bool {
@@ -168,7 +190,13 @@ fn choose(
     (_, :unreadable(why)) => (wind_down(previous, now), :unreadable(:weather, why))
     (:parsed(cable, probed, _), :parsed(air, measured, _)) => {
       conditions = Conditions.of(bin.grain, cable, air)
-      switch = Switch.of(previous.runs_at(now), conditions.margin(farm.thresholds), farm.thresholds)
+      is_running = previous.runs_at(now)
+      switch = Switch.of(is_running, conditions.margin(farm.thresholds), farm.thresholds)
+      if Dew.of(cable, air) is some(dew) {
+        if dew.would_condense() { return (:off, :condensing(dew, is_running)) }
+        if switch is :starts and not dew.allows_start() { return (:off, :near_dew_point(dew)) }
+      }
+
       fresh_until = min(probed + probe_limit, measured + weather_limit)
       (if switch.runs { :on(fresh_until) } else { :off }, :judged(conditions, switch))
     }

@@ -1,5 +1,5 @@
 import ./readings { Probe }
-import ./units { Humidity }
+import ./units { Celsius, Humidity }
 
 const noon = Moment.from_seconds(1_799_323_200)
 const north = Bin { name: "north", grain: :corn, probes: 1, fresh_minutes: 10 }
@@ -28,6 +28,30 @@ test "the fan follows the humidity, but doesn't switch inside the dead band" {
   }
 
   expect runs == [false, true, true, false, false, true]
+}
+
+// The dew point is 7.3 C.
+fn cold_cable(coldest: Celsius, age: Duration = 0s) -> Found<Cable> {
+  probes: Cable = [
+    Probe { moisture: 16, temperature: 15 },
+    Probe { moisture: 16, temperature: coldest },
+  ]
+  :parsed(probes, noon - age, noon)
+}
+
+test "a run that has ended isn't taken up again near the dew point" {
+  expect at_noon(cold_cable(8), air_aged(0s), :on(noon)).command == :on(noon + 10m)
+  expect at_noon(cold_cable(8), air_aged(0s), :on(noon - 1us)).reason is :near_dew_point(_)
+}
+
+test "bad readings come before the dew point" {
+  expect at_noon(cold_cable(0, age: 11m), air_aged(0s), running).reason is :stale(:probes, _)
+  expect at_noon(cold_cable(0), air_aged(-2m), running).reason is :future_dated(:weather, _)
+}
+
+test "saturated air condenses only on grain that's colder than it is" {
+  expect at_noon(cold_cable(15), air_aged(0s, 100), running).reason is :judged(_, :stops)
+  expect at_noon(cold_cable(14.9), air_aged(0s, 100), running).reason is :condensing(_, true)
 }
 
 test "a fan whose command has ended counts as off" {

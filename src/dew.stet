@@ -1,6 +1,28 @@
 // Whether water from the outside air would condense on a bin's grain.
-import ./readings { Air }
-import ./units { Degrees }
+import ./readings { Air, Cable }
+import ./units { Celsius, Degrees }
+
+// The air's dew point, beside the grain that its water would condense on first.
+pub data Dew { point: Degrees, coldest_probe: Celsius }
+
+// A fan only starts if the dew point is more than this far below the grain, so that it can't cycle.
+pub const dew_band: Degrees = 1
+
+// Returns none for air with no water in it.
+pub fn Dew.of(cable: Cable, air: Air) -> Dew? {
+  claim (result is none) == (air.humidity == 0)
+  claim if result is some(dew) {
+    dew_point(air) == dew.point
+      and (any probe in cable { probe.temperature == dew.coldest_probe })
+      and (every probe in cable { probe.temperature >= dew.coldest_probe })
+  }
+
+  coldest = cable.min_by(probe => probe.temperature) else panic("a cable has a probe")
+  Dew { point: try dew_point(air), coldest_probe: coldest.temperature }
+}
+
+pub fn Dew.would_condense(self) -> Bool { @point > @coldest_probe }
+pub fn Dew.allows_start(self) -> Bool { @point < @coldest_probe - dew_band }
 
 // The constants of the Magnus formula.
 const magnus_a = 17.625

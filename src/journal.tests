@@ -10,7 +10,7 @@ fn logged(cable: Found<Cable>, field: Str) -> Text {
   north = Bin { name: "north", grain: :corn, probes: 2 }
   readings = Readings {
     cable,
-    air: :parsed(Air { temperature: 10, humidity: 60.5 }, noon - 1m, noon),
+    air: :parsed(Air { temperature: 10, humidity: 40.5 }, noon - 1m, noon),
   }
 
   line = entry(decide(Farm { bins: [north] }, north, readings, :off, noon), Thresholds {})
@@ -27,7 +27,7 @@ test "an entry has the readings, the command and the reason" {
   expect logged(cable, "time") == "2027-01-07T12:00:00.000Z" and logged(cable, "bin") == "north"
   expect logged(cable, "probes")
     == "15.50% at 15.0 C, 16.50% at -1.0 C, written 2027-01-07T12:00:00.000Z"
-  expect logged(cable, "weather") == "60.5% humidity at 10.0 C, written 2027-01-07T11:59:00.000Z"
+  expect logged(cable, "weather") == "40.5% humidity at 10.0 C, written 2027-01-07T11:59:00.000Z"
   expect logged(cable, "command") == "on until 2027-01-07T12:14:00.000Z"
   expect logged(cable, "reason").starts_with("the air would dry and cool the grain")
 }

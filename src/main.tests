@@ -23,10 +23,10 @@ const north_probes = "moisture_pct,temp_c\n15.5,15\n16.5,14\n"
 const south_probes = "moisture_pct,temp_c\n12,15\n"
 
 // Humidities that put north's margin above the dead band, inside it and below it.
-table Weather | humidity: Int {
-  dry         | 60
-  marginal    | 68
-  damp        | 70
+table Weather | humidity: Int | dew_point: Celsius {
+  dry         | 60            | 7.3
+  marginal    | 68            | 9.2
+  damp        | 70            | 9.6
 }
 
 fn weather_file(weather: Weather) -> Text { "temp_c,humidity_pct\n15,{weather.humidity}\n" }
@@ -528,10 +528,11 @@ test "a missing option is reported" with scenarios {
   })
 }
 
-// What can happen to the north bin. None for the weather is a file that doesn't parse.
+// What can happen to the north bin. None for the weather or the probes is a file that doesn't
+// parse.
 type Event =
   | weather_written(Weather?)
-  | probes_written(are_whole: Bool)
+  | probes_written(Chill?)
   | time_passes(Pause)
   | command_damaged
   | commands_lost(is_folder_replaced: Bool)
@@ -547,10 +548,21 @@ table Pause | length: Duration {
   long      | 8m
 }
 
+// The north bin's colder probe, beside dry air's dew point. It has no effect on the margin.
+table Chill  | temperature: Celsius {
+  far_above  | 14
+  just_clear | 8.4
+  just_near  | 8.3
+  level      | 7.3
+  just_below | 7.2
+}
+
+fn chilled_probes(chill: Chill) -> Text { north_probes.replace(",14\n", ",{chill.temperature}\n") }
+
 // The rules in NOTES.md for one fan, written without the program's code.
 type Model {
   weather: Weather? = :dry,
-  are_probes_whole: Bool = true,
+  chill: Chill? = :far_above,
   weather_written: Moment,
   probes_written: Moment,
   run_ends: Moment? = none,
@@ -558,9 +570,14 @@ type Model {
 
 fn Model.decide(edit self, now: Moment) {
   if @run_ends is some(end) and end < now { @run_ends = none }
-  if @weather is some(weather) and @are_probes_whole {
+  if @weather is some(weather) and @chill is some(chill) {
     fresh_until = min(@weather_written, @probes_written) + 15m
-    is_wanted = weather is :dry or (weather is :marginal and @run_ends is not none)
+    is_wanted = if @run_ends is none {
+      weather is :dry and chill.temperature - weather.dew_point > 1
+    } else {
+      weather is not :damp and weather.dew_point <= chill.temperature
+    }
+
     @run_ends = if is_wanted and now <= fresh_until { fresh_until } else { none }
   } else {
     @run_ends = @run_ends.map(end => min(end, now + 1m))
@@ -592,12 +609,9 @@ test "whatever happens, a fan runs when a plain model says, on logged readings" 
           write_file("readings/weather.csv", weather.map(weather_file) else "temp_c,hum")
           (model.weather, model.weather_written) = (weather, date_of("weather"))
         }
-        :probes_written(are_whole) => {
-          write_file(
-            "readings/north.csv",
-            if are_whole { north_probes } else { north_probes[..30] },
-          )
-          (model.are_probes_whole, model.probes_written) = (are_whole, date_of("north"))
+        :probes_written(chill) => {
+          write_file("readings/north.csv", chill.map(chilled_probes) else north_probes[..30])
+          (model.chill, model.probes_written) = (chill, date_of("north"))
         }
         :time_passes(pause) => wait(pause.length)
         :command_damaged => {
@@ -629,8 +643,11 @@ test "whatever happens, a fan runs when a plain model says, on logged readings" 
 
       entry = log_lines().last_where(line => line.contains(`"bin":"north"`)) else panic("no entry")
       expect entry.contains("\"command\":\"{command("north").trim()}\"")
-      expect entry.contains("16.50% at 14.0 C, written {model.probes_written}")
-        == model.are_probes_whole
+      expect entry.contains(match model.chill {
+        some(chill) => "16.50% at {chill.temperature} C, written {model.probes_written}"
+        none => `"probes":"unreadable`
+      })
+
       if model.weather is some(weather) {
         expect entry.contains(
           "{weather.humidity}.0% humidity at 15.0 C, written {model.weather_written}"

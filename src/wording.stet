@@ -1,6 +1,7 @@
 // Puts a decision into words for the farmer.
 import time
 import ./decision { Decision, Source }
+import ./dew { Dew, dew_band }
 import ./fan { Switch }
 import ./margin { Conditions, Thresholds }
 
@@ -14,6 +15,14 @@ pub fn reason(decision: Decision, thresholds: Thresholds) -> Text {
     :judged(conditions, switch) => {
       comparison = compared(switch, conditions, thresholds)
       "the air would {effect(conditions)}, and {comparison} ({figures(conditions)})"
+    }
+    :condensing(dew, was_running) => {
+      outcome = if was_running { "stops" } else { "stays off" }
+      "water would condense on the grain, so the fan {outcome} ({dew_figures(dew)})"
+    }
+    :near_dew_point(dew) => {
+      problem = "the dew point is within {dew_band} C of the grain"
+      "{problem}, so the fan stays off ({dew_figures(dew)})"
     }
     :stale(source, modified) =>
       "the {file(source)} is stale (last written {to_the_second(modified)})"
@@ -60,6 +69,10 @@ fn compared(switch: Switch, conditions: Conditions, thresholds: Thresholds) -> T
 fn figures(conditions: Conditions) -> Text {
   grain = "grain {conditions.grain_moisture}% at {conditions.grain_temperature} C"
   "{grain}, equilibrium {conditions.air_equilibrium}% at {conditions.air_temperature} C"
+}
+
+fn dew_figures(dew: Dew) -> Text {
+  "dew point {dew.point} C, coldest probe {dew.coldest_probe} C"
 }
 
 table file(source: Source) -> Str {
