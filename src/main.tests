@@ -849,3 +849,31 @@ test "condensation is the reason even where the margin would keep the fan off" w
         + "(dew point 8.5 C, coldest probe -5.0 C)"
   })
 }
+
+// Gives north's probe file or the weather's a freshness limit of a minute.
+fn limit_to_a_minute(name: Str) {
+  (probes, weather) = if name == "weather" { (15, 1) } else { (1, 15) }
+  write_file(
+    "farm.json",
+    """
+      \{"weather_fresh_minutes": {weather},
+       "bins": [\{"name": "north", "grain": "corn", "probes": 2, "fresh_minutes": {probes}}]}
+      """,
+  )
+}
+
+test "a file that was dated in the future is still refused after a restart" with scenarios {
+  (name, contents) = each(("north", probes_at(20, 20)), ("weather", air_at(25, 60)))
+  in_spring(() => {
+    limit_to_a_minute(name)
+    date_ahead(name, 3m)
+    first = start_advisor()
+    expect last_shown(first).contains("is dated in the future")
+    wait(150s)
+    kill_advisor(first)
+    second = start_advisor()
+    expect command("north") == "off\n" and last_shown(second).contains("dated in the future")
+    refresh(name, contents)
+    expect is_on("north")
+  })
+}
