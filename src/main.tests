@@ -658,7 +658,13 @@ test "whatever happens, a fan runs when a plain model says, on logged readings" 
 }
 
 // What a logger with a wrong clock can do. Its file may also be out of reach for a while.
-type ClockEvent = written(Lead) | hidden(Pause) | time_passes(Pause)
+type ClockEvent =
+  | written(Lead)
+  | written_while_stopped(Lead, Pause)
+  | hidden(Pause)
+  | time_passes(Pause)
+  | restarted(Pause)
+
 type ClockEvents = List<ClockEvent> where it.size <= 8
 
 table Lead    | length: Duration {
@@ -680,11 +686,11 @@ test "whatever a logger's clock says, no fan runs on its old readings" (
   sim.set_max_delay(0ms)
   (suspect, other) = if is_weather { ("weather", "north") } else { ("north", "weather") }
   on_the_farm(() => {
-    var written = Clock.now(), lead = 0s
-    _ = start_advisor()
+    var written = Clock.now(), lead = 0s, process = start_advisor()
     for event in events {
+      if event is :written_while_stopped(_, _) | :restarted(_) { kill_advisor(process) }
       match event {
-        :written(ahead) => {
+        :written(ahead) | :written_while_stopped(ahead, _) => {
           write_file("readings/{suspect}.csv", good_file(suspect))
           date_ahead(suspect, ahead.length)
           (written, lead) = (Clock.now(), ahead.length)
@@ -695,12 +701,64 @@ test "whatever a logger's clock says, no fan runs on its old readings" (
           change_disk(() => io.rename("hidden", "readings/{suspect}.csv"))
         }
         :time_passes(pause) => wait(pause.length)
+        :restarted(_) => {}
+      }
+
+      if event is :written_while_stopped(_, pause) | :restarted(pause) {
+        wait(pause.length)
+        process = start_advisor()
       }
 
       refresh(other, good_file(other))
       if run_end() is some(end) { expect end <= written + 16m }
       if lead < 1m and Clock.now() < written + 14m { expect is_on("north") }
     }
+  })
+}
+
+// What can happen to a refused file, or around it, short of its being written again.
+type Upset = power_cut | mode_changed | moved_and_back | logs_cleared | commands_lost | time_passes
+type Upsets = List<Upset> where it.size <= 5
+
+test "whatever happens before a restart, a refused file starts no fan until it's written again" (
+  is_weather: Bool,
+  is_own_clock_put_back: Bool,
+  upsets: Upsets,
+) with scenarios {
+  sim.set_max_delay(0ms)
+  (suspect, other) = if is_weather { ("weather", "north") } else { ("north", "weather") }
+  file: Path = "readings/{suspect}.csv"
+  on_the_farm(() => {
+    if is_own_clock_put_back { move_clock(-2m) } else { date_ahead(suspect, 2m) }
+    date_ahead(other, 0s)
+    change_disk(() => io.sync_tree("readings"))
+    var process = start_advisor()
+    wait(70s)
+    for upset in upsets {
+      match upset {
+        :power_cut => power_loss()
+        :mode_changed => change_disk(() => file_details.chmod(file, 0o640))
+        :moved_and_back => change_disk(() => {
+          io.rename(file, "hidden")
+          io.rename("hidden", file)
+        })
+        :logs_cleared => change_disk(() => io.remove_tree("log"))
+        :commands_lost => {
+          change_disk(() => io.remove_tree("commands"))
+          wait(31s)
+        }
+        :time_passes => wait(1m)
+      }
+
+      if upset is :power_cut { _ = process.wait_for_exit(1s) } else { kill_advisor(process) }
+      process = start_advisor()
+      expect command("north") == "off\n" and last_shown(process).contains("dated in the future")
+    }
+
+    write_file("readings/{suspect}.csv", good_file(suspect))
+    date_ahead(suspect, 0s)
+    wait(1s)
+    expect is_on("north")
   })
 }
 
@@ -750,10 +808,10 @@ fn air_at(temperature: Celsius, humidity: Humidity) -> Text {
   "temp_c,humidity_pct\n{temperature},{humidity}\n"
 }
 
-// The latest line that was shown, without its time and its bin.
+// The latest line that was shown for north, without its time and its name.
 fn last_shown(process: HostProcess) -> Text {
-  line = process.stdout().lines().last() else panic("a decision has been shown")
-  line.cut_text(" north ").1 else panic("it's about north")
+  shown = process.stdout()
+  shown.lines().filter_map(line => line.cut_text(" north ").1).last() else panic("it was decided")
 }
 
 fn kill_advisor(process: HostProcess) {
