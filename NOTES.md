@@ -34,6 +34,7 @@
 4. A probe or weather file that's stale, missing or doesn't parse never turns a fan on.
 5. A fan command is written only after the readings that it rests on have been logged.
 6. No command keeps a fan running after the readings that it rests on have gone stale.
+7. A restart never turns a refused file into one that starts a fan. README.md gives the limits.
 
 ## Other rules
 - A file doesn't parse if any reading is outside its range: 1 to 50% moisture, -45 to 80 C, or 0 to
@@ -42,7 +43,10 @@
 - A logger's file may be a link, but one that leads out of the readings folder can't be read.
 - Moisture is rounded to 0.01, and temperature and humidity to 0.1.
 - A file that's dated more than a minute in the future counts as stale. It stays so until its date
-  changes, even once the clock has caught up. A restart forgets that.
+  changes, even once the clock has caught up, and across a restart.
+- If a refusal can't be saved, the fan is still told to stop. The error goes to standard error, and
+  it's tried again at each reading. If a saved one can't be read at the start, its file counts as
+  unreadable. A damaged one counts as missing.
 - A command file that's missing or damaged counts as "off", and is written again. The
   commands folder and the log's are made again if they go missing.
 - The files are read when a logger closes one or renames one into place, and at least every 30 s. If

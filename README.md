@@ -49,6 +49,21 @@ The grains are barley, corn, durum_wheat, hard_wheat, rough_rice, soft_wheat, so
 row for each of that bin's probes, and weather.csv has one row. Each has to end in a line break.
 Moisture is wet basis. A file's age is the time since it was last modified.
 
+**A file that's dated over a minute ahead** is refused, and stays so until its date changes. To keep
+that across a restart, the advisor saves a hidden file in the commands folder, such as
+.north.csv.refused. At the start it also refuses a file that's dated over a minute after the disk
+last changed it (its ctime), which covers one that was written while the advisor was stopped. So if a
+file server's clock is that far behind the loggers' dates, a restart stops the fans until the next
+refresh.
+
+The advisor can't know that a date was ever ahead in these cases, and then goes by the date, so a
+fan can run on readings that are older than their limit by as much as the date was ahead:
+- It first reads the file when the clock is already within a minute of that date, or past it, and
+  either it was already running, or the ctime is no help. That's so if the file has since been
+  copied, renamed or given a new mode, or if the disk's own clock was ahead too.
+- It had refused the file, but the ctime is no help and the saved refusal is gone: it couldn't be
+  written, or was removed or damaged while the advisor was stopped.
+
 **A command** is one line in NAME.fan: `off`, or such as `on until 2027-01-07T12:15:00.000Z`. That
 time is when its readings go stale, and fresh ones put it off. **The controller has to stop the fan
 at that time,** or if the file is missing or has anything else in it. It should leave the files in
@@ -99,6 +114,7 @@ removed at any time.
 - That a log entry has the readings in it, and outlasts a kill, a power cut or a failing disk.
 - That a command which comes too late to renew a run doesn't start the fan again. The proofs judge a
   command at the moment that it's decided.
+- That a file which was dated in the future is still refused after a restart or a power cut.
 - That the lock keeps a second advisor out, even after the commands folder has been replaced.
 - That the fans are still controlled when nobody reads the output.
 - Watching the folder, including after it has gone missing or been replaced, and with a dozen real

@@ -11,6 +11,7 @@ import ./folder_lock { FolderLock }
 import ./journal { Journal }
 import ./logger_files { LoggerFiles }
 import ./refreshes { Refreshes }
+import ./sightings { Sightings }
 import ./wording
 
 pub data Folders { readings: Path, commands: Path, log: Path }
@@ -29,7 +30,7 @@ fn Advisor.new(take farm: Farm, take folders: Folders) -> Advisor {
   Advisor {
     farm,
     folders,
-    logger_files: LoggerFiles(folders.readings),
+    logger_files: LoggerFiles(folders.readings, Sightings(folders.commands)),
     journal: Journal(folders.log),
     commands_lock: FolderLock(folders.commands),
   }

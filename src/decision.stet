@@ -6,8 +6,8 @@ import ./margin { Conditions }
 import ./readings { Air, Cable }
 import ./units { Celsius, Moisture }
 
-// What was found in a logger's file. `seen` is the earliest time that the clock has shown while the
-// file had this date.
+// What was found in a logger's file. `seen` is the earliest time at which it's known to have had
+// this date.
 pub type Found<T> = parsed(value: T, modified: Moment, seen: Moment) | unreadable(why: Text)
 
 pub data Readings { cable: Found<Cable>, air: Found<Air> }
@@ -41,6 +41,8 @@ const rewrite_grace = 1m
 // How far ahead of this machine's clock a logger's may be. A file that's dated any later would
 // look fresh long after its logger had died, so it's refused even once the clock has caught up.
 const clock_tolerance = 1m
+
+pub fn is_dated_ahead(modified: Moment, seen: Moment) -> Bool { modified - seen > clock_tolerance }
 
 // `previous` is the command that the fan controller has now.
 pub fn decide(
@@ -206,7 +208,7 @@ fn choose(
 fn date_problem<T>(source: Source, found: Found<T>, limit: Duration, now: Moment) -> Reason? {
   :parsed(_, modified, seen) = found else return none
   if now - modified > limit { return :stale(source, modified) }
-  if modified - min(seen, now) > clock_tolerance { return :future_dated(source, modified) }
+  if is_dated_ahead(modified, min(seen, now)) { return :future_dated(source, modified) }
   none
 }
 

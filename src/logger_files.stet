@@ -1,19 +1,19 @@
 // Reads the folder that the loggers write to.
 import file_details
 import io
+import logging
 import ./decision { Found }
 import ./farm { Bin, weather_file }
 import ./readings { Air, Cable, Malformed, parse_air, parse_cable }
+import ./sightings { Dates, Sightings }
 
 // This is far more than any cable writes. It keeps one runaway logger from stopping every bin.
 const max_file_bytes = 1 << 20
 
-// `sightings` has each file's latest date, by the file's name.
-pub type LoggerFiles { folder: Path, sightings: Map<Text, Sighting> }
-type Sighting { modified: Moment, earliest: Moment }
+pub type LoggerFiles { folder: Path, sightings: Sightings }
 
-pub fn LoggerFiles.new(take folder: Path) -> LoggerFiles {
-  LoggerFiles { folder, sightings: Map() }
+pub fn LoggerFiles.new(take folder: Path, take sightings: Sightings) -> LoggerFiles {
+  LoggerFiles { folder, sightings }
 }
 
 pub fn LoggerFiles.read_cable(edit self, bin: Bin) -> Found<Cable> {
@@ -27,39 +27,34 @@ fn LoggerFiles.read<T: Owned>(
   name: Str,
   parse: fn([u8]) -> T fails Malformed,
 ) -> Found<T> {
-  {
-    (contents, modified) = read_with_date("{@folder}/{name}")
-    Found<T>.parsed(parse(contents), modified, @note_date(name, modified, Clock.now()))
+  found = {
+    (contents, dates) = read_with_date("{@folder}/{name}")
+    Found<T>.parsed(parse(contents), dates.modified, @sightings.note(name, dates, Clock.now()))
   } catch e {
     match e {
       Malformed(malformed) => :unreadable(malformed.why)
       io.Error(error) => :unreadable(error.unquoted())
     }
   }
-}
 
-// Returns the earliest time at which the file has been seen with this date.
-fn LoggerFiles.note_date(edit self, name: Str, modified: Moment, now: Moment) -> Moment {
-  earliest = if @sightings.get(name) is some(last) and last.modified == modified {
-    min(last.earliest, now)
-  } else {
-    now
+  // The file is refused either way, so a failure mustn't hold up the fan's "off".
+  @sightings.save_if_refused(name) catch e {
+    logging.error("a refused file's date wasn't saved", [("file", "{name}"), ("cause", "{e}")])
   }
 
-  @sightings[name] = Sighting { modified, earliest }
-  earliest
+  found
 }
 
 // Old contents must never get the date of newer ones. So the date is read first, and from the open
 // file, since its name may be given to another at any moment.
-fn read_with_date(path: Path) -> (List<u8>, Moment) {
+fn read_with_date(path: Path) -> (List<u8>, Dates) {
   claim before io.File.read_all(file, _) {
     any io.File.stat(dated) returned _ { dated == file }
   }
 
   claim after io.File.read_all(_, _) returned _ { io.File.stat never called }
   claim if succeeds {
-    any io.File.stat(_) returned stat { result.1 == stat.modified.moment() }
+    any io.File.stat(_) returned stat { result.1.modified == stat.modified.moment() }
   }
 
   claim if succeeds {
@@ -68,5 +63,6 @@ fn read_with_date(path: Path) -> (List<u8>, Moment) {
 
   file = file_details.open_regular_file(path)  // A pipe would hold up the read.
   modified = file.stat().modified.moment()
-  (file.read_all(max_file_bytes), modified)
+  changed = file_details.metadata_of(file).changed.moment()
+  (file.read_all(max_file_bytes), Dates { modified, changed })
 }

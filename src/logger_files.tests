@@ -3,11 +3,14 @@ import system { At, FakeDisk, FileAccess, FileTime, OpenFile, OpenMode }
 with Fs, Disk, FileInfo, FileControl = FakeDisk.new()
 
 fn read_air(folder: Path) -> Found<Air> {
-  var files = LoggerFiles(folder)
+  var files = LoggerFiles(folder, Sightings("commands"))
   files.read_air()
 }
 
 fn at_hour(hour: Int) -> Moment { Moment.epoch() + hour * 1h }
+
+// The fake disk's clock stands still, so every file was changed at this time.
+fn disk_time() -> Moment { FileTime.from_nanos(Fs.time).moment() }
 
 // The air's temperature is the hour that it was measured at, so a reading shows its own age.
 fn write_weather(name: Str, hour: Int) {
@@ -71,7 +74,7 @@ fn is_dated_no_later_than_measured(found: Found<Air>) -> Bool {
 
 test "readings have their file's date" {
   write_weather("weather.csv", 10)
-  expect read_air(".") == :parsed(Air { temperature: 10, humidity: 60 }, at_hour(10), Clock.now())
+  expect read_air(".") == :parsed(Air { temperature: 10, humidity: 60 }, at_hour(10), disk_time())
 }
 
 test "old readings don't pass as fresh if their file is rewritten as it's read" {
@@ -90,7 +93,7 @@ test "old readings don't pass as fresh if their file is replaced as it's read" {
 test "a link is dated by the file that it leads to" {
   write_weather("station.csv", 10)
   file_details.make_symlink("station.csv", "weather.csv")
-  expect read_air(".") == :parsed(Air { temperature: 10, humidity: 60 }, at_hour(10), Clock.now())
+  expect read_air(".") == :parsed(Air { temperature: 10, humidity: 60 }, at_hour(10), disk_time())
 }
 
 test "what's missing, forbidden or no file is unreadable" {

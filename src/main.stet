@@ -11,6 +11,7 @@ import ./farm { Farm }
 import ./folder_lock { FolderLock, InUse }
 import ./journal { Journal }
 import ./logger_files { LoggerFiles }
+import ./sightings { Sightings }
 
 // A command is written only once its decision, which holds the readings, has been logged.
 claim before commands.write(_, commanded) {
@@ -47,6 +48,7 @@ claim never uses files except [
   files.read,
   Journal.record,
   commands.write,
+  Sightings.save_if_refused,
   io.make_folders,
   FolderLock.hold,
 ]

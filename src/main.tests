@@ -935,3 +935,22 @@ test "a file that was dated in the future is still refused after a restart" with
     expect is_on("north")
   })
 }
+
+test "a refusal that can't be saved holds up no command, and is saved once it can be"
+    with scenarios {
+  in_spring(() => {
+    first = start_advisor()
+    change_disk(() => io.make_folders("commands/.north.csv.refused"))
+    write_file("readings/north.csv", probes_at(20, 20))
+    date_ahead("north", 3m)
+    wait(1s)
+    expect command("north") == "off\n"
+    expect first.stderr().contains("a refused file's date wasn't saved")
+
+    change_disk(() => io.remove("commands/.north.csv.refused"))
+    wait(150s)
+    kill_advisor(first)
+    change_disk(() => file_details.chmod("readings/north.csv", 0o640))
+    expect last_shown(start_advisor()).starts_with("OFF: the probe file is dated in the future")
+  })
+}

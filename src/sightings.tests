@@ -1,0 +1,53 @@
+import system { FakeDisk }
+
+fn disk_with_folder() -> FakeDisk {
+  var disk = FakeDisk.new()
+  disk.folders["commands"] = true
+  disk
+}
+
+with Fs, Disk, FileInfo, FileControl = disk_with_folder()
+
+const noon = Moment.from_seconds(1_799_323_200)
+const saved_file = "commands/.north.csv.refused"
+
+// Returns when an advisor that has just started takes north.csv to have been first seen.
+fn seen_after_restart(modified: Moment, now: Moment) -> Moment {
+  var sightings = Sightings("commands")
+  seen = sightings.note("north.csv", Dates { modified, changed: now }, now)
+  sightings.save_if_refused("north.csv")
+  seen
+}
+
+test "a refusal is saved once, and holds for just that date" {
+  date = noon + 3m + 1us
+  expect seen_after_restart(date, noon) == noon
+  expect seen_after_restart(date, noon + 4m) == noon
+  expect seen_after_restart(date + 1us, noon + 4m) == noon + 4m
+  expect Disk.draft.calls.size == 1
+}
+
+test "the time that a file last changed counts only at its first reading" {
+  var sightings = Sightings("commands")
+  expect sightings.note("north.csv", Dates { modified: noon, changed: noon - 5m }, noon)
+    == noon - 5m
+  later = Dates { modified: noon + 1m, changed: noon - 4m }
+  expect sightings.note("north.csv", later, noon + 1m) == noon + 1m
+}
+
+test "nothing is saved for a file that isn't refused" {
+  _ = seen_after_restart(noon + 1m, noon)
+  expect io.list_names("commands").is_empty()
+}
+
+test "a damaged refusal counts as missing, and is saved again" {
+  Fs.files[saved_file] = each("", "\{", "x".repeat(2_000_000)).bytes
+  expect seen_after_restart(noon + 3m, noon) == noon
+  expect seen_after_restart(noon + 3m, noon + 4m) == noon
+}
+
+test "a refusal that can't be read isn't taken for a missing one" {
+  _ = seen_after_restart(noon + 3m, noon)
+  Fs.denied = [saved_file]
+  expect seen_after_restart(noon + 3m, noon + 4m) fails io.Error { reason: :denied, .. }
+}
