@@ -42,8 +42,8 @@
   UTF-8 or has two columns of the same name, even ones that aren't used.
 - A logger's file may be a link, but one that leads out of the readings folder can't be read.
 - Moisture is rounded to 0.01, and temperature and humidity to 0.1.
-- A file that's dated more than a minute in the future counts as stale. It stays so until its date
-  changes, even once the clock has caught up, and across a restart.
+- A file that's dated more than a minute in the future counts as stale. It stays so until its date or
+  its contents change, even once the clock has caught up, and across a restart.
 - If a refusal can't be saved, the fan is still told to stop. The error goes to standard error, and
   it's tried again at each reading. If a saved one can't be read at the start, its file counts as
   unreadable. A damaged one counts as missing.

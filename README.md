@@ -49,12 +49,14 @@ The grains are barley, corn, durum_wheat, hard_wheat, rough_rice, soft_wheat, so
 row for each of that bin's probes, and weather.csv has one row. Each has to end in a line break.
 Moisture is wet basis. A file's age is the time since it was last modified.
 
-**A file that's dated over a minute ahead** is refused, and stays so until its date changes. To keep
-that across a restart, the advisor saves a hidden file in the commands folder, such as
-.north.csv.refused. At the start it also refuses a file that's dated over a minute after the disk
-last changed it (its ctime), which covers one that was written while the advisor was stopped. So if a
-file server's clock is that far behind the loggers' dates, a restart stops the fans until the next
-refresh.
+**A file that's dated over a minute ahead** is refused until it's written again or its date changes.
+The same bytes under the same date, as in a second copy of a dead logger's file, don't count as
+written again. To keep a refusal across a restart, the advisor saves a hidden file in the commands
+folder, such as .north.csv.refused.
+
+At the start it also refuses a file that's dated over a minute after the disk last changed it (its
+ctime), which covers one that was written while the advisor was stopped. So if a file server's clock
+is that far behind the loggers' dates, a restart stops the fans until the next refresh.
 
 The advisor can't know that a date was ever ahead in these cases, and then goes by the date, so a
 fan can run on readings that are older than their limit by as much as the date was ahead:
@@ -90,7 +92,8 @@ removed at any time.
 - Readings that are stale or were found unreadable never start a fan or lengthen its run, and the
   command that follows them ends within a minute.
 - Whatever date a file has, fresh readings never run a fan past that file's freshness limit and a
-  minute, counted from when it was first seen with that date. Remembering that time is only tested.
+  minute, counted from when it was first seen with that date and those contents. Remembering that
+  time is only tested.
 - Its reason has the figures that were judged, or a fault that was really found in that file. The
   choice of "wet", "dry", "cool", both of the last two or neither is right for any figures.
 

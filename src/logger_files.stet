@@ -29,7 +29,8 @@ fn LoggerFiles.read<T: Owned>(
 ) -> Found<T> {
   found = {
     (contents, dates) = read_with_date("{@folder}/{name}")
-    Found<T>.parsed(parse(contents), dates.modified, @sightings.note(name, dates, Clock.now()))
+    value = parse(contents)
+    Found<T>.parsed(value, dates.modified, @sightings.note(name, dates, contents, Clock.now()))
   } catch e {
     match e {
       Malformed(malformed) => :unreadable(malformed.why)

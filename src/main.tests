@@ -954,3 +954,18 @@ test "a refusal that can't be saved holds up no command, and is saved once it ca
     expect last_shown(start_advisor()).starts_with("OFF: the probe file is dated in the future")
   })
 }
+
+test "a refused file that gets new readings under the same date is judged afresh" with scenarios {
+  (is_restarted, are_new) = (each(true, false), each(true, false))
+  in_spring(() => {
+    date_ahead("north", 3m)
+    date = date_of("north")
+    process = start_advisor()
+    wait(3m)
+    if is_restarted { kill_advisor(process) }
+    write_file("readings/north.csv", probes_at(20, if are_new { 21 } else { 20 }))
+    date_ahead("north", date - Clock.now())
+    if is_restarted { _ = start_advisor() } else { wait(1s) }
+    expect date_of("north") == date and is_on("north") == are_new
+  })
+}

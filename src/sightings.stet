@@ -4,6 +4,7 @@
 // the commands folder, since that's this advisor's alone, and nobody clears it out.
 import io
 import json { Json }
+import xxh
 import ./decision { is_dated_ahead }
 
 // `latest` has each file's latest date, by the file's name.
@@ -13,7 +14,8 @@ pub type Sightings { folder: Path, latest: Map<Text, Sighting> }
 // file is written, dated, renamed or given a new mode, so it can't stand in for a saved sighting.
 pub data Dates { modified: Moment, changed: Moment }
 
-data Sighting { modified: Moment, earliest: Moment }
+// The checksum shows that a file has been written again, if it was given the same date.
+data Sighting { modified: Moment, checksum: u32, earliest: Moment }
 Sighting is Json { is_saved = true }
 
 // This is far more than a saved sighting takes.
@@ -21,19 +23,22 @@ const max_saved_bytes = 1024
 
 pub fn Sightings.new(take folder: Path) -> Sightings { Sightings { folder, latest: Map() } }
 
-// Returns the earliest time at which the file is known to have had this date.
-pub fn Sightings.note(edit self, name: Str, dates: Dates, now: Moment) -> Moment {
+// Returns the earliest time at which the file is known to have had this date and these contents.
+pub fn Sightings.note(edit self, name: Str, dates: Dates, contents: [u8], now: Moment) -> Moment {
   // The file may have been written while no advisor was running. The disk's word for when is only
   // taken at the start, since a file server whose clock is slow would have every file refused.
   since = if @latest.has(name) { now } else { min(dates.changed, now) }
+  checksum = xxh.xxh32(contents)
   last = @latest.get(name) else @saved(name)
-  earliest = if last is some(known) and known.modified == dates.modified {
+  earliest = if last is some(known)
+      and known.modified == dates.modified
+      and known.checksum == checksum {
     min(known.earliest, since)
   } else {
     since
   }
 
-  @latest[name] = Sighting { modified: dates.modified, earliest }
+  @latest[name] = Sighting { modified: dates.modified, checksum, earliest }
   earliest
 }
 

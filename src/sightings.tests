@@ -14,7 +14,7 @@ const saved_file = "commands/.north.csv.refused"
 // Returns when an advisor that has just started takes north.csv to have been first seen.
 fn seen_after_restart(modified: Moment, now: Moment) -> Moment {
   var sightings = Sightings("commands")
-  seen = sightings.note("north.csv", Dates { modified, changed: now }, now)
+  seen = sightings.note("north.csv", Dates { modified, changed: now }, "15,20", now)
   sightings.save_if_refused("north.csv")
   seen
 }
@@ -29,10 +29,10 @@ test "a refusal is saved once, and holds for just that date" {
 
 test "the time that a file last changed counts only at its first reading" {
   var sightings = Sightings("commands")
-  expect sightings.note("north.csv", Dates { modified: noon, changed: noon - 5m }, noon)
+  expect sightings.note("north.csv", Dates { modified: noon, changed: noon - 5m }, "15,20", noon)
     == noon - 5m
   later = Dates { modified: noon + 1m, changed: noon - 4m }
-  expect sightings.note("north.csv", later, noon + 1m) == noon + 1m
+  expect sightings.note("north.csv", later, "15,20", noon + 1m) == noon + 1m
 }
 
 test "nothing is saved for a file that isn't refused" {
