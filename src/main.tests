@@ -7,6 +7,7 @@ import server/scenarios {
   HostProcess, consistently, main_host, move_clock, power_loss, read_file, remove_file, run_command,
   set_disk_fault, start_command, wait, write_file,
 }
+import ./fan { Command }
 import ./units { Celsius, Humidity, Moisture }
 
 const arguments = "--farm farm.json --readings readings --commands commands --log log"
@@ -967,5 +968,19 @@ test "a refused file that gets new readings under the same date is judged afresh
     date_ahead("north", date - Clock.now())
     if is_restarted { _ = start_advisor() } else { wait(1s) }
     expect date_of("north") == date and is_on("north") == are_new
+  })
+}
+
+test "a command file that's over 1 MB counts as off, and is written again" with scenarios {
+  size = each(1 << 20, (1 << 20) + 1, 2 << 20)
+  in_spring(() => {
+    refresh("north", probes_at(20, 20, moisture: 13.7))
+    write_file("commands/north.fan", "{Command.on(Clock.now() + 5m)}".pad_end(size))
+    shown = last_shown(start_advisor())
+    if size > 1 << 20 {
+      expect command("north") == "off\n" and shown.contains("the margin of 1.21 isn't above 1.50")
+    } else {
+      expect is_on("north") and shown.contains("the margin of 1.21 isn't below 1.00")
+    }
   })
 }
