@@ -37,6 +37,10 @@ fn Advisor.new(take farm: Farm, take folders: Folders) -> Advisor {
 }
 
 pub fn run(take farm: Farm, take folders: Folders) {
+  // No file that it reads whole can take more than 1 MB of memory.
+  claim before io.read(_, max_bytes) { max_bytes <= 1 << 20 }
+  claim before io.File.read_all(_, max_bytes) { max_bytes <= 1 << 20 }
+
   // The fans come first: output that nobody reads is dropped, and doesn't stop the program.
   _serving = serving.begin()
 
