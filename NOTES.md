@@ -47,8 +47,9 @@
 - If a refusal can't be saved, the fan is still told to stop. The error goes to standard error, and
   it's tried again at each reading. If a saved one can't be read at the start, its file counts as
   unreadable. A damaged one counts as missing.
-- A command file that's missing or damaged counts as "off", and is written again. The
-  commands folder and the log's are made again if they go missing.
+- A command file that's missing, damaged or over 1 MB (1,048,576 bytes) counts as "off", and is
+  written again. No more than that is read of it. The commands folder and the log's are made again if
+  they go missing.
 - The files are read when a logger closes one or renames one into place, and at least every 30 s. If
   the folder's path comes to lead elsewhere, the new one is watched after the next quiet 30 s.
 - A decision is logged and shown only if the bin's readings, command or kind of reason has changed,

@@ -64,7 +64,7 @@ fan can run on readings that are older than their limit by as much as the date w
   either it was already running, or the ctime is no help. That's so if the file has since been
   copied, renamed or given a new mode, or if the disk's own clock was ahead too.
 - It had refused the file, but the ctime is no help and the saved refusal is gone: it couldn't be
-  written, or was removed or damaged while the advisor was stopped.
+  written, or was removed or damaged and hadn't been saved again by the restart.
 
 **A command** is one line in NAME.fan: `off`, or such as `on until 2027-01-07T12:15:00.000Z`. That
 time is when its readings go stale, and fresh ones put it off. **The controller has to stop the fan
@@ -101,6 +101,7 @@ removed at any time.
 - A logger's file is dated once it's open, and before its contents are read.
 - A fan counts as running only if its command file says "on until" and a valid time. A command's
   text reads back as the same command, if it ends by the year 9999.
+- Each read of a command, a logger's file or a saved refusal is given a limit of 1 MB or less.
 - A decision goes by the latest reading of the clock, the weather, and that bin's probes and
   command. Its command is then written, unless the file already says that or an error stops it.
 - A command is written only after the decision that it comes from has been added to the log, and
@@ -118,6 +119,7 @@ removed at any time.
 - That a command which comes too late to renew a run doesn't start the fan again. The proofs judge a
   command at the moment that it's decided.
 - That a file which was dated in the future is still refused after a restart or a power cut.
+- That a command file over 1 MB counts as off, and is written again.
 - That the lock keeps a second advisor out, even after the commands folder has been replaced.
 - That the fans are still controlled when nobody reads the output.
 - Watching the folder, including after it has gone missing or been replaced, and with a dozen real

@@ -7,6 +7,9 @@ import ./decision { Decision }
 import ./fan { Command, says_on_until }
 import ./farm { Bin }
 
+// A larger file is damaged, whatever it begins with.
+const max_file_bytes = 1 << 20
+
 // Returns none if the bin's file is missing or isn't a command, which a controller takes as off.
 pub fn current(folder: Path, bin: Bin) -> Command? {
   // A fan only counts as running if its own file says so.
@@ -27,10 +30,17 @@ pub fn current(folder: Path, bin: Bin) -> Command? {
 
   // A file that can't be read says nothing about the fan, so it isn't taken for a missing one.
   claim if succeeds {
-    io.read returned _ or io.read failed io.Error { reason: :missing, .. }
+    io.read returned _ or io.read failed io.Error { reason: :missing | :too_large, .. }
   }
 
-  contents = io.read(file(folder, bin)) catch io.Error { reason: :missing, .. } { return none }
+  // Only a file that's over 1 MB is too large.
+  claim before io.read(_, max_bytes) { max_bytes == 1 << 20 }
+
+  contents = io.read(file(folder, bin), max_file_bytes) catch e {
+    if e.reason is :missing | :too_large { return none }
+    fail e
+  }
+
   Command.parse((try contents.utf8()).trim())
 }
 

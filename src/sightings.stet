@@ -56,11 +56,9 @@ pub fn Sightings.save_if_refused(self, name: Str) {
 // Returns none if the file is missing or damaged. One that can't be read may hold a refusal, so
 // that fails.
 fn Sightings.saved(self, name: Str) -> Sighting? {
-  contents = io.read(@file(name), max_saved_bytes) catch io.Error {
-    reason: :missing | :too_large,
-    ..,
-  } {
-    return none
+  contents = io.read(@file(name), max_saved_bytes) catch e {
+    if e.reason is :missing | :too_large { return none }
+    fail e
   }
 
   json.try_decode<Sighting>(try contents.utf8())

@@ -20,6 +20,10 @@ echo '{"bins": [{"name": "north", "grain": "corn", "probes": 1}]}' > farm.json
 printf 'moisture_pct,temp_c\n16,15\n' > readings/north.csv
 weather 60 > readings/weather.csv
 
+# A huge command file is damaged, and is replaced. This one takes no room on the disk.
+mkdir commands
+truncate -s 1G commands/north.fan
+
 timeout 100 "$PROGRAM" --farm farm.json --readings readings --commands commands --log log > shown &
 advisor=$!
 trap 'kill $advisor' EXIT
