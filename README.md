@@ -3,6 +3,10 @@ Watches the files that a farm's probe loggers and weather station write, and dec
 whether its fans should run. It logs each decision, writes a command for the fan controller, and
 shows the reason.
 
+**Check the grains' constants before real fans depend on them.** They're from ASAE D245, but were
+written from memory, and checked only against a second equation, also from memory. They're
+extrapolated below freezing, and no fan is kept off just because the air is freezing.
+
 ## Running it
 Build it with `stet build`, which writes tmp/main. Then, to try it on one bin:
 
@@ -85,8 +89,8 @@ removed at any time.
 **The decision**
 - With fresh readings, a fan is told to run only if the equilibrium moisture is below the probes'
   average, or is equal to it and the air is cooler than some probe.
-- With fresh readings, no fan is told to run on air whose dew point is above any of its bin's probes.
-  Working out the dew point is only tested.
+- With fresh readings, no fan is told to run on air whose dew point is above any of its bin's
+  probes. Working out the dew point is only tested.
 - With fresh readings, a fan starts and stops exactly when "How it decides" says, and the dew point
   is its reason exactly when that says. The run ends when either file would go stale.
 - Readings that are stale or were found unreadable never start a fan or lengthen its run, and the
