@@ -1,11 +1,9 @@
 # Notes
 
 ## Open questions
-- **Should drying stop at a target moisture?** The spec has none, so a long dry spell can dry grain
-  below its market moisture.
-- **Should cooling alone start a fan?** With the default thresholds it can't: the air also has to
-  dry by over half a point. So a 45 C hot spot in 14.5% corn gets no air at 10 C and 62% humidity,
-  though that would cool it without wetting it. The spec allows a fan then, but doesn't require one.
+- **What's a bin's stage if its record is there, but can't be read at the start?** The ticket only
+  covers a missing or damaged one. A guess of drying could dry a stored bin again, so the stage is
+  left unknown, as "Other rules" says.
 
 ## Rules that must always hold
 1. A fan is only started or kept going for air that would dry my grain, or cool it without wetting
@@ -14,8 +12,9 @@
    its bin's probes.
 2. No fan cycles inside either dead band, the margin's or the dew point's, even across a restart. A
    running fan stays on until the margin falls below the off threshold, except that it stops,
-   whatever the margin, when the dew point is above the coldest probe. A stopped one stays off until
-   the margin exceeds the on threshold and the dew point is more than 1.0 C below the coldest probe.
+   whatever the margin, when the dew point is above the coldest probe or its bin's plan holds it
+   back. A stopped one stays off until the margin exceeds the on threshold and the dew point is more
+   than 1.0 C below the coldest probe.
 3. At a fixed temperature, equilibrium moisture rises as humidity rises.
 4. A probe or weather file that's stale, missing or doesn't parse never turns a fan on. A running
    fan stops: at once if a file is stale, and within a minute if one is missing or doesn't parse.
@@ -25,8 +24,27 @@
 6. No command keeps a fan running after the readings that it rests on have gone stale. Each "on"
    has an end time, which is all that stops a fan if the advisor dies or can't write its log.
 7. A restart never turns a refused file into one that starts a fan. README.md gives the limits.
+8. On good readings, a storing bin's fan runs only to cool grain that's above its goal, and no fan
+   runs on air below its bin's limit.
+9. A plan never runs a fan that would be off without it, given the same readings and previous
+   command.
+10. No fan or stage cycles inside any of a plan's bands, even across a restart.
+11. Bad readings never change a stage, and a change of stage is recorded only after its readings
+    have been logged.
 
 ## Other rules
+- Cooling alone starts no fan, even in a storing bin, since the margin's dead band has to stay.
+- Readings are good only if both the probe file and the weather file are. So a stage doesn't change
+  while the weather is stale, and no plan cuts short the minute that rule 4 gives a running fan.
+- While the log can't be written, a stage doesn't change, even in memory.
+- If a stage can't be recorded, the command is still written and the advisor goes on with the new
+  stage. The error goes to standard error, and it's tried again at each reading. A record that's
+  lost or damaged while the advisor runs is put right at the next reading.
+- If a stage's record can't be read at the start, the error goes to standard error, and it's tried
+  again at each reading. Until it's read or good readings settle the stage, the bin's lines and log
+  entries have no stage, and its fan is held back as in storing.
+- A bin whose plan is taken away keeps its record, and goes on from it if it's given a plan again.
+- A plan of `null` is a bad farm file.
 - A file doesn't parse if any reading is outside its range: 1 to 50% moisture, -45 to 80 C, or 0 to
   100% humidity. So one broken probe stops its bin's fans. Nor does a file that's over 1 MB, isn't
   UTF-8 or has two columns of the same name, even ones that aren't used.
@@ -43,8 +61,8 @@
   log's are made again if they go missing.
 - The files are read when a logger closes one or renames one into place, and at least every 30 s. If
   the folder's path comes to lead elsewhere, the new one is watched after the next quiet 30 s.
-- A decision is logged and shown only if the bin's readings, command or kind of reason has changed,
-  or its command file has. Every bin is logged at the start.
+- A decision is logged and shown only if the bin's readings, command, stage or kind of reason has
+  changed, or its command file has. Every bin is logged at the start.
 - If the log can't be written, or a command file can't be read or written, that bin keeps its last
   command, even where the new one was "off". The error goes to standard error, and it's tried again
   at the next reading. The same goes if something else has the log's lock for 2 s, or if a run ends
