@@ -12,6 +12,7 @@ import ./journal { Journal }
 import ./logger_files { LoggerFiles }
 import ./refreshes { Refreshes }
 import ./sightings { Sightings }
+import ./stages { Stages }
 import ./wording
 
 pub data Folders { readings: Path, commands: Path, log: Path }
@@ -22,6 +23,7 @@ type Advisor {
   folders: Folders,
   logger_files: LoggerFiles,
   journal: Journal,
+  stages: Stages,
   commands_lock: FolderLock,
   latest: Map<Text, Decision> = Map(),
 }
@@ -32,6 +34,7 @@ fn Advisor.new(take farm: Farm, take folders: Folders) -> Advisor {
     folders,
     logger_files: LoggerFiles(folders.readings, Sightings(folders.commands)),
     journal: Journal(folders.log),
+    stages: Stages(),
     commands_lock: FolderLock(folders.commands),
   }
 }
@@ -71,17 +74,19 @@ fn Advisor.advise(edit self, bin: Bin) {
   }
 
   @commands_lock.hold()
+  stage = @stages.current(bin)
 
   // The weather is read for each bin, since the ones before it may have waited for the disk.
   readings = Readings { cable: @logger_files.read_cable(bin), air: @logger_files.read_air() }
   previous = commands.current(@folders.commands, bin)
-  decision = decide(@farm, bin, readings, previous else :off, Clock.now())
+  decision = decide(@farm, bin, readings, previous else :off, Clock.now(), stage)
 
   // The texts are compared, since a very distant end doesn't read back exactly.
   is_written = previous is some(command) and "{command}" == "{decision.command}"
   if is_written and @has_carried_out(decision) { return }
 
   @journal.record(decision, @farm.thresholds)
+  if decision.stage != stage { @stages.change(decision) }
   tasks.limit_waits(
     time_to_write(decision, previous),
     () => commands.write(@folders.commands, decision),
@@ -107,5 +112,8 @@ fn Advisor.has_carried_out(self, decision: Decision) -> Bool {
   // On the same readings, a fan that "starts" goes on to "stay on", which is no news.
   is_same_reason = latest.reason == decision.reason
     or (latest.reason.is_about_the_air() and decision.reason.is_about_the_air())
-  latest.readings == decision.readings and latest.command == decision.command and is_same_reason
+  latest.readings == decision.readings
+    and latest.stage == decision.stage
+    and latest.command == decision.command
+    and is_same_reason
 }

@@ -3,6 +3,7 @@ import ./dew { Dew, dew_point }
 import ./fan { Command, Switch }
 import ./farm { Bin, Farm }
 import ./margin { Conditions }
+import ./plan { Stage }
 import ./readings { Air, Cable }
 import ./units { Celsius, Moisture }
 
@@ -31,6 +32,7 @@ pub type Decision {
   pub readonly bin: Bin,
   pub readonly time: Moment,
   pub readonly readings: Readings,
+  pub readonly stage: Stage?,  // This is none if the bin has no plan, or its stage isn't known.
   pub readonly command: Command,
   pub readonly reason: Reason,
 }
@@ -51,6 +53,7 @@ pub fn decide(
   readings: Readings,
   previous: Command,
   now: Moment,
+  previous_stage: Stage? = none,
 ) -> Decision {
   claim result.bin == bin and result.readings == readings and result.time == now
 
@@ -141,7 +144,14 @@ pub fn decide(
   }
 
   (command, reason) = choose(farm, bin, readings, previous, now)
-  Decision { bin, time: now, readings, command, reason }
+  plan = bin.plan else return Decision { bin, time: now, readings, stage: none, command, reason }
+  stage = if reason.is_about_the_air() and readings.cable is :parsed(cable, _, _) {
+    plan.stage_for(cable) else previous_stage
+  } else {
+    previous_stage
+  }
+
+  Decision { bin, time: now, readings, stage, command, reason }
 }
 
 // This goes by the probes themselves, so that it can't share a mistake with `Conditions`.

@@ -2,6 +2,7 @@
 import json { Json }
 import ./grain { Grain }
 import ./margin { Thresholds }
+import ./plan { Plan }
 
 pub data Farm is Json {
   bins: Bins,
@@ -9,12 +10,15 @@ pub data Farm is Json {
   weather_fresh_minutes: Minutes = 15,
 }
 
-pub data Bin is Json {
+pub data Bin {
   name: BinName,
   grain: Grain,
   probes: ProbeCount,
   fresh_minutes: Minutes = 15,
+  plan: Plan? = none,
 }
+
+pub Bin is Json { null_is_none = false }
 
 pub type Bins = List<Bin>
   where are_named_apart(it), "has to list at least one bin, and no name twice"

@@ -34,3 +34,43 @@ test "a bin needs a probe, and a freshness limit is at least a minute" {
   expect json.decode_strict<Farm>(farm) fails json.Error { .. }
   expect json.decode_strict<Farm>(farm.replace("0", "1")) succeeds
 }
+
+fn plan_from(plan: Str) -> Plan? {
+  json.decode_strict<Bin>(north.replace("}", ", \"plan\": {plan}}")).plan
+}
+
+test "a plan only needs its target" {
+  expect plan_from(`{"moisture_pct": 15}`) == Plan { target: 15, cool_to: 5, min_air: -5 }
+}
+
+test "a plan's figures have the ranges and the decimals of the readings" {
+  expect plan_from(`{"moisture_pct": 1, "cool_to_c": -44.9, "min_air_c": -45}`)
+    == Plan { target: 1, cool_to: -44.9, min_air: -45 }
+  expect plan_from(`{"moisture_pct": 50.00, "cool_to_c": 80.0, "min_air_c": 79.9}`)
+    == Plan { target: 50, cool_to: 80, min_air: 79.9 }
+  expect plan_from(`{"moisture_pct": 14.25}`)?.target == 14.25
+}
+
+test "a plan's figure may be in quotes, as a threshold may" {
+  expect plan_from(`{"moisture_pct": "15"}`) == Plan { target: 15 }
+  farm = json.decode_strict<Farm>("\{\"bins\": [{north}], \"thresholds\": \{\"on\": \"2\"}}")
+  expect farm.thresholds.on == 2
+}
+
+test "any other plan is refused" {
+  plan = each(
+    `null`,
+    `15`,
+    `[15]`,
+    `{"moisture_pct": "dry"}`,
+    `{"moisture_pct": 0.99}`,
+    `{"moisture_pct": 15.001}`,
+    `{"moisture_pct": 15, "cool_to_c": 80.1}`,
+    `{"moisture_pct": 15, "cool_to_c": null}`,
+    `{"moisture_pct": 15, "min_air_c": -45.1}`,
+    `{"moisture_pct": 15, "min_air_c": -5.05}`,
+    `{"moisture_pct": 15, "min_air_c": 5}`,
+    `{"moisture_pct": 15, "cool_to": 4}`,
+  )
+  expect plan_from(plan) fails json.Error { .. }
+}

@@ -59,7 +59,7 @@ fn entry(decision: Decision, thresholds: Thresholds) -> Text {
   reason = wording.reason(decision, thresholds)
   probes = described(decision.readings.cable, cable_text)
   weather = described(decision.readings.air, air_text)
-  fields = [
+  var fields: List<LogField> = [
     LogField.text("bin", decision.bin.name),
     LogField.text("grain", decision.bin.grain.name),
     LogField.text("command", command),
@@ -67,6 +67,7 @@ fn entry(decision: Decision, thresholds: Thresholds) -> Text {
     LogField.text("probes", probes),
     LogField.text("weather", weather),
   ]
+  if decision.stage is some(stage) { fields.push(LogField.text("stage", stage.name)) }
   log_record = LogRecord("decision", :info, fields, max_text_bytes: system.no_limit)
   "{log_record.json(decision.time).unquoted()}\n"
 }

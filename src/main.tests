@@ -984,3 +984,78 @@ test "a command file that's over 1 MB counts as off, and is written again" with 
     }
   })
 }
+
+fn write_plan(plan: Str) {
+  write_file(
+    "farm.json",
+    `{"bins": [{"name": "north", "grain": "corn", "probes": 2, "plan": PLAN}]}`.replace(
+      "PLAN",
+      plan,
+    ),
+  )
+}
+
+// The farm has only north, whose target is 15%. Its corn is at 16% and 20 C, as warm as the air.
+fn with_a_plan(scene: fn()) {
+  on_the_farm(() => {
+    write_plan(`{"moisture_pct": 15}`)
+    refresh("north", probes_at(20, 20, moisture: 16))
+    refresh("weather", air_at(20, 50))
+    scene()
+  })
+}
+
+test "a bad plan is a bad farm file" with scenarios {
+  (plan, exit_code) = each(
+    (`{}`, some(2)),
+    (`{"moisture_pct": 50.01}`, some(2)),
+    (`{"moisture_pct": 15, "cool_to_c": 5.05}`, some(2)),
+    (`{"moisture_pct": 15, "cool_to_c": -5}`, some(2)),
+    (`{"moisture_pct": 15, "cool_to_c": -4.9}`, none),
+  )
+  with_a_plan(() => {
+    write_plan(plan)
+    process = start_advisor()
+    expect process.exit_code() == exit_code
+    expect process.stderr().contains("farm.json") == (exit_code is not none)
+  })
+}
+
+fn last_logged() -> Text { log_lines().last() else panic("it was decided") }
+
+test "a bin's stage is shown and logged, and doesn't change inside its band" with scenarios {
+  steps: List<(Moisture, Text)> = [
+    (15.3, "drying"),
+    (15, "storing"),
+    (15.3, "storing"),
+    (16, "drying"),
+    (15.3, "drying"),
+  ]
+  with_a_plan(() => {
+    refresh("weather", air_at(20, 90))  // The stage changes even though the fan stays off.
+    refresh("north", probes_at(20, 20, moisture: 15.3))
+    process = start_advisor()
+    for (moisture, stage) in steps {
+      refresh("north", probes_at(20, 20, moisture))
+      expect last_shown(process).starts_with("OFF ({stage}): the air would wet the grain")
+      expect last_logged().contains("\"stage\":\"{stage}\"")
+    }
+  })
+}
+
+test "good probe readings change no stage while the weather is bad" with scenarios {
+  lead = each(none, some(-1h), some(1h))
+  with_a_plan(() => {
+    refresh("north", probes_at(20, 20, moisture: 15))
+    if lead is some(ahead) {
+      date_ahead("weather", ahead)
+    } else {
+      refresh("weather", "temp_c,hum")
+    }
+
+    process = start_advisor()
+    expect last_shown(process).starts_with("OFF (drying): the weather file")
+    refresh("weather", air_at(20, 90))
+    expect last_shown(process).starts_with("OFF (storing)")
+  })
+}

@@ -1,6 +1,6 @@
 // How much good the outside air would do a bin, as one number for the thresholds to act on.
 import ./grain { Grain }
-import ./readings { Air, Cable }
+import ./readings { Air, Cable, average_moisture }
 import ./units { Celsius, Moisture, Points }
 
 // Between them is the dead band.
@@ -31,7 +31,7 @@ pub fn Conditions.of(grain: Grain, cable: Cable, air: Air) -> Conditions {
 
   warmest = cable.max_by(probe => probe.temperature) else panic("a cable has a probe")
   Conditions {
-    grain_moisture: cable.sum(probe => probe.moisture).div(cable.size, :floor),
+    grain_moisture: average_moisture(cable),
     grain_temperature: warmest.temperature,
     air_equilibrium: grain.equilibrium(air.temperature, air.humidity),
     air_temperature: air.temperature,

@@ -9,6 +9,10 @@ pub data Probe { moisture: Moisture, temperature: Celsius }
 pub type Cable = List<Probe> where it.size > 0
 pub data Air { temperature: Celsius, humidity: Humidity }
 
+pub fn average_moisture(cable: Cable) -> Moisture {
+  cable.sum(probe => probe.moisture).div(cable.size, :floor)
+}
+
 pub data Malformed { why: Text }
 
 pub fn parse_cable(contents: [u8], probe_count: Int) -> Cable {

@@ -7,7 +7,8 @@ import ./margin { Conditions, Thresholds }
 
 pub fn summary(decision: Decision, thresholds: Thresholds) -> Text {
   state = if decision.command is :off { "OFF" } else { "ON" }
-  "{to_the_second(decision.time)} {decision.bin.name} {state}: {reason(decision, thresholds)}"
+  heading = if decision.stage is some(stage) { "{state} ({stage.name})" } else { state }
+  "{to_the_second(decision.time)} {decision.bin.name} {heading}: {reason(decision, thresholds)}"
 }
 
 pub fn reason(decision: Decision, thresholds: Thresholds) -> Text {
