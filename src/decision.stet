@@ -3,7 +3,7 @@ import ./dew { Dew, dew_point }
 import ./fan { Command, Switch }
 import ./farm { Bin, Farm }
 import ./margin { Conditions }
-import ./plan { Stage }
+import ./plan { Hold, Stage }
 import ./readings { Air, Cable }
 import ./units { Celsius, Moisture }
 
@@ -19,12 +19,13 @@ pub type Reason =
   | judged(Conditions, Switch)
   | condensing(Dew, was_running: Bool)
   | near_dew_point(Dew)
+  | held_back(Hold, was_running: Bool)
   | stale(Source, modified: Moment)
   | future_dated(Source, modified: Moment)
   | unreadable(Source, why: Text)
 
 pub fn Reason.is_about_the_air(self) -> Bool {
-  self is :judged(_, _) | :condensing(_, _) | :near_dew_point(_)
+  self is :judged(_, _) | :condensing(_, _) | :near_dew_point(_) | :held_back(_, _)
 }
 
 // Only `decide` makes one, so a command can't be parted from the readings that it rests on.
@@ -131,6 +132,7 @@ pub fn decide(
     :condensing(dew, was_running) =>
       is_dew_of(readings, dew) and was_running == (previous is :on(end) and now <= end)
     :near_dew_point(dew) => is_dew_of(readings, dew)
+    :held_back(_, was_running) => was_running == (previous is :on(end) and now <= end)
     :stale(:probes, date) =>
       is_dated(readings.cable, date) and not is_fresh_at(now, readings.cable, bin.fresh_minutes)
     :stale(:weather, date) => is_dated(readings.air, date)
@@ -149,6 +151,20 @@ pub fn decide(
     plan.stage_for(cable) else previous_stage
   } else {
     previous_stage
+  }
+
+  is_running = previous.runs_at(now)
+  if reason is :judged(conditions, switch)
+      and switch.runs
+      and plan.hold(stage, conditions, is_running) is some(hold) {
+    return Decision {
+      bin,
+      time: now,
+      readings,
+      stage,
+      command: :off,
+      reason: :held_back(hold, is_running),
+    }
   }
 
   Decision { bin, time: now, readings, stage, command, reason }
@@ -180,6 +196,7 @@ spec fn is_far_ahead<T>(now: Moment, found: Found<T>) -> Bool {
       or modified.micros() - seen.micros() > 60_000_000)
 }
 
+// What the fan would do without a plan.
 fn choose(
   farm: Farm,
   bin: Bin,

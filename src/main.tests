@@ -1059,3 +1059,134 @@ test "good probe readings change no stage while the weather is bad" with scenari
     expect last_shown(process).starts_with("OFF (storing)")
   })
 }
+
+// A file's new contents, and how the line that's then shown begins.
+type Step { contents: Text, shown: Text }
+
+fn step(take contents: Text, take shown: Text) -> Step { Step { contents, shown } }
+
+// Starts the advisor on the first step's contents, and then refreshes that file with the others.
+fn expect_steps(name: Str, steps: [Step]) {
+  refresh(name, steps[0].contents)
+  process = start_advisor()
+  for number, Step { contents, shown } in steps {
+    if number > 0 { refresh(name, contents) }
+    wait(1m)  // Reading the same files again is no news.
+    line = last_shown(process)
+    expect line.starts_with(shown) and is_on("north") == shown.starts_with("ON")
+
+    (heading, some(reason)) = line.cut_text("): ") else panic("the line has a stage")
+    (_, some(stage)) = heading.cut('(') else panic("the line has a stage")
+    expect last_logged().contains("\"reason\":\"{reason}\"")
+    expect last_logged().contains("\"stage\":\"{stage}\"")
+  }
+}
+
+const would_dry = "the air would dry the grain, and the margin of"
+const would_dry_and_cool = "the air would dry and cool the grain, and the margin of"
+const too_warm = "the grain is dry, and the air isn't cool enough, so the fan"
+const cool_enough = "the grain is dry and cool enough, so the fan"
+const too_cold = "the air is too cold, so the fan"
+
+fn layers(first: Moisture, second: Moisture) -> Text {
+  "moisture_pct,temp_c\n{first},20\n{second},20\n"
+}
+
+test "a bin is dried to its target, and again if it gets over half a point wetter" with scenarios {
+  figures = "(grain 16.00% at 20.0 C, equilibrium 11.31% at 20.0 C)"
+  steps = [
+    step(
+      layers(16, 16),
+      "ON (drying): {would_dry} 4.69 is above 1.50, so the fan starts {figures}",
+    ),
+    step(layers(15.01, 15.01), "ON (drying): {would_dry} 3.70 isn't below 1.00"),
+    step(layers(15, 15), "OFF (storing): {too_warm} stops (warmest probe 20.0 C, air 20.0 C)"),
+    step(layers(15.5, 15.5), "OFF (storing): {too_warm} stays off"),
+    step(layers(15.51, 15.51), "ON (drying): {would_dry} 4.20 is above 1.50, so the fan starts"),
+  ]
+  with_a_plan(() => expect_steps("north", steps))
+}
+
+test "a wet layer keeps a bin drying" with scenarios {
+  steps = [
+    step(layers(12, 18), "ON (drying): {would_dry} 3.69 is above 1.50, so the fan starts"),
+    step(layers(13, 16.01), "ON (drying): {would_dry} 3.19 isn't below 1.00, so the fan stays on"),
+    step(layers(13, 16), "OFF (storing): {too_warm} stops"),
+    step(layers(13, 16.5), "OFF (storing): {too_warm} stays off"),
+    step(layers(13, 16.51), "ON (drying): {would_dry} 3.44 is above 1.50, so the fan starts"),
+  ]
+  with_a_plan(() => expect_steps("north", steps))
+}
+
+test "a storing bin's fan only runs on air that's well below its warmest probe" with scenarios {
+  steps = [
+    step(air_at(15, 50), "OFF (storing): {too_warm} stays off (warmest probe 20.0 C, air 15.0 C)"),
+    step(air_at(14.9, 50), "ON (storing): {would_dry_and_cool} 4.28 is above 1.50"),
+    step(air_at(18, 50), "ON (storing): {would_dry_and_cool}"),
+    step(air_at(18.1, 50), "OFF (storing): {too_warm} stops (warmest probe 20.0 C, air 18.1 C)"),
+    step(air_at(17, 50), "OFF (storing): {too_warm} stays off"),
+  ]
+  with_a_plan(() => {
+    refresh("north", probes_at(10, 20))
+    expect_steps("weather", steps)
+  })
+}
+
+test "a storing bin is cooled to its goal, and again once it's over 3 C warmer" with scenarios {
+  steps = [
+    step(
+      probes_at(2, 8),
+      "OFF (storing): {cool_enough} stays off (warmest probe 8.0 C, goal 5.0 C)",
+    ),
+    step(probes_at(2, 8.1), "ON (storing): {would_dry_and_cool} 2.74 is above 1.50"),
+    step(probes_at(2, 5.1), "ON (storing): {would_dry_and_cool}"),
+    step(probes_at(2, 5), "OFF (storing): {cool_enough} stops (warmest probe 5.0 C, goal 5.0 C)"),
+    step(probes_at(2, 7), "OFF (storing): {cool_enough} stays off"),
+  ]
+  with_a_plan(() => {
+    refresh("weather", air_at(0, 50))
+    expect_steps("north", steps)
+  })
+}
+
+test "no fan runs on air below its bin's limit, or starts within a degree of it" with scenarios {
+  steps = [
+    step(air_at(-4, 50), "OFF (drying): {too_cold} stays off (air -4.0 C, limit -5.0 C)"),
+    step(air_at(-3.9, 50), "ON (drying): {would_dry_and_cool} 4.23 is above 1.50"),
+    step(air_at(-5, 50), "ON (drying): {would_dry_and_cool}"),
+    step(air_at(-5.1, 50), "OFF (drying): {too_cold} stops (air -5.1 C, limit -5.0 C)"),
+    step(air_at(-4.5, 50), "OFF (drying): {too_cold} stays off"),
+  ]
+  with_a_plan(() => {
+    refresh("north", probes_at(10, 10, moisture: 17))
+    expect_steps("weather", steps)
+  })
+}
+
+test "a plan's reasons come after the others, and in their own order" with scenarios {
+  grains: List<(Celsius, Text, Text)> = [
+    (20, air_at(10, 90), "the air would wet the grain, and the margin of -4.87"),
+    (-5, air_at(25, 60), "water would condense on the grain"),
+    (0, air_at(-10, 40), "the air is too cold"),
+    (4, air_at(10, 40), "the grain is dry and cool enough"),
+  ]
+  (temperature, air, reason) = grains[each(0..4)]
+  with_a_plan(() => {
+    refresh("north", probes_at(temperature, temperature))
+    expect_steps("weather", [step(air, "OFF (storing): {reason}")])
+  })
+}
+
+test "a plan's own figures are obeyed, and only in its own bin" with scenarios {
+  on_the_farm(() => {
+    plan = `"plan": {"moisture_pct": 17, "cool_to_c": 21, "min_air_c": 10}`
+    write_file("farm.json", farm_json.replace(`"probes": 2`, `"probes": 2, ` + plan))
+    refresh("south", "moisture_pct,temp_c\n16,15\n")
+    process = start_advisor()
+    expect last_shown(process)
+      == "OFF (storing): {cool_enough} stays off (warmest probe 15.0 C, goal 21.0 C)"
+    refresh("weather", air_at(9, 50))
+    expect last_shown(process) == "OFF (storing): {too_cold} stays off (air 9.0 C, limit 10.0 C)"
+    expect is_on("south") and process.stdout().count("south ON: ") == 2
+  })
+}

@@ -4,6 +4,7 @@ import ./decision { Decision, Source }
 import ./dew { Dew, dew_band }
 import ./fan { Switch }
 import ./margin { Conditions, Thresholds }
+import ./plan { Hold }
 
 pub fn summary(decision: Decision, thresholds: Thresholds) -> Text {
   state = if decision.command is :off { "OFF" } else { "ON" }
@@ -17,14 +18,13 @@ pub fn reason(decision: Decision, thresholds: Thresholds) -> Text {
       comparison = compared(switch, conditions, thresholds)
       "the air would {effect(conditions)}, and {comparison} ({figures(conditions)})"
     }
-    :condensing(dew, was_running) => {
-      outcome = if was_running { "stops" } else { "stays off" }
-      "water would condense on the grain, so the fan {outcome} ({dew_figures(dew)})"
-    }
+    :condensing(dew, was_running) =>
+      "water would condense on the grain, {so_it_is_off(was_running)} ({dew_figures(dew)})"
     :near_dew_point(dew) => {
       problem = "the dew point is within {dew_band} C of the grain"
       "{problem}, so the fan stays off ({dew_figures(dew)})"
     }
+    :held_back(hold, was_running) => held_back(hold, so_it_is_off(was_running))
     :stale(source, modified) =>
       "the {file(source)} is stale (last written {to_the_second(modified)})"
     :future_dated(source, modified) => {
@@ -35,6 +35,22 @@ pub fn reason(decision: Decision, thresholds: Thresholds) -> Text {
       problem = "the {file(source)} can't be used: {why}"
       :on(until) = decision.command else return problem
       "{problem}. Unless it's mended, the fan stops at {to_the_second(until)}"
+    }
+  }
+}
+
+fn so_it_is_off(was_running: Bool) -> Str {
+  if was_running { "so the fan stops" } else { "so the fan stays off" }
+}
+
+fn held_back(hold: Hold, outcome: Str) -> Text {
+  match hold {
+    :air_too_cold(air, limit) => "the air is too cold, {outcome} (air {air} C, limit {limit} C)"
+    :grain_cool_enough(warmest, goal) =>
+      "the grain is dry and cool enough, {outcome} (warmest probe {warmest} C, goal {goal} C)"
+    :air_too_warm(warmest, air) => {
+      problem = "the grain is dry, and the air isn't cool enough"
+      "{problem}, {outcome} (warmest probe {warmest} C, air {air} C)"
     }
   }
 }
