@@ -34,7 +34,7 @@ fn Advisor.new(take farm: Farm, take folders: Folders) -> Advisor {
     folders,
     logger_files: LoggerFiles(folders.readings, Sightings(folders.commands)),
     journal: Journal(folders.log),
-    stages: Stages(),
+    stages: Stages(folders.commands),
     commands_lock: FolderLock(folders.commands),
   }
 }
@@ -75,6 +75,7 @@ fn Advisor.advise(edit self, bin: Bin) {
 
   @commands_lock.hold()
   stage = @stages.current(bin)
+  @stages.record(bin)  // An earlier try may have failed.
 
   // The weather is read for each bin, since the ones before it may have waited for the disk.
   readings = Readings { cable: @logger_files.read_cable(bin), air: @logger_files.read_air() }
@@ -86,7 +87,10 @@ fn Advisor.advise(edit self, bin: Bin) {
   if is_written and @has_carried_out(decision) { return }
 
   @journal.record(decision, @farm.thresholds)
+
+  // The stage goes first, or a crash could leave a fan stopped by a stage that's then forgotten.
   if decision.stage != stage { @stages.change(decision) }
+
   tasks.limit_waits(
     time_to_write(decision, previous),
     () => commands.write(@folders.commands, decision),

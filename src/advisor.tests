@@ -1,6 +1,7 @@
 // These tests watch the advisor's calls to a fake disk. src/main.tests runs the whole program.
 import io
 import system { FakeDisk, FakeLog }
+import ./plan { Plan }
 
 fn disk_with_readings() -> FakeDisk {
   var disk = FakeDisk.new()
@@ -13,13 +14,17 @@ fn disk_with_readings() -> FakeDisk {
 
 with Fs, Disk, FileInfo, FileControl = disk_with_readings(), Log = FakeLog.new()
 
-fn advise_two_bins() {
+fn two_bins(plan: Plan? = none) -> Advisor {
   bins: List<Bin> = [
-    Bin { name: "north", grain: :corn, probes: 1 },
+    Bin { name: "north", grain: :corn, probes: 1, plan },
     Bin { name: "south", grain: :corn, probes: 1 },
   ]
   folders = Folders { readings: "readings", commands: "commands", log: "log" }
-  var advisor = Advisor(Farm { bins }, folders)
+  Advisor(Farm { bins }, folders)
+}
+
+fn advise_two_bins(plan: Plan? = none) {
+  var advisor = two_bins(plan)
   advisor.advise_all()
 }
 
@@ -50,4 +55,92 @@ test "the log's folder is made again if it has been removed" {
   io.remove_tree("log")
   advise_two_bins()
   expect io.list_names("log").size == 1 and io.list_names("commands").size == 2
+}
+
+// North's corn is just at this target, and its fan would run if it were drying.
+const at_target = Plan { target: 16 }
+const record = "commands/.north.stage"
+
+fn refresh_north(moisture: Str) {
+  Fs.files["readings/north.csv"] = "moisture_pct,temp_c\n{moisture},15\n".bytes
+}
+
+fn is_north_on() -> Bool { io.read_text("commands/north.fan") != "off\n" }
+
+test "a stage is recorded after its readings are logged and synced, and before its command" {
+  advise_two_bins(at_target)
+  expect io.read_text(record) == "storing\n"
+  expect before Disk.draft(_, _, _, _) {
+    (any FileControl.append(_, line) returned :done { line.contains("16.00% at 15.0 C") })
+      and (after FileControl.append(_, _) returned _ { Disk.sync_yielding returned :done })
+  }
+
+  expect Disk.draft.calls[0].args.name == ".north.stage".bytes
+}
+
+test "readings that couldn't be logged change no stage" {
+  var advisor = two_bins(at_target)
+  Fs.denied = ["log/2027-03-01.jsonl"]
+  advisor.advise_all()
+  expect io.list_names("commands").is_empty()
+
+  Fs.denied = []
+  refresh_north("16.3")
+  advisor.advise_all()
+  expect is_north_on() and not io.exists(record)
+}
+
+test "a stage is recorded once, and never for a bin without a plan" {
+  var advisor = two_bins(at_target)
+  for _ in 0..3 { advisor.advise_all() }
+  expect io.list_names("commands") == [".north.stage", "north.fan", "south.fan"]
+  expect Disk.draft.calls.size == 3
+}
+
+test "a damaged record means drying" {
+  damaged: List<List<u8>> = [[], "stor".bytes, [0xff], "storing".pad_end(2_000_000).bytes]
+  Fs.files[record] = damaged[each(0..4)]
+  refresh_north("16.3")
+  advise_two_bins(at_target)
+  expect is_north_on() and Log.lines.is_empty()
+}
+
+test "a record that can't be read isn't taken for a missing one, or written over" {
+  recorded = each("drying", "storing")
+  Fs.files[record] = "{recorded}\n".bytes
+  Fs.denied = [record]
+  refresh_north("16.3")
+  var advisor = two_bins(at_target)
+  advisor.advise_all()
+  expect not is_north_on() and Log.lines.count(line => line.contains("couldn't be read")) == 1
+  expect not io.read_text("log/2027-03-01.jsonl").contains("stage")
+
+  Fs.denied = []
+  advisor.advise_all()
+  expect is_north_on() == (recorded == "drying") and io.read_text(record) == "{recorded}\n"
+  expect io.read_text("log/2027-03-01.jsonl").contains("\"stage\":\"{recorded}\"")
+}
+
+test "good readings settle a stage whose record can't be read" {
+  Fs.files[record] = "storing\n".bytes
+  Fs.denied = [record]
+  refresh_north("17")
+  var advisor = two_bins(at_target)
+  advisor.advise_all()
+  expect is_north_on()
+
+  Fs.denied = []
+  refresh_north("16.3")
+  advisor.advise_all()
+  expect is_north_on() and io.read_text(record) == "drying\n"
+}
+
+test "whichever sync fails, the stage outlasts a power cut after the next reading" {
+  var advisor = two_bins(at_target)
+  Fs.syncs_before_failure = each(0..12)
+  advisor.advise_all()
+  Fs.syncs_before_failure = none
+  advisor.advise_all()
+  Disk.restart(each(0..10))
+  expect io.read_text(record) == "storing\n"
 }

@@ -12,6 +12,7 @@ import ./folder_lock { FolderLock, InUse }
 import ./journal { Journal }
 import ./logger_files { LoggerFiles }
 import ./sightings { Sightings }
+import ./stages { Stages }
 
 // A command is written only once its decision, which holds the readings, has been logged.
 claim before commands.write(_, commanded) {
@@ -49,6 +50,7 @@ claim never uses files except [
   Journal.record,
   commands.write,
   Sightings.save_if_refused,
+  Stages.record,
   io.make_folders,
   FolderLock.hold,
 ]

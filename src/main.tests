@@ -1060,16 +1060,28 @@ test "good probe readings change no stage while the weather is bad" with scenari
   })
 }
 
+// The latest line as far as its reason, such as "OFF (storing)".
+fn last_heading(process: HostProcess) -> Text { last_shown(process).cut(':').0 }
+
 // A file's new contents, and how the line that's then shown begins.
 type Step { contents: Text, shown: Text }
 
 fn step(take contents: Text, take shown: Text) -> Step { Step { contents, shown } }
 
 // Starts the advisor on the first step's contents, and then refreshes that file with the others.
+// It's tried with a restart before each of those, and with none.
 fn expect_steps(name: Str, steps: [Step]) {
+  restart_before = each(1..=steps.size)
   refresh(name, steps[0].contents)
-  process = start_advisor()
+  var process = start_advisor()
   for number, Step { contents, shown } in steps {
+    if number == restart_before {
+      before = (command("north"), last_heading(process))
+      kill_advisor(process)
+      process = start_advisor()
+      expect (command("north"), last_heading(process)) == before
+    }
+
     if number > 0 { refresh(name, contents) }
     wait(1m)  // Reading the same files again is no news.
     line = last_shown(process)
@@ -1188,5 +1200,58 @@ test "a plan's own figures are obeyed, and only in its own bin" with scenarios {
     refresh("weather", air_at(9, 50))
     expect last_shown(process) == "OFF (storing): {too_cold} stays off (air 9.0 C, limit 10.0 C)"
     expect is_on("south") and process.stdout().count("south ON: ") == 2
+  })
+}
+
+test "a stage outlasts a stale file, and follows its plan's edits" with scenarios {
+  with_a_plan(() => {
+    refresh("north", layers(15, 15))
+    var process = start_advisor()
+    expect last_heading(process) == "OFF (storing)"
+
+    // The file is dated before it's put in place, so that it's never seen fresh.
+    hour_ago = FileTime.of(Clock.now() - 1h)
+    change_disk(() => {
+      io.save("old.csv", layers(17, 17))
+      file_details.set_times("old.csv", hour_ago, hour_ago)
+      io.rename("old.csv", "readings/north.csv")
+    })
+
+    wait(1s)
+    expect last_shown(process).starts_with("OFF (storing): the probe file is stale")
+    refresh("north", layers(15.3, 15.3))
+    expect last_shown(process).starts_with("OFF (storing): {too_warm} stays off")
+
+    edits = [("14.9", "OFF (storing)"), ("14", "ON (drying)"), ("15", "ON (drying)")]
+    for (target, heading) in edits {
+      kill_advisor(process)
+      write_plan("\{\"moisture_pct\": {target}}")
+      process = start_advisor()
+      expect last_heading(process) == heading
+      expect last_shown(process).contains("so the fan starts") == (target == "14")
+    }
+
+    kill_advisor(process)
+    write_file("farm.json", `{"bins": [{"name": "north", "grain": "corn", "probes": 2}]}`)
+    expect last_heading(start_advisor()) == "ON" and not last_logged().contains("stage")
+  })
+}
+
+test "a stage that can't be recorded holds up no command, and is recorded once it can be"
+    with scenarios {
+  with_a_plan(() => {
+    change_disk(() => io.make_folders("commands/.north.stage"))
+    first = start_advisor()
+    expect last_heading(first) == "ON (drying)" and first.stderr() == ""
+    refresh("north", layers(15, 15))
+    expect command("north") == "off\n" and first.stderr().count("stage wasn't recorded") == 1
+    refresh("north", layers(15.3, 15.3))
+    expect last_heading(first) == "OFF (storing)"
+    expect first.stderr().count("stage wasn't recorded") == 2
+
+    change_disk(() => io.remove("commands/.north.stage"))
+    wait(31s)
+    kill_advisor(first)
+    expect last_heading(start_advisor()) == "OFF (storing)" and log_lines().size == 4
   })
 }
