@@ -1255,3 +1255,145 @@ test "a stage that can't be recorded holds up no command, and is recorded once i
     expect last_heading(start_advisor()) == "OFF (storing)" and log_lines().size == 4
   })
 }
+
+// What can happen to a bin with a plan.
+type PlanEvent =
+  | probes_written(Layers, Warmth)
+  | air_written(Warmth)
+  | air_too_damp
+  | air_stale
+  | target_edited(is_lower: Bool)
+  | commands_lost
+  | advisor_killed
+  | power_cut
+
+type PlanEvents = List<PlanEvent> where it.size <= 16
+
+// These are on each side of the edges of the stage's band, for a target of 15%.
+table Layers  | first: Moisture | second: Moisture {
+  at_target   | 14              | 16
+  over_target | 15.01           | 15.01
+  wet_layer   | 16.01           | 13
+  at_edge     | 16.5            | 14.5
+  too_wet     | 15.51           | 15.51
+  wet_spot    | 13              | 16.51
+}
+
+// Between them, these put the air and the warmest probe on each side of every limit in the plan.
+type Warmth = Int where 0 <= it < 12
+const warmths: [Celsius; 12] = [-5.1, -5, -4, -3.9, 0, 3, 3.1, 5, 5.1, 6.1, 8, 8.1]
+
+// The ticket's rules, written without the program's code. The margin is always ample in dry air,
+// and never in damp air.
+type PlanModel {
+  target: Moisture = 15,
+  layers: Layers = :too_wet,
+  warmest: Celsius = 8.1,
+  air: Celsius = 0,
+  is_air_dry: Bool = true,
+  is_air_fresh: Bool = true,
+  is_storing: Bool = false,
+  is_running: Bool = false,
+}
+
+fn PlanModel.decide(edit self) {
+  average = (@layers.first + @layers.second).div(2, :floor)
+  wettest = max(@layers.first, @layers.second)
+  if @is_air_fresh {
+    if average <= @target and wettest - @target <= 1 { @is_storing = true }
+    if average - @target > 0.5 or wettest - @target > 1.5 { @is_storing = false }
+  }
+
+  is_allowed = if @is_running {
+    @air >= -5 and (not @is_storing or (@warmest > 5 and @warmest - @air >= 2))
+  } else {
+    @air > -4 and (not @is_storing or (@warmest > 8 and @warmest - @air > 5))
+  }
+
+  @is_running = is_allowed and @is_air_fresh and @is_air_dry
+}
+
+fn PlanModel.probe_file(self) -> Text {
+  "moisture_pct,temp_c\n{@layers.first},-10\n{@layers.second},{@warmest}\n"
+}
+
+test "whatever happens, a bin's stage and fan are what a plain model says" (events: PlanEvents)
+    with scenarios {
+  sim.set_max_delay(0ms)
+  with_a_plan(() => {
+    var model = PlanModel {}
+    refresh("north", model.probe_file())
+    refresh("weather", air_at(model.air, 10))
+    model.decide()
+    var process = start_advisor()
+    for event in events {
+      match event {
+        :probes_written(moistures, warmth) => {
+          (model.layers, model.warmest) = (moistures, warmths[warmth])
+          refresh("north", model.probe_file())
+        }
+        :air_written(warmth) => {
+          (model.air, model.is_air_dry, model.is_air_fresh) = (warmths[warmth], true, true)
+          refresh("weather", air_at(model.air, 10))
+        }
+        :air_too_damp => {
+          (model.is_air_dry, model.is_air_fresh) = (false, true)
+          refresh("weather", air_at(model.air, 100))
+        }
+        :air_stale => {
+          model.is_air_fresh = false
+          date_ahead("weather", -1h)
+          wait(31s)
+        }
+        :target_edited(is_lower) => {
+          model.target = if is_lower { 14.7 } else { 15 }
+          write_plan("\{\"moisture_pct\": {model.target}}")
+          kill_advisor(process)
+          process = start_advisor()
+        }
+        :commands_lost => {
+          model.is_running = false
+          change_disk(() => io.remove_tree("commands"))
+          wait(31s)
+        }
+        :advisor_killed | :power_cut => {
+          change_disk(() => io.sync_tree("readings"))
+          if event is :power_cut { power_loss() } else { process.signal(:kill) }
+          _ = process.wait_for_exit(1s)
+          process = start_advisor()
+        }
+      }
+
+      model.decide()
+      state = if model.is_running { "ON" } else { "OFF" }
+      stage = if model.is_storing { "storing" } else { "drying" }
+      expect last_heading(process) == "{state} ({stage})" and is_on("north") == model.is_running
+      expect last_logged().contains("\"stage\":\"{stage}\"")
+    }
+  })
+}
+
+test "whatever fails, a stage has been logged, and isn't forgotten once it has stopped a fan"
+    with scenarios {
+  with_a_plan(() => {
+    kill_advisor(start_advisor())
+    refresh("north", layers(15, 15))
+    var errors = ""
+    simulate(() => {
+      process = start_advisor()
+      process.signal(:kill)
+      _ = process.wait_for_exit(1m)
+      errors = process.stderr()
+    })
+
+    power_loss()
+
+    is_logged = log_lines().any(line => line.contains(too_warm) and line.ends_with("}"))
+    has_stopped = is_logged and command("north") == "off\n"
+    refresh("north", layers(15.3, 15.3))
+    refresh("weather", air_at(20, 50))
+    is_storing = last_heading(start_advisor()) == "OFF (storing)"
+    if is_storing { expect is_logged }
+    if has_stopped and not errors.contains("stage wasn't recorded") { expect is_storing }
+  })
+}
