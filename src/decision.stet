@@ -3,7 +3,7 @@ import ./dew { Dew, dew_point }
 import ./fan { Command, Switch }
 import ./farm { Bin, Farm }
 import ./margin { Conditions }
-import ./plan { Hold, Stage }
+import ./plan { Hold, Plan, Stage }
 import ./readings { Air, Cable }
 import ./units { Celsius, Moisture }
 
@@ -79,8 +79,14 @@ pub fn decide(
       and cable.any(probe => probe.temperature.units <= point.units + 10)
     would_start = not was_running and margin > farm.thresholds.on
     stays_on = was_running and margin >= farm.thresholds.off and not would_condense
+    would_run = stays_on or (would_start and not is_near_dew_point)
+    is_held_back = bin.plan is some(plan)
+      and (is_too_cold(plan, air, was_running)
+        or (result.stage != :drying
+          and (is_cool_enough(plan, cable, was_running) or is_too_warm(cable, air, was_running))))
 
-    (result.command is :on(_)) == (stays_on or (would_start and not is_near_dew_point))
+    (result.command is :on(_)) == (would_run and not is_held_back)
+      and (result.reason is :held_back(_, _)) == (would_run and is_held_back)
       and (result.reason is :condensing(_, _)) == would_condense
       and (result.reason is :near_dew_point(_))
         == (would_start and is_near_dew_point and not would_condense)
@@ -101,6 +107,32 @@ pub fn decide(
       and readings.air is :parsed(air, _, _)
       and dew_point(air) is some(point) {
     every probe in cable { probe.temperature >= point }
+  }
+
+  // Nor is that air below the bin's limit, and stored grain only gets it if it needs cooling.
+  claim if has_good_readings
+      and result.command is :on(_)
+      and readings.cable is :parsed(cable, _, _)
+      and readings.air is :parsed(air, _, _)
+      and bin.plan is some(plan) {
+    air.temperature >= plan.min_air
+      and (result.stage == :drying or any probe in cable {
+        probe.temperature > plan.cool_to and probe.temperature > air.temperature
+      })
+  }
+
+  // Only good readings change a stage, and only from outside its band.
+  claim if bin.plan is none { result.stage is none }
+  claim if bin.plan is some(plan) {
+    if has_good_readings and readings.cable is :parsed(cable, _, _) {
+      (if is_within(plan, cable, 0) { result.stage == :storing })
+        and (if not is_within(plan, cable, 50) { result.stage == :drying })
+        and (if is_within(plan, cable, 50) and not is_within(plan, cable, 0) {
+          result.stage == previous_stage
+        })
+    } else {
+      result.stage == previous_stage
+    }
   }
 
   // A run lasts exactly as long as both files stay fresh.
@@ -132,7 +164,12 @@ pub fn decide(
     :condensing(dew, was_running) =>
       is_dew_of(readings, dew) and was_running == (previous is :on(end) and now <= end)
     :near_dew_point(dew) => is_dew_of(readings, dew)
-    :held_back(_, was_running) => was_running == (previous is :on(end) and now <= end)
+    :held_back(hold, was_running) => readings.cable is :parsed(cable, _, _)
+      and readings.air is :parsed(air, _, _)
+      and bin.plan is some(plan)
+      and is_first_hold(hold, plan, cable, air, was_running)
+      and (hold is :air_too_cold(_, _) or result.stage != :drying)
+      and was_running == (previous is :on(end) and now <= end)
     :stale(:probes, date) =>
       is_dated(readings.cable, date) and not is_fresh_at(now, readings.cable, bin.fresh_minutes)
     :stale(:weather, date) => is_dated(readings.air, date)
@@ -168,6 +205,90 @@ pub fn decide(
   }
 
   Decision { bin, time: now, readings, stage, command, reason }
+}
+
+// A plan does nothing but hold back a fan that would run on good readings.
+pub proof fn only_holds_back(
+  farm: Farm,
+  bin: Bin,
+  readings: Readings,
+  previous: Command,
+  now: Moment,
+  stage: Stage?,
+) {
+  claim if decide(farm, bin, readings, previous, now, stage) returns planned
+      and decide(farm, Bin { ..bin, plan: none }, readings, previous, now) returns unplanned {
+    if planned.reason is :held_back(_, _) {
+      planned.command == :off
+        and unplanned.command is :on(_)
+        and unplanned.reason.is_about_the_air()
+    } else {
+      planned.command == unplanned.command and planned.reason == unplanned.reason
+    }
+  }
+}
+
+// Whatever a plan's figures are, its bands leave no readings on which a fan or a stage flips back.
+pub proof fn never_flips_back(
+  farm: Farm,
+  bin: Bin,
+  readings: Readings,
+  previous: Command,
+  now: Moment,
+  stage: Stage?,
+) {
+  claim if decide(farm, bin, readings, previous, now, stage) returns first
+      and decide(farm, bin, readings, first.command, now, first.stage) returns second {
+    second.command == first.command and second.stage == first.stage
+  }
+}
+
+// Whether the average, rounded down, is at most `slack` hundredths of a point above the target, and
+// every probe is at most a point more than that.
+spec fn is_within(plan: Plan, cable: Cable, slack: Int) -> Bool {
+  cable.sum(probe => probe.moisture.units) < (plan.target.units + slack + 1) * cable.size
+    and every probe in cable { probe.moisture.units <= plan.target.units + slack + 100 }
+}
+
+// These three are a plan's reasons to hold a fan back, in tenths of a degree.
+spec fn is_too_cold(plan: Plan, air: Air, was_running: Bool) -> Bool {
+  above_limit = air.temperature.units - plan.min_air.units
+  if was_running { above_limit < 0 } else { above_limit <= 10 }
+}
+
+spec fn is_cool_enough(plan: Plan, cable: Cable, was_running: Bool) -> Bool {
+  every probe in cable {
+    probe.temperature.units - plan.cool_to.units <= if was_running { 0 } else { 30 }
+  }
+}
+
+spec fn is_too_warm(cable: Cable, air: Air, was_running: Bool) -> Bool {
+  every probe in cable {
+    cooler_by = probe.temperature.units - air.temperature.units
+    if was_running { cooler_by < 20 } else { cooler_by <= 50 }
+  }
+}
+
+spec fn is_first_hold(hold: Hold, plan: Plan, cable: Cable, air: Air, was_running: Bool) -> Bool {
+  match hold {
+    :air_too_cold(temperature, limit) => is_too_cold(plan, air, was_running)
+      and temperature == air.temperature
+      and limit == plan.min_air
+    :grain_cool_enough(warmest, goal) => not is_too_cold(plan, air, was_running)
+      and is_cool_enough(plan, cable, was_running)
+      and is_warmest(warmest, cable)
+      and goal == plan.cool_to
+    :air_too_warm(warmest, temperature) => not is_too_cold(plan, air, was_running)
+      and not is_cool_enough(plan, cable, was_running)
+      and is_too_warm(cable, air, was_running)
+      and is_warmest(warmest, cable)
+      and temperature == air.temperature
+  }
+}
+
+spec fn is_warmest(temperature: Celsius, cable: Cable) -> Bool {
+  (any probe in cable { probe.temperature == temperature })
+    and every probe in cable { probe.temperature <= temperature }
 }
 
 // This goes by the probes themselves, so that it can't share a mistake with `Conditions`.

@@ -44,6 +44,23 @@ claim before decision.decide(_, _, readings, _, _) {
 
 claim before decision.decide(_, _, _, _, now) { last Clock.now returned told and now == told }
 
+// It goes on from that bin's own stage.
+claim before decision.decide(_, bin, _, _, _, stage) {
+  last Stages.current(_, asked) returned known and asked == bin and stage == known
+}
+
+// A stage changes only once its decision has been logged, and before its command is written.
+claim before Stages.change(_, changed) {
+  last Journal.record(_, logged, _) returned _ and logged == changed
+}
+
+claim before commands.write(_, commanded) {
+  (last Stages.current returned known and known == commanded.stage)
+    or (last Stages.change(_, changed) returned _ and changed == commanded)
+}
+
+claim before Stages.record(_, _) { last FolderLock.hold returned _ }
+
 // Nothing else writes a file.
 claim never uses files except [
   files.read,

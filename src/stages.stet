@@ -41,6 +41,14 @@ pub fn Stages.change(edit self, decision: Decision) {
 // It goes by what's on the disk, so it makes up for a folder that was removed. A failure is only
 // reported, so that it can't hold up the fan's command.
 pub fn Stages.record(edit self, bin: Bin) {
+  claim before io.save(path, contents, _) {
+    path == (old self).file(bin)
+      and (old @known).get(bin.name) is some(stage)
+      and contents == "{stage.name}\n".bytes
+  }
+
+  claim never uses files except [files.read, io.save]
+
   stage = @known.get(bin.name) else return
   is_recorded = (@recorded(bin) == stage) catch _ { false }
   if is_recorded and not @unsaved.has(bin.name) { return }
