@@ -5,7 +5,7 @@ shows the reason.
 
 **Check the grains' constants before real fans depend on them.** They're from ASAE D245, but were
 written from memory, and checked only against a second equation, also from memory. They're
-extrapolated below freezing, and no fan is kept off just because the air is freezing.
+extrapolated below freezing, and only a bin's plan keeps its fan off just because the air is cold.
 
 ## Running it
 Build it with `stet build`, which writes tmp/main. Then, to try it on one bin:
@@ -37,17 +37,43 @@ dew point is above the coldest probe.
 Whenever water would condense, that's the reason that's given, unless the readings are bad. The
 1.0 C is the reason only when nothing else keeps the fan from starting.
 
+## A bin's plan
+A bin may have a plan: dry the grain to a target, `moisture_pct`, and then only cool it, down to
+`cool_to_c`. Such a bin is either *drying* or *storing*. Its lines show which, as in
+`north OFF (storing): ...`, and its log entries have it as `stage`.
+
+Good readings update the stage before the fan is decided:
+- It becomes storing when the probes' average is at or below the target, and no probe is more than
+  1.0 point above the target.
+- It becomes drying when the average is more than 0.5 above the target, or any probe is more than
+  1.5 above it.
+- Otherwise it stays as it was, even across a restart or an edit of the plan's figures.
+
+A plan never runs a fan. Where "How it decides" would run one on good readings, the first of these
+that applies holds it back, whatever the margin, and is the reason:
+
+| Stage | A running fan stops if | A stopped one needs |
+|-|-|-|
+| either | the air is below `min_air_c` | air more than 1.0 C above that |
+| storing | the warmest probe is at or below `cool_to_c` | that probe more than 3.0 C above it |
+| storing | the air isn't at least 2.0 C below the warmest probe | air more than 5.0 C below it |
+
 ## The files
 **The farm's file** is read at the start. This one has every setting, with the defaults for those
 that the first example leaves out:
 
     {
-      "bins": [{"name": "north", "grain": "corn", "probes": 2, "fresh_minutes": 15}],
+      "bins": [{"name": "north", "grain": "corn", "probes": 2, "fresh_minutes": 15,
+                "plan": {"moisture_pct": 15.0, "cool_to_c": 5.0, "min_air_c": -5.0}}],
       "weather_fresh_minutes": 15,
       "thresholds": {"on": 1.5, "off": 1.0}
     }
 
 The grains are barley, corn, durum_wheat, hard_wheat, rough_rice, soft_wheat, sorghum and soybeans.
+
+A bin has no plan unless it's given one, and a plan has to have `moisture_pct`. That's from 1 to 50,
+with two decimals at most. Its temperatures are from -45 to 80, with one decimal at most, and
+`min_air_c` has to be below `cool_to_c`.
 
 **The readings** are CSV with the columns shown above, and any others are ignored. NAME.csv has a
 row for each of that bin's probes, and weather.csv has one row. Each has to end in a line break.
@@ -75,6 +101,10 @@ time is when its readings go stale, and fresh ones put it off. **The controller 
 at that time,** or if the file is missing or has anything else in it. It should leave the files in
 place, since they're how the advisor knows which fans are running.
 
+**A stage** is recorded in a hidden file in the commands folder, such as .north.stage, which the
+controller has to leave alone. With no record, or a damaged one, the bin was drying. So a restart
+forgets a change of stage that couldn't be recorded.
+
 **The log** has a file for each day in UTC, with a line of JSON for each decision. Old ones can be
 removed at any time.
 
@@ -91,8 +121,9 @@ removed at any time.
   average, or is equal to it and the air is cooler than some probe.
 - With fresh readings, no fan is told to run on air whose dew point is above any of its bin's
   probes. Working out the dew point is only tested.
-- With fresh readings, a fan starts and stops exactly when "How it decides" says, and the dew point
-  is its reason exactly when that says. The run ends when either file would go stale.
+- With fresh readings, a fan starts and stops exactly when "How it decides" and "A bin's plan" say,
+  and the dew point or the plan is its reason exactly when they say. The run ends when either file
+  would go stale.
 - Readings that are stale or were found unreadable never start a fan or lengthen its run, and the
   command that follows them ends within a minute.
 - Whatever date a file has, fresh readings never run a fan past that file's freshness limit and a
@@ -101,11 +132,23 @@ removed at any time.
 - Its reason has the figures that were judged, or a fault that was really found in that file. The
   choice of "wet", "dry", "cool", both of the last two or neither is right for any figures.
 
+**A plan**
+- With fresh readings, no fan is told to run on air below its bin's limit. A storing bin's fan is
+  told to run only if some probe is above the goal, and warmer than the air.
+- A plan never runs a fan that would be off without it, on the same readings and previous command.
+  Unless it holds the fan back, the command and the reason are those that there'd be with no plan.
+- A decision's stage follows from the one before just as "A bin's plan" says, and bad readings never
+  change it. Remembering the one before is only tested.
+- Deciding again at once, on the same readings, changes neither the command nor the stage.
+- The advisor takes up a new stage only after its decision has been added to the log, and before
+  that decision's command is written.
+
 **The files**
 - A logger's file is dated once it's open, and before its contents are read.
 - A fan counts as running only if its command file says "on until" and a valid time. A command's
   text reads back as the same command, if it ends by the year 9999.
-- Each read of a command, a logger's file or a saved refusal is given a limit of 1 MB or less.
+- Each read of a command, a logger's file, a saved refusal or a stage's record is given a limit of
+  1 MB or less.
 - A decision goes by the latest reading of the clock, the weather, and that bin's probes and
   command. Its command is then written, unless the file already says that or an error stops it.
 - A command is written only after the decision that it comes from has been added to the log, and
@@ -123,12 +166,15 @@ removed at any time.
 - That a command which comes too late to renew a run doesn't start the fan again. The proofs judge a
   command at the moment that it's decided.
 - That a file which was dated in the future is still refused after a restart or a power cut.
+- That a stage is recorded, and outlasts a restart, a power cut or the loss of the commands folder
+  while the advisor runs. Also what happens if its record is damaged, or can't be read or written.
 - That a command file over 1 MB counts as off, and is written again.
 - That the lock keeps a second advisor out, even after the commands folder has been replaced.
 - That the fans are still controlled when nobody reads the output.
 - Watching the folder, including after it has gone missing or been replaced, and with a dozen real
   loggers writing at once.
-- The whole program, against a plain model of one fan, through refreshes, broken files and crashes.
+- The whole program, against a plain model of one fan, through refreshes, broken files and crashes,
+  and against another of a bin with a plan.
 
 ## What's checked as it runs
 The farm's settings and each reading's range are checked whenever they're read. Nothing here can
