@@ -1,9 +1,11 @@
 # Notes
 
 ## Open questions
-- **What's a bin's stage if its record is there, but can't be read at the start?** The ticket only
-  covers a missing or damaged one. A guess of drying could dry a stored bin again, so the stage is
-  left unknown, as "Other rules" says.
+- **Should a minimum run outlast any of the other reasons to stop?** The ticket says to keep a
+  started fan on, and gives no exceptions. But rules 1, 2, 4, 6 and 8 stop a fan, and it doesn't
+  name them, so they come first and a minimum only outlasts a low margin. The closest call is a
+  storing bin's air that's cooler than the grain, but by less than the plan's 2.0 C. That does no
+  harm, but rule 2 says that the fan stops, so it does.
 
 ## Rules that must always hold
 1. A fan is only started or kept going for air that would dry my grain, or cool it without wetting
@@ -31,8 +33,17 @@
 10. No fan or stage cycles inside any of a plan's bands, even across a restart.
 11. Bad readings never change a stage, and a change of stage is recorded only after its readings
     have been logged.
+12. A minimum run never starts a fan.
+13. A minimum run changes no decision that's made once its minutes have passed.
 
 ## Other rules
+- A started fan is kept on for its bin's `min_run_minutes`, though the margin is below the off
+  threshold. It still stops for air that would wet the grain or neither dry nor cool it, for
+  condensation, for bad readings and for its plan. Where the plan stops a fan that only the minimum
+  would have kept on, the reason is the plan's.
+- Each start begins a new count, even if its command's write is reported as failed but took effect.
+  A file that's mended within rule 4's minute doesn't end the count or begin another.
+- Putting the clock back doesn't lengthen a minimum run. Putting it forward shortens one.
 - Cooling alone starts no fan, even in a storing bin, since the margin's dead band has to stay.
 - Readings are good only if both the probe file and the weather file are. So a stage doesn't change
   while the weather is stale, and no plan cuts short the minute that rule 4 gives a running fan.
