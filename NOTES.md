@@ -56,6 +56,7 @@
   entries have no stage, and its fan is held back as in storing.
 - A bin whose plan is taken away keeps its record, and goes on from it if it's given a plan again.
 - A plan of `null` is a bad farm file. A plan's figure may be in quotes, as a threshold may.
+- `min_run_minutes` is written in plain digits, as `probes` is, so 30.0 and "30" are refused.
 - A file doesn't parse if any reading is outside its range: 1 to 50% moisture, -45 to 80 C, or 0 to
   100% humidity. So one broken probe stops its bin's fans. Nor does a file that's over 1 MB, isn't
   UTF-8 or has two columns of the same name, even ones that aren't used.

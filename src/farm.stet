@@ -16,6 +16,7 @@ pub data Bin {
   probes: ProbeCount,
   fresh_minutes: Minutes = 15,
   plan: Plan? = none,
+  min_run_minutes: MinRunMinutes = 0,
 }
 
 pub Bin is Json { null_is_none = false }
@@ -29,6 +30,7 @@ pub type BinName = Text
 
 pub type ProbeCount = Int where it >= 1
 pub type Minutes = Int where it >= 1
+pub type MinRunMinutes = Int where 0 <= it <= 120
 
 pub const weather_file = "weather.csv"
 pub fn Bin.probe_file(self) -> Text { "{@name}.csv" }

@@ -74,3 +74,18 @@ test "any other plan is refused" {
   )
   expect plan_from(plan) fails json.Error { .. }
 }
+
+fn minimum_from(minutes: Str) -> Int {
+  json.decode_strict<Bin>(north.replace("}", ", \"min_run_minutes\": {minutes}}")).min_run_minutes
+}
+
+test "a minimum run is from 0 to 120 minutes, and 0 unless it's given" {
+  minutes = each(0..=120)
+  expect minimum_from("{minutes}") == minutes
+  expect json.decode_strict<Bin>(north).min_run_minutes == 0
+}
+
+test "any other minimum run is refused" {
+  minutes = each(`-1`, `121`, `2.5`, `null`, `"30"`, `true`, `[30]`, `99999999999999999999`)
+  expect minimum_from(minutes) fails json.Error { path: "min_run_minutes", .. }
+}

@@ -1397,3 +1397,26 @@ test "whatever fails, a stage has been logged, and isn't forgotten once it has s
     if has_stopped and not errors.contains("stage wasn't recorded") { expect is_storing }
   })
 }
+
+// Each of these is what a bin has after its probes, such as `, "min_run_minutes": 10`.
+fn write_bins(north: Str, south: Str? = none) {
+  var bins = `{"name": "north", "grain": "corn", "probes": 2` + north + "}"
+  if south is some(rest) {
+    bins += `, {"name": "south", "grain": "corn", "probes": 2` + rest + "}"
+  }
+
+  write_file("farm.json", "\{\"bins\": [{bins}]}")
+}
+
+fn minimum(minutes: Str) -> Text { ", \"min_run_minutes\": {minutes}" }
+
+test "a bad minimum run is a bad farm file" with scenarios {
+  minutes = each("-1", "121", "2.5", "null", "0", "120")
+  is_good = minutes is "0" | "120"
+  on_the_farm(() => {
+    write_bins(minimum(minutes))
+    process = start_advisor()
+    expect process.exit_code() == if is_good { none } else { some(2) }
+    expect process.stderr().contains("min_run_minutes") == not is_good
+  })
+}
