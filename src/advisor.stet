@@ -11,6 +11,7 @@ import ./folder_lock { FolderLock }
 import ./journal { Journal }
 import ./logger_files { LoggerFiles }
 import ./refreshes { Refreshes }
+import ./runs { Runs }
 import ./sightings { Sightings }
 import ./stages { Stages }
 import ./wording
@@ -25,6 +26,7 @@ type Advisor {
   journal: Journal,
   stages: Stages,
   commands_lock: FolderLock,
+  runs: Runs = Runs(),
   latest: Map<Text, Decision> = Map(),
 }
 
@@ -80,7 +82,9 @@ fn Advisor.advise(edit self, bin: Bin) {
   // The weather is read for each bin, since the ones before it may have waited for the disk.
   readings = Readings { cable: @logger_files.read_cable(bin), air: @logger_files.read_air() }
   previous = commands.current(@folders.commands, bin)
-  decision = decide(@farm, bin, readings, previous else :off, Clock.now(), stage)
+  monotonic_now = Clock.monotonic()
+  run_so_far = @runs.current(bin, monotonic_now)
+  decision = decide(@farm, bin, readings, previous else :off, Clock.now(), stage, run_so_far)
 
   // The texts are compared, since a very distant end doesn't read back exactly.
   is_written = previous is some(command) and "{command}" == "{decision.command}"
@@ -91,10 +95,14 @@ fn Advisor.advise(edit self, bin: Bin) {
   // The stage goes first, or a crash could leave a fan stopped by a stage that's then forgotten.
   if decision.stage != stage { @stages.change(decision) }
 
+  // A write that fails may or may not have taken effect, so the count spans both writes.
+  if decision.reason is :judged(_, :starts) { @runs.begin(decision, monotonic_now) }
   tasks.limit_waits(
     time_to_write(decision, previous),
     () => commands.write(@folders.commands, decision),
   )
+  if decision.command is :off { @runs.end(bin) }
+
   Console.print(wording.summary(decision, @farm.thresholds))
   @latest[bin.name] = decision
 }
@@ -102,7 +110,7 @@ fn Advisor.advise(edit self, bin: Bin) {
 // A run has to be renewed before it ends. Any later, the command would start a fan that has
 // stopped, on a margin that may only be enough to keep one going.
 fn time_to_write(decision: Decision, previous: Command?) -> Duration {
-  if decision.reason is :judged(_, :stays_on) and previous is some(:on(end)) {
+  if decision.reason is :judged(_, :stays_on) | :kept_on(_, _) and previous is some(:on(end)) {
     end - Clock.now()
   } else {
     forever

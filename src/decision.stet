@@ -1,6 +1,6 @@
 // Decides what one bin's fan should do. Nothing here touches the system.
 import ./dew { Dew, dew_point }
-import ./fan { Command, Switch }
+import ./fan { Command, Run, Switch }
 import ./farm { Bin, Farm }
 import ./margin { Conditions }
 import ./plan { Hold, Plan, Stage }
@@ -17,6 +17,7 @@ pub type Source = probes | weather
 
 pub type Reason =
   | judged(Conditions, Switch)
+  | kept_on(Conditions, started: Moment)  // Only its minimum run keeps the fan on.
   | condensing(Dew, was_running: Bool)
   | near_dew_point(Dew)
   | held_back(Hold, was_running: Bool)
@@ -25,7 +26,7 @@ pub type Reason =
   | unreadable(Source, why: Text)
 
 pub fn Reason.is_about_the_air(self) -> Bool {
-  self is :judged(_, _) | :condensing(_, _) | :near_dew_point(_) | :held_back(_, _)
+  self is :judged(_, _) | :kept_on(_, _) | :condensing(_, _) | :near_dew_point(_) | :held_back(_, _)
 }
 
 // Only `decide` makes one, so a command can't be parted from the readings that it rests on.
@@ -47,7 +48,8 @@ const clock_tolerance = 1m
 
 pub fn is_dated_ahead(modified: Moment, seen: Moment) -> Bool { modified - seen > clock_tolerance }
 
-// `previous` is the command that the fan controller has now.
+// `previous` is the command that the fan controller has now. A running fan with no `run` has had
+// its minimum.
 pub fn decide(
   farm: Farm,
   bin: Bin,
@@ -55,6 +57,7 @@ pub fn decide(
   previous: Command,
   now: Moment,
   previous_stage: Stage? = none,
+  run: Run? = none,
 ) -> Decision {
   claim result.bin == bin and result.readings == readings and result.time == now
 
@@ -161,6 +164,10 @@ pub fn decide(
       and conditions == Conditions.of(bin.grain, cable, air)
       and switch.runs == (result.command is :on(_))
       and (switch is :stays_on | :stops) == (previous is :on(end) and now <= end)
+    :kept_on(conditions, started) => readings.cable is :parsed(cable, _, _)
+      and readings.air is :parsed(air, _, _)
+      and conditions == Conditions.of(bin.grain, cable, air)
+      and run?.started == started
     :condensing(dew, was_running) =>
       is_dew_of(readings, dew) and was_running == (previous is :on(end) and now <= end)
     :near_dew_point(dew) => is_dew_of(readings, dew)
@@ -182,7 +189,7 @@ pub fn decide(
     :unreadable(:weather, why) => readings.air == :unreadable(why)
   }
 
-  (command, reason) = choose(farm, bin, readings, previous, now)
+  (command, reason) = choose(farm, bin, readings, previous, now, run)
   plan = bin.plan else return Decision { bin, time: now, readings, stage: none, command, reason }
   stage = if reason.is_about_the_air() and readings.cable is :parsed(cable, _, _) {
     plan.stage_for(cable) else previous_stage
@@ -191,8 +198,8 @@ pub fn decide(
   }
 
   is_running = previous.runs_at(now)
-  if reason is :judged(conditions, switch)
-      and switch.runs
+  if command is :on(_)
+      and reason is :judged(conditions, _) | :kept_on(conditions, _)
       and plan.hold(stage, conditions, is_running) is some(hold) {
     return Decision {
       bin,
@@ -324,6 +331,7 @@ fn choose(
   readings: Readings,
   previous: Command,
   now: Moment,
+  run: Run?,
 ) -> (Command, Reason) {
   probe_limit = bin.fresh_minutes * 1m
   weather_limit = farm.weather_fresh_minutes * 1m
@@ -348,6 +356,15 @@ fn choose(
       }
 
       fresh_until = min(probed + probe_limit, measured + weather_limit)
+
+      // A minimum run outlasts a low margin, but not air that would do the grain no good.
+      if switch is :stops
+          and conditions.would_do_good()
+          and run is some(so_far)
+          and not so_far.has_lasted(bin.min_run_minutes * 1m, now) {
+        return (:on(fresh_until), :kept_on(conditions, so_far.started))
+      }
+
       (if switch.runs { :on(fresh_until) } else { :off }, :judged(conditions, switch))
     }
   }

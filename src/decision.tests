@@ -1,5 +1,5 @@
 import ./readings { Probe }
-import ./units { Celsius, Humidity }
+import ./units { Celsius, Humidity, Moisture }
 
 const noon = Moment.from_seconds(1_799_323_200)
 const north = Bin { name: "north", grain: :corn, probes: 1, fresh_minutes: 10 }
@@ -97,4 +97,53 @@ test "an unreadable file starts no fan, and leaves a running one a minute" {
   expect last_minute == :on(noon + 1m)
   expect decide(one_bin, north, readings, last_minute, noon + 50s).command == last_minute
   expect decide(one_bin, north, readings, last_minute, noon + 61s).command == :off
+}
+
+// Decides on a running fan that has a minimum of 10 minutes, by default on a margin of 0.86.
+fn in_run(
+  run: Run,
+  probe: Probe = Probe { moisture: 16, temperature: 15 },
+  air: Air = Air { temperature: 15, humidity: 70 },
+  plan: Plan? = none,
+) -> Decision {
+  readings = Readings { cable: :parsed([probe], noon, noon), air: :parsed(air, noon, noon) }
+  decide(one_bin, Bin { ..north, plan, min_run_minutes: 10 }, readings, running, noon, run: run)
+}
+
+const just_started = Run { started: noon, length: 0s }
+
+test "a minimum is over as soon as either clock says so" {
+  (by_wall, length) = (each(-1h, 10m - 1us, 10m), each(0s, 10m - 1us, 10m))
+  expect in_run(Run { started: noon - by_wall, length }).command
+    == if by_wall == 10m or length == 10m { :off } else { :on(noon + 10m) }
+}
+
+test "a minimum keeps a fan on for the least drying, or the least cooling without wetting" {
+  (moisture, temperature, is_kept_on) = each(
+    (Moisture(15.15), Celsius(14), true),
+    (Moisture(15.14), Celsius(15.1), true),
+    (Moisture(15.14), Celsius(15), false),
+    (Moisture(15.13), Celsius(30), false),
+  )
+  decision = in_run(just_started, Probe { moisture, temperature })
+  expect (decision.reason is :kept_on(_, _)) == is_kept_on
+  expect decision.command.runs_at(noon) == is_kept_on
+}
+
+test "a plan holds back a fan that only its minimum would keep on" {
+  (plan, hold) = each(
+    (Plan { target: 14, cool_to: 20, min_air: 15.1 }, Hold.air_too_cold(15, 15.1)),
+    (Plan { target: 16, cool_to: 16.9 }, Hold.grain_cool_enough(16.9, 16.9)),
+    (Plan { target: 16 }, Hold.air_too_warm(16.9, 15)),
+  )
+  probe = Probe { moisture: 15.2, temperature: 16.9 }
+  expect in_run(just_started, probe).reason is :kept_on(_, _)
+  decision = in_run(just_started, probe, plan: plan)
+  expect decision.command == :off and decision.reason == :held_back(hold, true)
+}
+
+test "a storing bin's fan is kept on while its plan allows" {
+  probe = Probe { moisture: 15.2, temperature: 17 }
+  decision = in_run(just_started, probe, plan: Plan { target: 16 })
+  expect decision.stage == :storing and decision.reason is :kept_on(_, _)
 }

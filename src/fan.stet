@@ -34,6 +34,14 @@ pub proof fn reads_back(command: Command) {
 
 pub fn Command.runs_at(self, moment: Moment) -> Bool { self is :on(until) and moment <= until }
 
+// A fan's run so far. `length` is by the monotonic clock, which can't be put back.
+pub data Run { started: Moment, length: Duration } where length >= 0s
+
+// The wall clock counts too, since the monotonic one stands still while the machine sleeps.
+pub fn Run.has_lasted(self, minimum: Duration, now: Moment) -> Bool {
+  @length >= minimum or now - @started >= minimum
+}
+
 pub table Switch | runs: Bool {
   starts         | true
   stays_on       | true

@@ -1420,3 +1420,158 @@ test "a bad minimum run is a bad farm file" with scenarios {
     expect process.stderr().contains("min_run_minutes") == not is_good
   })
 }
+
+const nine = Moment.from_seconds(1_803_891_600)
+
+// North has a minimum of 10 minutes. Its corn is at 16% and 20 C, as warm as the air, so the margin
+// is 3.10 at 60% humidity, 1.36 at 70% and 0.59 at 74%. The scene begins at 09:00:00, on 60%.
+fn with_a_minimum(scene: fn()) {
+  sim.set_max_delay(0ms)  // The reasons have exact times in them.
+  on_the_farm(() => {
+    write_bins(minimum("10"))
+    for bin in ["north", "south"] {
+      write_file("readings/{bin}.csv", probes_at(20, 20, moisture: 16))
+    }
+
+    write_file("readings/weather.csv", air_at(20, 60))
+    scene()
+  })
+}
+
+// These times are counted from 09:00:00, plus a little, as the advisor takes some milliseconds to
+// start. src/decision.tests tries the end of a minimum to the microsecond.
+fn wait_until(time: Duration) { wait(nine + 50ms + time - Clock.now()) }
+
+fn humidity_at(time: Duration, humidity: Humidity) {
+  wait_until(time)
+  refresh("weather", air_at(20, humidity))
+}
+
+const starts_on_60 = "ON: {would_dry} 3.10 is above 1.50, so the fan starts "
+  + "(grain 16.00% at 20.0 C, equilibrium 12.90% at 20.0 C)"
+
+const stays_on_70 = "ON: {would_dry} 1.36 isn't below 1.00, so the fan stays on "
+  + "(grain 16.00% at 20.0 C, equilibrium 14.64% at 20.0 C)"
+
+const stops_on_74 = "OFF: {would_dry} 0.59 is below 1.00, so the fan stops "
+  + "(grain 16.00% at 20.0 C, equilibrium 15.41% at 20.0 C)"
+
+fn kept_since(time: Str) -> Text {
+  "the fan hasn't had its minimum run, so it stays on (started 2027-03-01T{time}Z, minimum 10 min)"
+}
+
+test "a started fan is kept on for its minimum, and then stops with no refresh" with scenarios {
+  with_a_minimum(() => {
+    process = start_advisor()
+    expect process.stdout() == "2027-03-01T09:00:00Z north {starts_on_60}\n"
+    humidity_at(2m, 70)
+    expect last_shown(process) == stays_on_70
+    humidity_at(4m, 74)
+    expect last_shown(process) == "ON: {kept_since("09:00:00")}"
+    expect last_logged().contains("\"reason\":\"{kept_since("09:00:00")}\"")
+
+    wait_until(10m - 1s)
+    expect run_end() == date_of("north") + 15m and log_lines().size == 3
+    wait_until(10m + 30s)
+    expect last_shown(process) == stops_on_74 and command("north") == "off\n"
+  })
+}
+
+test "a fan that was kept on goes on inside the dead band after its minimum" with scenarios {
+  with_a_minimum(() => {
+    process = start_advisor()
+    humidity_at(4m, 74)
+    expect last_shown(process) == "ON: {kept_since("09:00:00")}"
+    humidity_at(8m, 70)
+    expect last_shown(process) == stays_on_70
+    expect consistently(3m, () => run_end() is not none)
+    humidity_at(12m, 74)
+    expect last_shown(process) == stops_on_74
+  })
+}
+
+test "each start begins a new count, and staying on doesn't" with scenarios {
+  with_a_minimum(() => {
+    process = start_advisor()
+    humidity_at(5m, 60)
+    expect last_shown(process).contains("so the fan stays on")
+    humidity_at(10m, 74)
+    expect process.stdout().ends_with("T09:10:00Z north {stops_on_74}\n")
+    humidity_at(11m, 70)
+    expect last_shown(process).starts_with("OFF: {would_dry} 1.36 isn't above 1.50")
+    humidity_at(12m, 60)
+    expect last_shown(process) == starts_on_60
+    humidity_at(14m, 74)
+    expect last_shown(process) == "ON: {kept_since("09:12:00")}"
+  })
+}
+
+test "a minimum is for its own bin alone" with scenarios {
+  south = each("", minimum("0"), minimum("4"))
+  with_a_minimum(() => {
+    write_bins(minimum("10"), south)
+    process = start_advisor()
+    expect is_on("north") and is_on("south")
+    humidity_at(4m, 74)
+    expect last_shown(process) == "ON: {kept_since("09:00:00")}"
+    expect process.stdout().ends_with(" south {stops_on_74}\n")
+  })
+}
+
+test "a fan that's running when the advisor starts has had its minimum" with scenarios {
+  with_a_minimum(() => {
+    first = start_advisor()
+    wait_until(2m)
+    kill_advisor(first)
+    second = start_advisor()
+    expect is_on("north") and last_shown(second).contains("so the fan stays on")
+    humidity_at(4m, 74)
+    expect last_shown(second) == stops_on_74
+  })
+}
+
+test "a bin with a plan is kept on too" with scenarios {
+  with_a_minimum(() => {
+    write_bins(minimum("10") + `, "plan": {"moisture_pct": 15}`)
+    process = start_advisor()
+    humidity_at(4m, 74)
+    expect last_shown(process) == "ON (drying): {kept_since("09:00:00")}"
+  })
+}
+
+test "a minimum keeps no fan on against the rules that must always hold" with scenarios {
+  (name, contents, shown) = each(
+    ("weather", air_at(20, 80), "OFF (drying): the air would wet the grain"),
+    // The cooling brings this margin up to 0.76.
+    ("weather", air_at(15, 75.5), "OFF (drying): the air would wet the grain"),
+    ("north", probes_at(20, 20, moisture: 15.41), "OFF (drying): the air would neither dry nor"),
+    ("north", probes_at(20, 15, moisture: 16), "OFF (drying): water would condense on the grain"),
+    ("weather", air_at(-5.1, 50), "OFF (drying): {too_cold} stops"),
+    ("north", "moisture_pct,temp_c\n", "ON (drying): the probe file can't be used"),
+  )
+  with_a_minimum(() => {
+    write_bins(minimum("10") + `, "plan": {"moisture_pct": 15}`)
+    process = start_advisor()
+    humidity_at(1m, 74)
+    refresh(name, contents)
+    expect last_shown(process).starts_with(shown)
+    wait(1m)
+    expect run_end() is none
+
+    // Nor does what's left of the minimum start it again.
+    humidity_at(4m, 74)
+    refresh("north", probes_at(20, 20, moisture: 16))
+    expect last_shown(process).starts_with("OFF (drying): {would_dry} 0.59 isn't above 1.50")
+  })
+}
+
+test "a fan that's kept on stops when a file goes stale" with scenarios {
+  with_a_minimum(() => {
+    write_bins(minimum("120"))
+    process = start_advisor()
+    humidity_at(4m, 74)
+    expect last_shown(process).ends_with("minimum 120 min)") and run_end() == date_of("north") + 15m
+    wait_until(15m + 31s)
+    expect last_shown(process).starts_with("OFF: the probe file is stale")
+  })
+}

@@ -42,6 +42,10 @@ pub fn Conditions.would_dry(self) -> Bool { @air_equilibrium < @grain_moisture }
 pub fn Conditions.would_wet(self) -> Bool { @air_equilibrium > @grain_moisture }
 pub fn Conditions.would_cool(self) -> Bool { @air_temperature < @grain_temperature }
 
+pub fn Conditions.would_do_good(self) -> Bool {
+  @would_dry() or (@would_cool() and not @would_wet())
+}
+
 // It's negative for air that would wet the grain.
 pub fn Conditions.drying(self) -> Points { @grain_moisture - @air_equilibrium }
 

@@ -18,6 +18,10 @@ pub fn reason(decision: Decision, thresholds: Thresholds) -> Text {
       comparison = compared(switch, conditions, thresholds)
       "the air would {effect(conditions)}, and {comparison} ({figures(conditions)})"
     }
+    :kept_on(_, started) => {
+      count = "started {to_the_second(started)}, minimum {decision.bin.min_run_minutes} min"
+      "the fan hasn't had its minimum run, so it stays on ({count})"
+    }
     :condensing(dew, was_running) =>
       "water would condense on the grain, {so_it_is_off(was_running)} ({dew_figures(dew)})"
     :near_dew_point(dew) => {
