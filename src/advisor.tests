@@ -14,9 +14,9 @@ fn disk_with_readings() -> FakeDisk {
 
 with Fs, Disk, FileInfo, FileControl = disk_with_readings(), Log = FakeLog.new()
 
-fn two_bins(plan: Plan? = none) -> Advisor {
+fn two_bins(plan: Plan? = none, min_run_minutes: Int = 0) -> Advisor {
   bins: List<Bin> = [
-    Bin { name: "north", grain: :corn, probes: 1, plan },
+    Bin { name: "north", grain: :corn, probes: 1, plan, min_run_minutes },
     Bin { name: "south", grain: :corn, probes: 1 },
   ]
   folders = Folders { readings: "readings", commands: "commands", log: "log" }
@@ -143,4 +143,32 @@ test "whichever sync fails, the stage outlasts a power cut after the next readin
   advisor.advise_all()
   Disk.restart(each(0..10))
   expect io.read_text(record) == "storing\n"
+}
+
+// North's margin is 2.65 at 60% humidity and 0.86 at 70%. At 75% the air would wet the grain.
+fn advise_on(edit advisor: Advisor, humidity: Int) {
+  Fs.files["readings/weather.csv"] = "temp_c,humidity_pct\n15,{humidity}\n".bytes
+  advisor.advise_all()
+}
+
+test "whichever sync fails as a fan starts or stops, it has its minimum just if it's running" {
+  var advisor = two_bins(min_run_minutes: 10)
+  is_stopping = each(false, true)
+  advise_on(edit advisor, if is_stopping { 60 } else { 75 })
+  Fs.syncs_before_failure = each(0..8)
+  advise_on(edit advisor, if is_stopping { 75 } else { 60 })
+  Fs.syncs_before_failure = none
+  was_on = is_north_on()
+  advise_on(edit advisor, 70)
+  expect is_north_on() == was_on
+}
+
+test "a stop ends the count, so a fan that someone else then starts has no minimum" {
+  var advisor = two_bins(min_run_minutes: 10)
+  advise_on(edit advisor, 60)
+  running = io.read("commands/north.fan")
+  advise_on(edit advisor, 75)
+  Fs.files["commands/north.fan"] = running
+  advise_on(edit advisor, 70)
+  expect not is_north_on()
 }

@@ -765,7 +765,24 @@ test "whatever happens before a restart, a refused file starts no fan until it's
 
 type Tenths = Int where 1 <= it <= 40
 
-// It watches the command as a controller would, so it doesn't matter which step is the slow one.
+// Writes weather that can only keep the north fan going, just before its run ends. It watches the
+// command as a controller would, so it doesn't matter which step is the slow one.
+fn expect_no_late_renewal(weather: Str, sync_time: Duration, time_left: Duration) {
+  end = run_end() else panic("the air is dry")
+  wait(end - Clock.now() - time_left)
+  set_disk_fault(:slow(sync_time), optional: true)
+  write_file("readings/weather.csv", weather)
+
+  var has_stopped = false
+  for _ in 0..200 {
+    wait(50ms)
+    if run_end() is none { has_stopped = true } else { expect not has_stopped }
+  }
+
+  // A renewal takes only a few syncs.
+  if time_left > 10 * sync_time { expect not has_stopped }
+}
+
 test "however slow the disk is, a fan that has stopped stays off inside the dead band" (
   sync_time: Tenths,
   time_left: Tenths,
@@ -775,19 +792,7 @@ test "however slow the disk is, a fan that has stopped stays off inside the dead
     _ = start_advisor()
     wait(10m)
     refresh("north", north_probes)
-    end = run_end() else panic("the air is dry")
-    wait(end - Clock.now() - time_left * 100ms)
-    set_disk_fault(:slow(sync_time * 20ms), optional: true)
-    write_file("readings/weather.csv", weather_file(:marginal))
-
-    var has_stopped = false
-    for _ in 0..200 {
-      wait(50ms)
-      if run_end() is none { has_stopped = true } else { expect not has_stopped }
-    }
-
-    // A renewal takes only a few syncs.
-    if time_left * 100ms > 10 * sync_time * 20ms { expect not has_stopped }
+    expect_no_late_renewal(weather_file(:marginal), sync_time * 20ms, time_left * 100ms)
   })
 }
 
@@ -1573,5 +1578,111 @@ test "a fan that's kept on stops when a file goes stale" with scenarios {
     expect last_shown(process).ends_with("minimum 120 min)") and run_end() == date_of("north") + 15m
     wait_until(15m + 31s)
     expect last_shown(process).starts_with("OFF: the probe file is stale")
+  })
+}
+
+test "putting the clock back doesn't lengthen a minimum" with scenarios {
+  with_a_minimum(() => {
+    process = start_advisor()
+    humidity_at(1m, 74)
+    wait_until(9m)
+    move_clock(-5m)  // The files aren't then dated in the future.
+    wait(59s)
+    expect last_shown(process) == "ON: {kept_since("09:00:00")}"
+    wait(32s)
+    expect last_shown(process) == stops_on_74
+  })
+}
+
+test "however slow the disk is, a minimum doesn't start a fan whose command has ended" (
+  sync_time: Tenths,
+  time_left: Tenths,
+) with scenarios {
+  with_a_minimum(() => {
+    write_bins(minimum("30"))
+    _ = start_advisor()
+    wait(10m)
+    refresh("north", probes_at(20, 20, moisture: 16))
+    expect_no_late_renewal(air_at(20, 74), sync_time * 20ms, time_left * 100ms)
+  })
+}
+
+// What can happen to two bins that have different minimums.
+type RunEvent =
+  | air_written(Dampness)
+  | air_torn_and_mended
+  | north_chilled_and_warmed
+  | time_passes(steps: Steps)
+  | north_command_damaged
+  | advisor_killed
+
+type RunEvents = List<RunEvent> where it.size <= 16
+
+// Time passes in steps of 7 s, so that no event falls just as a minimum ends.
+type Steps = Int where 1 <= it <= 12
+
+table Dampness   | humidity: Humidity {
+  above_band     | 60
+  inside_band    | 70
+  below_band     | 74
+  wets_the_grain | 80
+}
+
+// The ticket's rules for one fan, written without the program's code.
+type RunModel { minimum: Duration, is_running: Bool = false, started: Moment? = none }
+
+fn RunModel.decide(edit self, air: Dampness, now: Moment) {
+  if not @is_running and air is :above_band { @started = now }
+  @is_running = match air {
+    :above_band => true
+    :inside_band => @is_running
+    :below_band => @is_running and @started is some(time) and now < time + @minimum
+    :wets_the_grain => false
+  }
+}
+
+test "whatever happens, each fan has the minimum run that a plain model says" (events: RunEvents)
+    with scenarios {
+  with_a_minimum(() => {
+    write_bins(minimum("2"), minimum("1"))
+    var north = RunModel { minimum: 2m }, south = RunModel { minimum: 1m }
+    var air = Dampness.above_band, elapsed = 0s
+    north.decide(air, nine)
+    south.decide(air, nine)
+    var process = start_advisor()
+    for event in events {
+      elapsed += 7s * if event is :time_passes(steps) { steps } else { 1 }
+      wait_until(elapsed)
+      match event {
+        :air_written(dampness) => air = dampness
+        :air_torn_and_mended => refresh("weather", "temp_c,hum")
+        :north_chilled_and_warmed => {
+          refresh("north", probes_at(20, 5, moisture: 16))
+          north.is_running = false
+        }
+        :time_passes(_) => {}
+        :north_command_damaged => {
+          write_file("commands/north.fan", "on")
+          north.is_running = false
+        }
+        :advisor_killed => {
+          kill_advisor(process)
+          process = start_advisor()
+          (north.started, south.started) = (none, none)
+        }
+      }
+
+      // The new air comes first, so that every reading from here on goes by it.
+      wait_until(elapsed + 3s)
+      write_file("readings/weather.csv", air_at(20, air.humidity))
+      for bin in ["north", "south"] {
+        write_file("readings/{bin}.csv", probes_at(20, 20, moisture: 16))
+      }
+
+      north.decide(air, nine + elapsed + 3s)
+      south.decide(air, nine + elapsed + 3s)
+      wait(1s)
+      expect is_on("north") == north.is_running and is_on("south") == south.is_running
+    }
   })
 }
