@@ -82,7 +82,13 @@ pub fn decide(
       and cable.any(probe => probe.temperature.units <= point.units + 10)
     would_start = not was_running and margin > farm.thresholds.on
     stays_on = was_running and margin >= farm.thresholds.off and not would_condense
-    would_run = stays_on or (would_start and not is_near_dew_point)
+    drying = conditions.grain_moisture.units - conditions.air_equilibrium.units
+    is_kept_on = was_running
+      and margin < farm.thresholds.off
+      and is_in_minimum(bin, run, now)
+      and (drying > 0 or (drying == 0 and cable.any(probe => probe.temperature > air.temperature)))
+      and not would_condense
+    would_run = stays_on or is_kept_on or (would_start and not is_near_dew_point)
     is_held_back = bin.plan is some(plan)
       and (is_too_cold(plan, air, was_running)
         or (result.stage != :drying
@@ -90,6 +96,7 @@ pub fn decide(
 
     (result.command is :on(_)) == (would_run and not is_held_back)
       and (result.reason is :held_back(_, _)) == (would_run and is_held_back)
+      and (result.reason is :kept_on(_, _)) == (is_kept_on and not is_held_back)
       and (result.reason is :condensing(_, _)) == would_condense
       and (result.reason is :near_dew_point(_))
         == (would_start and is_near_dew_point and not would_condense)
@@ -222,9 +229,18 @@ pub proof fn only_holds_back(
   previous: Command,
   now: Moment,
   stage: Stage?,
+  run: Run?,
 ) {
-  claim if decide(farm, bin, readings, previous, now, stage) returns planned
-      and decide(farm, Bin { ..bin, plan: none }, readings, previous, now) returns unplanned {
+  claim if decide(farm, bin, readings, previous, now, stage, run) returns planned
+      and decide(
+        farm,
+        Bin { ..bin, plan: none },
+        readings,
+        previous,
+        now,
+        none,
+        run,
+      ) returns unplanned {
     if planned.reason is :held_back(_, _) {
       planned.command == :off
         and unplanned.command is :on(_)
@@ -232,6 +248,34 @@ pub proof fn only_holds_back(
     } else {
       planned.command == unplanned.command and planned.reason == unplanned.reason
     }
+  }
+}
+
+// A minimum run does nothing but put off a running fan's stop for a low margin, and only until its
+// minutes have passed.
+pub proof fn only_puts_off_a_stop(
+  farm: Farm,
+  bin: Bin,
+  readings: Readings,
+  previous: Command,
+  now: Moment,
+  stage: Stage?,
+  run: Run?,
+) {
+  claim if decide(farm, bin, readings, previous, now, stage, run) returns timed
+      and decide(
+        farm,
+        Bin { ..bin, min_run_minutes: 0 },
+        readings,
+        previous,
+        now,
+        stage,
+      ) returns untimed {
+    is_same = timed.command == untimed.command and timed.reason == untimed.reason
+    was_running = previous is :on(end) and now <= end
+    timed.stage == untimed.stage
+      and (is_same
+        or (was_running and is_in_minimum(bin, run, now) and untimed.reason is :judged(_, :stops)))
   }
 }
 
@@ -243,11 +287,22 @@ pub proof fn never_flips_back(
   previous: Command,
   now: Moment,
   stage: Stage?,
+  run: Run?,
+  next_run: Run?,
 ) {
-  claim if decide(farm, bin, readings, previous, now, stage) returns first
-      and decide(farm, bin, readings, first.command, now, first.stage) returns second {
+  claim if decide(farm, bin, readings, previous, now, stage, run) returns first
+      and (next_run == run or first.command == :off or first.reason is :judged(_, :starts))
+      and decide(farm, bin, readings, first.command, now, first.stage, next_run) returns second {
     second.command == first.command and second.stage == first.stage
   }
+}
+
+// A minimum of 0 has always passed.
+spec fn is_in_minimum(bin: Bin, run: Run?, now: Moment) -> Bool {
+  run is some(so_far)
+    and bin.min_run_minutes > 0
+    and so_far.length.micros() < bin.min_run_minutes * 60_000_000
+    and now.micros() - so_far.started.micros() < bin.min_run_minutes * 60_000_000
 }
 
 // Whether the average, rounded down, is at most `slack` hundredths of a point above the target, and

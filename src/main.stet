@@ -11,6 +11,7 @@ import ./farm { Farm }
 import ./folder_lock { FolderLock, InUse }
 import ./journal { Journal }
 import ./logger_files { LoggerFiles }
+import ./runs { Runs }
 import ./sightings { Sightings }
 import ./stages { Stages }
 
@@ -47,6 +48,17 @@ claim before decision.decide(_, _, _, _, now) { last Clock.now returned told and
 // It goes on from that bin's own stage.
 claim before decision.decide(_, bin, _, _, _, stage) {
   last Stages.current(_, asked) returned known and asked == bin and stage == known
+}
+
+// It goes on from that bin's own run, whose count is begun by a logged start and nothing else.
+claim before decision.decide(_, bin, _, _, _, _, so_far) {
+  last Runs.current(_, asked, _) returned known and asked == bin and so_far == known
+}
+
+claim before Runs.begin(_, starting, _) {
+  last Journal.record(_, logged, _) returned _
+    and logged == starting
+    and starting.reason is :judged(_, :starts)
 }
 
 // A stage changes only once its decision has been logged, and before its command is written.
