@@ -32,10 +32,27 @@ for air at T C. Air at 0% has none, and is never held back.
 
 A stopped fan starts when the margin exceeds the on threshold and the dew point is more than 1.0 C
 below the coldest probe. A running fan stops when the margin falls below the off threshold, or the
-dew point is above the coldest probe.
+dew point is above the coldest probe. A minimum run can put off the first of those.
 
 Whenever water would condense, that's the reason that's given, unless the readings are bad. The
 1.0 C is the reason only when nothing else keeps the fan from starting.
+
+## A minimum run
+A bin may have `min_run_minutes`. Until that long after the decision that started its fan, a margin
+below the off threshold doesn't stop the fan. Where only that keeps it on, the line is like this:
+
+    2027-01-07T12:04:00Z north ON: the fan hasn't had its minimum run, so it stays on (started 2027-01-07T12:00:00Z, minimum 30 min)
+
+Once the minutes have passed, it's decided as any running fan is, at the next reading of the files.
+They're read at least every 30 s.
+
+**A fan can still stop before its minimum,** since the grain comes first. It stops if:
+- the air would wet the grain, or would neither dry nor cool it
+- water would condense on the grain
+- its bin's plan holds it back
+- a file is stale or dated in the future, or can't be used for a minute
+
+The count isn't saved. **A fan that's already running when the advisor starts has had its minimum.**
 
 ## A bin's plan
 A bin may have a plan: dry the grain to a target, `moisture_pct`, and then only cool it, down to
@@ -49,8 +66,8 @@ Good readings update the stage before the fan is decided:
   1.5 above it.
 - Otherwise it stays as it was, even across a restart or an edit of the plan's figures.
 
-A plan never runs a fan. Where "How it decides" would run one on good readings, the first of these
-that applies holds it back, whatever the margin, and is the reason:
+A plan never runs a fan. Where "How it decides" or a minimum run would run one on good readings, the
+first of these that applies holds it back, whatever the margin, and is the reason:
 
 | Stage | A running fan stops if | A stopped one needs |
 |-|-|-|
@@ -64,12 +81,15 @@ that the first example leaves out:
 
     {
       "bins": [{"name": "north", "grain": "corn", "probes": 2, "fresh_minutes": 15,
+                "min_run_minutes": 0,
                 "plan": {"moisture_pct": 15.0, "cool_to_c": 5.0, "min_air_c": -5.0}}],
       "weather_fresh_minutes": 15,
       "thresholds": {"on": 1.5, "off": 1.0}
     }
 
 The grains are barley, corn, durum_wheat, hard_wheat, rough_rice, soft_wheat, sorghum and soybeans.
+
+`min_run_minutes` is a whole number from 0 to 120.
 
 A bin has no plan unless it's given one, and a plan has to have `moisture_pct`. That's from 1 to 50,
 with two decimals at most. Its temperatures are from -45 to 80, with one decimal at most, and
@@ -121,9 +141,9 @@ removed at any time.
   average, or is equal to it and the air is cooler than some probe.
 - With fresh readings, no fan is told to run on air whose dew point is above any of its bin's
   probes. Working out the dew point is only tested.
-- With fresh readings, a fan starts and stops exactly when "How it decides" and "A bin's plan" say,
-  and the dew point or the plan is its reason exactly when they say. The run ends when either file
-  would go stale.
+- With fresh readings, a fan starts and stops exactly when "How it decides", "A minimum run" and
+  "A bin's plan" say, and the dew point, the minimum or the plan is its reason exactly when they
+  say. The run ends when either file would go stale.
 - Readings that are stale or were found unreadable never start a fan or lengthen its run, and the
   command that follows them ends within a minute.
 - Whatever date a file has, fresh readings never run a fan past that file's freshness limit and a
@@ -132,11 +152,19 @@ removed at any time.
 - Its reason has the figures that were judged, or a fault that was really found in that file. The
   choice of "wet", "dry", "cool", both of the last two or neither is right for any figures.
 
+**A minimum run**
+- All of the above holds for a fan that's in its minimum too.
+- A minimum never starts a fan or changes a stage. Once its minutes have passed, or if it's 0, the
+  command and the reason are those that there'd be without it. Remembering when the fan started, and
+  timing it from then, is only tested.
+- A count is begun only by a decision that starts the fan, once that's been logged.
+
 **A plan**
 - With fresh readings, no fan is told to run on air below its bin's limit. A storing bin's fan is
   told to run only if some probe is above the goal, and warmer than the air.
-- A plan never runs a fan that would be off without it, on the same readings and previous command.
-  Unless it holds the fan back, the command and the reason are those that there'd be with no plan.
+- A plan never runs a fan that would be off without it, on the same readings, previous command and
+  count. Unless it holds the fan back, the command and the reason are those that there'd be with no
+  plan.
 - A decision's stage follows from the one before just as "A bin's plan" says, and bad readings never
   change it. Remembering the one before is only tested.
 - Deciding again at once, on the same readings, changes neither the command nor the stage.
@@ -168,13 +196,15 @@ removed at any time.
 - That a file which was dated in the future is still refused after a restart or a power cut.
 - That a stage is recorded, and outlasts a restart, a power cut or the loss of the commands folder
   while the advisor runs. Also what happens if its record is damaged, or can't be read or written.
+- That each start begins its own bin's count, even if the disk fails, that a restart forgets it, and
+  that putting the clock back doesn't lengthen it.
 - That a command file over 1 MB counts as off, and is written again.
 - That the lock keeps a second advisor out, even after the commands folder has been replaced.
 - That the fans are still controlled when nobody reads the output.
 - Watching the folder, including after it has gone missing or been replaced, and with a dozen real
   loggers writing at once.
 - The whole program, against a plain model of one fan, through refreshes, broken files and crashes,
-  and against another of a bin with a plan.
+  and against others of a bin with a plan and of two bins with minimum runs.
 
 ## What's checked as it runs
 The farm's settings and each reading's range are checked whenever they're read. Nothing here can
