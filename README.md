@@ -35,7 +35,7 @@ below the coldest probe. A running fan stops when the margin falls below the off
 dew point is above the coldest probe. A minimum run can put off the first of those.
 
 Whenever water would condense, that's the reason that's given, unless the readings are bad. The
-1.0 C is the reason only when nothing else keeps the fan from starting.
+1.0 C is the reason only when the margin would have started the fan. Both come before a plan's.
 
 ## A minimum run
 A bin may have `min_run_minutes`. Until that long after the decision that started its fan, a margin
@@ -129,6 +129,10 @@ forgets a change of stage that couldn't be recorded.
 removed at any time.
 
 ## What's proved
+The proofs judge a command at the moment that it's decided, on the readings that were last read.
+While the log or the command can't be written, a running fan goes on in any air until its last
+command ends. Readings are *good* if both files parse, and neither is stale or refused for its date.
+
 **The figures**
 - At a fixed temperature, equilibrium moisture rises as humidity rises. Rounded to 0.01 for use, it
   may stay level for a step, but never falls. The proof starts from tables of the equation's two
@@ -137,34 +141,34 @@ removed at any time.
   warmest probe, just as "How it decides" says.
 
 **The decision**
-- With fresh readings, a fan is told to run only if the equilibrium moisture is below the probes'
+- On good readings, a fan is told to run only if the equilibrium moisture is below the probes'
   average, or is equal to it and the air is cooler than some probe.
-- With fresh readings, no fan is told to run on air whose dew point is above any of its bin's
-  probes. Working out the dew point is only tested.
-- With fresh readings, a fan starts and stops exactly when "How it decides", "A minimum run" and
+- On good readings, no fan is told to run on air whose dew point is above any of its bin's probes.
+  Working out the dew point is only tested.
+- On good readings, a fan starts and stops exactly when "How it decides", "A minimum run" and
   "A bin's plan" say, and the dew point, the minimum or the plan is its reason exactly when they
   say. The run ends when either file would go stale.
-- Readings that are stale or were found unreadable never start a fan or lengthen its run, and the
-  command that follows them ends within a minute.
-- Whatever date a file has, fresh readings never run a fan past that file's freshness limit and a
-  minute, counted from when it was first seen with that date and those contents. Remembering that
-  time is only tested.
-- Its reason has the figures that were judged, or a fault that was really found in that file. The
-  choice of "wet", "dry", "cool", both of the last two or neither is right for any figures.
+- Bad readings never start a fan or lengthen its run, and a running fan stops within a minute of
+  their being read. Noticing them is only tested. It can take 30 s more, as when a file is removed.
+- Whatever date a file has, it never runs a fan past its freshness limit and a minute, counted from
+  when the advisor remembers first seeing it. Remembering is only tested, and has a bug: copying a
+  refused file into place again can make the advisor forget, and start a fan (see REVIEWS.md).
+- A decision's reason has the figures that were judged, or a fault that was really found in that
+  file. It's right about whether the air would wet, dry or cool the grain.
 
 **A minimum run**
 - All of the above holds for a fan that's in its minimum too.
 - A minimum never starts a fan or changes a stage. Once its minutes have passed, or if it's 0, the
   command and the reason are those that there'd be without it. Remembering when the fan started, and
   timing it from then, is only tested.
-- A count is begun only by a decision that starts the fan, once that's been logged.
+- A minimum is begun only by a decision that starts the fan, once that's been logged.
 
 **A plan**
-- With fresh readings, no fan is told to run on air below its bin's limit. A storing bin's fan is
-  told to run only if some probe is above the goal, and warmer than the air.
-- A plan never runs a fan that would be off without it, on the same readings, previous command and
-  count. Unless it holds the fan back, the command and the reason are those that there'd be with no
-  plan.
+- On good readings, no fan is told to run on air below `min_air_c`, and a storing bin's fan is told
+  to run only if some probe is warmer than both `cool_to_c` and the air.
+- A plan never runs a fan that would be off without it, given the same readings, previous command
+  and time since the fan started. Unless it holds the fan back, it changes neither the command nor
+  the reason.
 - A decision's stage follows from the one before just as "A bin's plan" says, and bad readings never
   change it. Remembering the one before is only tested.
 - Deciding again at once, on the same readings, changes neither the command nor the stage.
@@ -180,7 +184,8 @@ removed at any time.
 - A decision goes by the latest reading of the clock, the weather, and that bin's probes and
   command. Its command is then written, unless the file already says that or an error stops it.
 - A command is written only after the decision that it comes from has been added to the log, and
-  the latest check of the lock on the commands folder has passed.
+  the latest check of the lock on the commands folder has passed. That the entry holds the readings,
+  and goes in that day's file, is only tested.
 
 ## What's only tested
 - The equilibrium moisture's value. It's the Henderson equation's for every grain, temperature and
@@ -190,9 +195,8 @@ removed at any time.
 - Finding and parsing the loggers' files, and handing on their readings with their dates.
 - That every bin is decided, with the farm's own settings.
 - Putting a reason together as a sentence, and showing it.
-- That a log entry has the readings in it, and outlasts a kill, a power cut or a failing disk.
-- That a command which comes too late to renew a run doesn't start the fan again. The proofs judge a
-  command at the moment that it's decided.
+- That a log entry outlasts a kill, a power cut or a failing disk.
+- That a command which comes too late to renew a run doesn't start the fan again.
 - That a file which was dated in the future is still refused after a restart or a power cut.
 - That a stage is recorded, and outlasts a restart, a power cut or the loss of the commands folder
   while the advisor runs. Also what happens if its record is damaged, or can't be read or written.
