@@ -61,3 +61,69 @@ README.md or NOTES.md names each of these gaps. I tried them, and they could hur
 
 I didn't try a real power cut, a full disk or a change of the clock, or check the grains' constants
 against the standard.
+
+## 2027-01-07, at 82930ee
+A second review of the same code, so the two bugs above are still open. I looked where the first
+didn't, and found two more. The bin and the air are as above. To change the clock, I ran the built
+program under a tracer that shifted its wall clock alone, and dated new files by that clock.
+
+### Bugs, worst first
+**3. Putting the clock back lets a file that was already called stale start a fan.**
+- *Input:* north's logger has died, and north.csv is an hour old. Start the advisor, which says
+  `north OFF: the probe file is stale`. Put the clock back an hour, and refresh only the weather.
+- *Right answer:* the fan stays off. By SPEC.md and rule 4 in NOTES.md, a stale file never turns a
+  fan on, and this advisor had just found this one stale. Neither README.md nor NOTES.md excepts a
+  change of the clock.
+- *What it did:* `north ON: ... so the fan starts`, with a command to run for 15 minutes on readings
+  that were an hour old. There was no warning.
+- It's the same for a file that the advisor saw fresh. With `"fresh_minutes": 1`, the fan started,
+  and stopped a minute later as the file went stale. At 3 minutes I put the clock back 3 minutes,
+  and it started again. README.md says that a file never runs a fan past its limit and a minute from
+  when it was first seen. The clock has to land where the file's date looks fresh, so this is rare.
+
+**4. A fan stops, and loses its minimum run, though its files were mended well within the minute.**
+- *Input:* a bin with `"min_run_minutes": 30`. Start the advisor, so that the fan starts, and make
+  the humidity 74%, so that it's kept on. Run `mv readings r2; sleep 35; mv r2 readings`, and then
+  refresh both files.
+- *Right answer:* the fan stays on. Its line had said `Unless it's mended, the fan stops at
+  2027-01-07T17:18:58Z`, and both files were good from 17:18:33. NOTES.md says that "a file that's
+  mended within rule 4's minute doesn't end the count or begin another".
+- *What it did:* the command ran out, a minute into the 30. At 17:18:58 the line was `north OFF: the
+  air would dry the grain, and the margin of 0.59 isn't above 1.50, so the fan stays off`. No line
+  or log entry says that the fan stopped, or why.
+- With no minimum, at 70% (a margin of 1.36), it stops inside the dead band and stays off, against
+  rule 2. That also happened with the folder left in place, when north.csv was put back after 35 s
+  by `ln -s`, or was finished after 35 s by a logger that keeps it open. The fan did stay on when
+  the folder was away for only 25 s, and when a good file was renamed into place after 50 s.
+- A file that's never broken or stale can do it too. With `"fresh_minutes": 1`, I rewrote north.csv
+  every 40 s, once through a file that stayed open, and once with north.csv as a link to n.dat. Both
+  times the fan stopped at 60 s on a margin of 1.36, with readings that were 20 s old.
+
+### For the owner to decide
+- **A failed humidity sensor that reads 0 starts a fan in any weather.** Going from 100% to 0% gave
+  `the margin of 16.00 is above 1.50, so the fan starts`. So did 0.98, as a station that writes
+  fractions would give for 98%. README.md says that air at 0% is never held back. Should a humidity
+  that low count as a broken sensor?
+- **A command's time isn't written as in README.md's example.** That has three decimals, but on a
+  real disk it has six, as in `on until 2027-01-07T17:30:02.218481Z`. A controller that copies the
+  example's form would take that as "anything else", and never run the fan.
+- **One file that's slow to open holds up every bin, with no warning.** A program held a write lease
+  on north.csv and didn't give it up, as a hung file server might. The humidity went to 100%, and
+  south's fan ran on for 45 s, until the system broke the lease.
+- **Without a plan, no air is too cold.** Soybeans at 16% and 20 C started on air at -35 C, where
+  README.md says that the equation is extrapolated.
+
+### What else I tried, and found right
+- 270 runs with failures injected into writes, syncs, renames, locks, opens, reads and the watch,
+  such as no space and I/O errors. It either refused to start and said why, or recovered, and every
+  command was in the log. A log entry that was cut short by a file size limit was taken back.
+- 5,760 decisions against a model in Python, for all eight grains, seven probes, air from across the
+  range and four pairs of thresholds, from 0.02 and 0.01 to 30 and 0.01. Every command agreed.
+- The clock put forward a day and back again, a start in 1970, and a minimum run across midnight and
+  across a clock put back 40 s. A refusal of a date with nanoseconds outlasted a restart and a chmod.
+- Signals, closed or full standard output, and a terminal that was paused and then closed.
+- 14 more odd probe files (a million digits, 340,000 empty columns, a line break and an escape in a
+  column's name), a file name that isn't UTF-8, absolute links, and the largest freshness limits.
+
+I didn't try a real power cut or a network folder, or check the grains' constants against the
+standard.
