@@ -1686,3 +1686,31 @@ test "whatever happens, each fan has the minimum run that a plain model says" (e
     }
   })
 }
+
+// As `with_a_minimum`, but north has just these settings.
+fn with_north(settings: Str, scene: fn()) {
+  with_a_minimum(() => {
+    write_bins(settings)
+    scene()
+  })
+}
+
+const mend_it = "Unless it's mended"
+
+test "a dead humidity sensor starts no fan, and stops a running one in a minute" with scenarios {
+  dead = each("0", "0.98", "1.0", "1.99")
+  with_north("", () => {
+    write_file("readings/weather.csv", air_at(20, 100))
+    process = start_advisor()
+    refresh("weather", "temp_c,humidity_pct\n20,{dead}\n")
+    expect command("north") == "off\n"
+    expect last_shown(process).starts_with("OFF: the weather file can't be used")
+
+    humidity_at(10s, 2)
+    expect last_shown(process).contains("the margin of 14.12 is above 1.50, so the fan starts")
+    humidity_at(20s, 0)
+    expect last_shown(process).ends_with("{mend_it}, the fan stops at 2027-03-01T09:01:20Z")
+    wait_until(81s)
+    expect run_end() is none
+  })
+}
