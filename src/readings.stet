@@ -3,11 +3,11 @@
 // A logger may be partway through a file when it's read. So a file has to have exactly the rows
 // that are expected, and end in a line break. No first part of a good file passes both tests.
 import csv
-import ./units { Celsius, Degrees, Humidity, Moisture, Percent, Points }
+import ./units { Celsius, Degrees, Humidity, Moisture, Percent, Points, SensedHumidity }
 
 pub data Probe { moisture: Moisture, temperature: Celsius }
 pub type Cable = List<Probe> where it.size > 0
-pub data Air { temperature: Celsius, humidity: Humidity }
+pub data Air { temperature: Celsius, humidity: SensedHumidity }
 
 pub fn average_moisture(cable: Cable) -> Moisture {
   cable.sum(probe => probe.moisture).div(cable.size, :floor)

@@ -9,6 +9,9 @@ pub type Degrees = Decimal(1)
 pub type Humidity = Percent where 0 <= it <= 100
 pub type Percent = Decimal(1)
 
+// What a working sensor reads. A dead one reads 0, and one that writes fractions reads up to 1.
+pub type SensedHumidity = Humidity where it >= 2
+
 // Water as a percentage of the grain's whole weight, which the trade calls wet basis.
 pub type Moisture = Points where 0 <= it <= 100
 
