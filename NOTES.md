@@ -35,6 +35,7 @@
     have been logged.
 12. A minimum run never starts a fan.
 13. A minimum run changes no decision that's made once its minutes have passed.
+14. A humidity below 2% never starts a fan or lengthens its run.
 
 ## Other rules
 - A started fan is kept on for its bin's `min_run_minutes`, though the margin is below the off
@@ -57,9 +58,9 @@
 - A bin whose plan is taken away keeps its record, and goes on from it if it's given a plan again.
 - A plan of `null` is a bad farm file. A plan's figure may be in quotes, as a threshold may.
 - `min_run_minutes` is written in plain digits, as `probes` is, so 30.0 and "30" are refused.
-- A file doesn't parse if any reading is outside its range: 1 to 50% moisture, -45 to 80 C, or 0 to
-  100% humidity. So one broken probe stops its bin's fans. Nor does a file that's over 1 MB, isn't
-  UTF-8 or has two columns of the same name, even ones that aren't used.
+- A file doesn't parse if any reading is outside its range, so one broken probe stops its bin's
+  fans. Nor does a file that's over 1 MB, isn't UTF-8 or has two columns of the same name, even ones
+  that aren't used.
 - A logger's file may be a link, but one that leads out of the readings folder can't be read.
 - Moisture is rounded to 0.01, and temperature and humidity to 0.1. The dew point goes by the
   rounded readings.

@@ -28,7 +28,7 @@ off threshold in all, so cooling can't make up for wetting.
 
 Water condenses on grain that's colder than the air's *dew point*. In C, that's
 243.04 g / (17.625 - g), rounded up to 0.1, where g = ln(humidity / 100) + 17.625 T / (243.04 + T)
-for air at T C. Air at 0% has none, and is never held back.
+for air at T C.
 
 A stopped fan starts when the margin exceeds the on threshold and the dew point is more than 1.0 C
 below the coldest probe. A running fan stops when the margin falls below the off threshold, or the
@@ -98,6 +98,10 @@ with two decimals at most. Its temperatures are from -45 to 80, with one decimal
 **The readings** are CSV with the columns shown above, and any others are ignored. NAME.csv has a
 row for each of that bin's probes, and weather.csv has one row. Each has to end in a line break.
 Moisture is wet basis. A file's age is the time since it was last modified.
+
+A file can't be used if any reading, before rounding, is outside its range: 1 to 50% moisture, -45
+to 80 C, or 2 to 100% humidity. So a humidity sensor that has died and reads 0 starts no fan. **A
+sensor that sticks inside its range can't be noticed.**
 
 **A file that's dated over a minute ahead** is refused until it's written again or its date changes.
 The same bytes under the same date, as in a second copy of a dead logger's file, don't count as

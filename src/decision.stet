@@ -77,9 +77,8 @@ pub fn decide(
     conditions = Conditions.of(bin.grain, cable, air)
     margin = conditions.margin(farm.thresholds)
     was_running = previous is :on(previous_end) and now <= previous_end
-    would_condense = dew_point(air) is some(point) and cable.any(probe => probe.temperature < point)
-    is_near_dew_point = dew_point(air) is some(point)
-      and cable.any(probe => probe.temperature.units <= point.units + 10)
+    would_condense = cable.any(probe => probe.temperature < dew_point(air))
+    is_near_dew_point = cable.any(probe => probe.temperature.units <= dew_point(air).units + 10)
     would_start = not was_running and margin > farm.thresholds.on
     stays_on = was_running and margin >= farm.thresholds.off and not would_condense
     drying = conditions.grain_moisture.units - conditions.air_equilibrium.units
@@ -114,9 +113,8 @@ pub fn decide(
   claim if has_good_readings
       and result.command is :on(_)
       and readings.cable is :parsed(cable, _, _)
-      and readings.air is :parsed(air, _, _)
-      and dew_point(air) is some(point) {
-    every probe in cable { probe.temperature >= point }
+      and readings.air is :parsed(air, _, _) {
+    every probe in cable { probe.temperature >= dew_point(air) }
   }
 
   // Nor is that air below the bin's limit, and stored grain only gets it if it needs cooling.
@@ -405,10 +403,9 @@ fn choose(
       conditions = Conditions.of(bin.grain, cable, air)
       is_running = previous.runs_at(now)
       switch = Switch.of(is_running, conditions.margin(farm.thresholds), farm.thresholds)
-      if Dew.of(cable, air) is some(dew) {
-        if dew.would_condense() { return (:off, :condensing(dew, is_running)) }
-        if switch is :starts and not dew.allows_start() { return (:off, :near_dew_point(dew)) }
-      }
+      dew = Dew.of(cable, air)
+      if dew.would_condense() { return (:off, :condensing(dew, is_running)) }
+      if switch is :starts and not dew.allows_start() { return (:off, :near_dew_point(dew)) }
 
       fresh_until = min(probed + probe_limit, measured + weather_limit)
 

@@ -894,13 +894,12 @@ test "a running fan goes by the dew point rounded up" with scenarios {
   })
 }
 
-test "air with no water in it is never held back" with scenarios {
+test "even the driest air that's accepted has a dew point" with scenarios {
   in_spring(() => {
-    refresh("weather", air_at(25, 0))
+    refresh("weather", air_at(25, 2))
     refresh("north", probes_at(-45, -45))
-    expect last_shown(start_advisor())
-      .contains("the margin of 15.00 is above 1.50, so the fan starts")
-    expect is_on("north")
+    expect last_shown(start_advisor()).starts_with("OFF: water would condense on the grain")
+    expect command("north") == "off\n"
   })
 }
 

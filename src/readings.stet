@@ -3,7 +3,7 @@
 // A logger may be partway through a file when it's read. So a file has to have exactly the rows
 // that are expected, and end in a line break. No first part of a good file passes both tests.
 import csv
-import ./units { Celsius, Degrees, Humidity, Moisture, Percent, Points, SensedHumidity }
+import ./units { Celsius, Degrees, Moisture, Percent, Points, SensedHumidity }
 
 pub data Probe { moisture: Moisture, temperature: Celsius }
 pub type Cable = List<Probe> where it.size > 0
@@ -69,8 +69,8 @@ fn read_temperature(row: csv.Reader) -> Celsius {
   temperature else panic("it's in range")
 }
 
-fn read_humidity(row: csv.Reader) -> Humidity {
-  humidity = Percent.from_float(read_number(row, "humidity_pct", 0, 100), :half_even)
+fn read_humidity(row: csv.Reader) -> SensedHumidity {
+  humidity = Percent.from_float(read_number(row, "humidity_pct", 2, 100), :half_even)
   humidity else panic("it's in range")
 }
 

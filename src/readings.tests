@@ -21,7 +21,7 @@ test "each reading is rounded to the nearest" {
 
 test "the ends of each range are accepted" {
   expect parse_cable("moisture_pct,temp_c\n1,-45\n50,80\n", 2).size == 2
-  expect parse_air("temp_c,humidity_pct\n0,{each(0, 100)}\n").temperature == 0
+  expect parse_air("temp_c,humidity_pct\n0,{each(2, 100)}\n").temperature == 0
 }
 
 test "a file that's only partly written is refused" {
@@ -56,6 +56,19 @@ test "one bad probe spoils the file" {
 test "impossible weather is refused" {
   row = each("-45.1,50", "85,50", "-127,50", "10,100.1", "10,-1", "10,nan")
   expect parse_air("temp_c,humidity_pct\n{row}\n") fails Malformed { .. }
+}
+
+test "a humidity is accepted just if it's from 2% to 100% before it's rounded" {
+  for hundredths in 0..=10_100 {
+    file = "temp_c,humidity_pct\n20,{Points.units(hundredths)}\n"
+    if 200 <= hundredths <= 10_000 {
+      expect (parse_air(file).humidity.units * 10 - hundredths).abs() <= 5
+    } else {
+      expect parse_air(file) fails Malformed {
+        why: "line 2: humidity_pct isn't a number from 2 to 100",
+      }
+    }
+  }
 }
 
 test "a damaged file never causes a panic" (position: u8, inserted: List<u8>) {
