@@ -1713,3 +1713,84 @@ test "a dead humidity sensor starts no fan, and stops a running one in a minute"
     expect run_end() is none
   })
 }
+
+const corn_probes = "moisture_pct,temp_c\n16,20\n16,20\n"
+
+// Writes as a logger does that never closes its file, which stays open until the scene is over.
+fn with_open_file(path: Path, scene: fn(io.File) fails io.Error) {
+  change_disk(() => scene(io.open_to_write(path)))
+}
+
+fn rewrite(file: io.File, contents: Str) {
+  file.resize(0)
+  file.write_at(0, contents)
+}
+
+fn expect_unbroken_run(process: HostProcess) {
+  expect run_end() is not none and not process.stdout().contains("north OFF")
+}
+
+test "a fan keeps its minimum run though the readings folder is away for 35 s" with scenarios {
+  with_north(minimum("30"), () => {
+    process = start_advisor()
+    humidity_at(5s, 74)
+    wait_until(10s)
+    change_disk(() => io.rename("readings", "away"))
+    wait_until(45s)
+    change_disk(() => io.rename("away", "readings"))
+    refresh("north", corn_probes)
+    refresh("weather", air_at(20, 74))
+    wait_until(2m)
+    expect_unbroken_run(process)
+    expect last_shown(process).contains("started 2027-03-01T09:00:00Z, minimum 30 min")
+  })
+}
+
+test "a fan stays on if its probe file is finished after 45 s, and left open" with scenarios {
+  with_north("", () => {
+    process = start_advisor()
+    wait_until(5s)
+    with_open_file("readings/north.csv", file => {
+      rewrite(file, corn_probes[..16])
+      refresh("weather", air_at(20, 70))
+      wait_until(50s)
+      file.write_at(16, corn_probes[16..])
+      wait_until(2m)
+      expect_unbroken_run(process)
+    })
+  })
+}
+
+test "a fan stays on if its probe file is put back after 45 s, as a link" with scenarios {
+  with_north("", () => {
+    write_file("readings/n.dat", corn_probes)
+    process = start_advisor()
+    wait_until(5s)
+    remove_file("readings/north.csv")
+    refresh("weather", air_at(20, 70))
+    wait_until(50s)
+    point_link("readings/north.csv", "n.dat")
+    wait_until(2m)
+    expect_unbroken_run(process)
+  })
+}
+
+test "a fan stays on if its probe file is refreshed 20 s before its limit, and never closed"
+    with scenarios {
+  is_linked = each(false, true)
+  with_north(`, "fresh_minutes": 1`, () => {
+    write_file("readings/n.dat", corn_probes)
+    if is_linked { point_link("readings/north.csv", "n.dat") }
+    process = start_advisor()
+    refresh("weather", air_at(20, 70))
+    with_open_file(if is_linked { "readings/n.dat" } else { "readings/north.csv" }, file => {
+      for number in 1..=7 {
+        wait_until(number * 40s)
+        file.write_at(0, corn_probes)
+      }
+
+      wait_until(5m)
+      expect_unbroken_run(process)
+    })
+  })
+}
