@@ -4,8 +4,8 @@ import sim
 import system { FileTime }
 import time
 import server/scenarios {
-  HostProcess, consistently, main_host, move_clock, power_loss, read_file, remove_file, run_command,
-  set_disk_fault, start_command, wait, write_file,
+  HostProcess, becomes_true, consistently, main_host, move_clock, power_loss, read_file,
+  remove_file, run_command, set_disk_fault, start_command, wait, write_file,
 }
 import ./fan { Command }
 import ./units { Celsius, Humidity, Moisture }
@@ -914,13 +914,14 @@ test "condensation is the reason even where the margin would keep the fan off" w
 }
 
 // Gives north's probe file or the weather's a freshness limit of a minute.
-fn limit_to_a_minute(name: Str) {
+fn limit_to_a_minute(name: Str, settings: Str = "") {
   (probes, weather) = if name == "weather" { (15, 1) } else { (1, 15) }
   write_file(
     "farm.json",
     """
       \{"weather_fresh_minutes": {weather},
-       "bins": [\{"name": "north", "grain": "corn", "probes": 2, "fresh_minutes": {probes}}]}
+       "bins": [\{"name": "north", "grain": "corn", "probes": 2,
+                 "fresh_minutes": {probes}{settings}}]}
       """,
   )
 }
@@ -1792,5 +1793,126 @@ test "a fan stays on if its probe file is refreshed 20 s before its limit, and n
       wait_until(5m)
       expect_unbroken_run(process)
     })
+  })
+}
+
+// The ways that new contents can come to be under a logger's file's name.
+type Delivery =
+  | closed
+  | renamed_in
+  | left_open
+  | linked
+  | linked_and_left_open
+  | hard_linked
+  | in_new_folder
+
+// Delivers the contents, and then plays the rest of the scene. `spare` is a name that's unused.
+fn deliver(way: Delivery, name: Str, contents: Str, spare: Str, rest: fn()) {
+  path: Path = "readings/{name}.csv"
+  beside: Path = "readings/{spare}.dat"
+  if way is :renamed_in | :linked | :hard_linked { change_disk(() => io.save(beside, contents)) }
+  if way is :linked | :linked_and_left_open { point_link(path, "./{spare}.dat") }
+  match way {
+    :closed => write_file("readings/{name}.csv", contents)
+    :renamed_in => change_disk(() => io.rename(beside, path))
+    :linked => {}
+    :hard_linked => change_disk(() => {
+      io.remove(path)
+      file_details.make_hard_link(beside, path)
+    })
+    :in_new_folder => change_disk(() => {
+      io.make_folders("new")
+      for kept in io.list_names("readings") { io.copy_file("readings/{kept}", "new/{kept}") }
+      io.save("new/{name}.csv", contents)
+      io.rename("readings", "./{spare}")
+      io.rename("new", "readings")
+    })
+    :left_open | :linked_and_left_open => {
+      with_open_file(if way is :left_open { path } else { beside }, file => {
+        rewrite(file, contents)
+        rest()
+      })
+
+      return
+    }
+  }
+
+  rest()
+}
+
+// The ways that a logger's file can stop being usable.
+type Breakage = torn(Delivery) | removed | renamed_away | made_a_folder | folder_away
+
+fn break_file(breakage: Breakage, name: Str, rest: fn()) {
+  path: Path = "readings/{name}.csv"
+  match breakage {
+    :torn(way) => return deliver(way, name, "temp_c,", "torn", rest)
+    :removed => change_disk(() => io.remove(path))
+    :renamed_away => change_disk(() => io.rename(path, "readings/{name}.old"))
+    :made_a_folder => change_disk(() => {
+      io.remove(path)
+      io.make_folders(path)
+    })
+    :folder_away => change_disk(() => io.rename("readings", "away"))
+  }
+
+  rest()
+}
+
+// This moves a change about among the times at which the advisor would look anyway.
+type Offset = Int where 0 <= it < 350
+fn wait_offset(offset: Offset) { wait(offset * 100ms) }
+
+// Only its minimum keeps a fan running on these.
+fn low_margin_file(name: Str) -> Text {
+  if name == "weather" { air_at(20, 74) } else { corn_probes }
+}
+
+type TimeLeft = Int where 10 <= it <= 20
+
+// With no breakage, the file is refreshed as it nears its limit.
+test "however a file is mended 10 s before a command ends, the fan keeps its run and its count" (
+  is_weather: Bool,
+  breakage: Breakage?,
+  mending: Delivery,
+  offset: Offset,
+  seconds_left: TimeLeft,
+) with scenarios {
+  (name, other) = if is_weather { ("weather", "north") } else { ("north", "weather") }
+  with_north(minimum("30"), () => {
+    if breakage is none { limit_to_a_minute(name, minimum("30")) }
+    process = start_advisor()
+    refresh("weather", air_at(20, 74))
+    wait_offset(offset)
+    refresh(other, low_margin_file(other))
+    if breakage is some(how) {
+      break_file(how, name, () => {
+        expect becomes_true(31s, () => last_shown(process).contains(mend_it))
+        expect_mended_in_time(process, name, how, mending, seconds_left * 1s)
+      })
+    } else {
+      expect_mended_in_time(process, name, none, mending, seconds_left * 1s)
+    }
+  })
+}
+
+fn expect_mended_in_time(
+  process: HostProcess,
+  name: Str,
+  breakage: Breakage?,
+  mending: Delivery,
+  time_left: Duration,
+) {
+  end = run_end() else panic("the fan is running")
+  wait(end - time_left - Clock.now())
+  change_disk(() => {
+    if breakage is some(:folder_away) { io.rename("away", "readings") }
+    if breakage is some(:made_a_folder) { io.remove("readings/{name}.csv") }
+  })
+
+  deliver(mending, name, low_margin_file(name), "mended", () => {
+    wait(time_left + 1s)
+    expect_unbroken_run(process)
+    expect last_shown(process).contains("started 2027-03-01T09:00:00Z, minimum 30 min")
   })
 }
