@@ -1916,3 +1916,19 @@ fn expect_mended_in_time(
     expect last_shown(process).contains("started 2027-03-01T09:00:00Z, minimum 30 min")
   })
 }
+
+test "a fan stops within 65 s of a file going missing or being left half written" with scenarios {
+  (breakage, name) = each(
+    (Breakage.removed, "north"),
+    (Breakage.renamed_away, "weather"),
+    (Breakage.torn(:left_open), "north"),
+  )
+  with_north("", () => {
+    process = start_advisor()
+    break_file(breakage, name, () => {
+      wait_until(6s)
+      expect last_shown(process).contains(mend_it)
+      expect run_end() is some(end) and end <= nine + 66s
+    })
+  })
+}
