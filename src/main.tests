@@ -1932,3 +1932,37 @@ test "a fan stops within 65 s of a file going missing or being left half written
     })
   })
 }
+
+type BinNumber = Int where 0 <= it < 12
+
+// With no bin's number, it's the weather's file that breaks. Each sync takes as long as it would on
+// a spinning disk.
+test "however a file breaks among a dozen bins, it's found in 5 s and its fans have a minute" (
+  broken: BinNumber?,
+  breakage: Breakage,
+  offset: Offset,
+) with scenarios {
+  names = List.filled_by(12, number => "bin-{number}")
+  with_north("", () => {
+    bins = names.map(name => "\{\"name\": \"{name}\", \"grain\": \"corn\", \"probes\": 2}")
+    write_file("farm.json", "\{\"bins\": [{bins.join(", ")}]}")
+    for name in names { write_file("readings/{name}.csv", corn_probes) }
+    process = start_advisor()
+    set_disk_fault(:slow(30ms), optional: true)
+    wait_offset(offset)
+    broken_at = Clock.now()
+    break_file(breakage, if broken is some(number) { names[number] } else { "weather" }, () => {
+      wait(broken_at + 5s - Clock.now())
+      shown = process.stdout()
+      for number, name in names {
+        is_affected = broken is none or broken == number or breakage is :folder_away
+        expect shown.lines().any(line => line.contains(" {name} ON") and line.contains(mend_it))
+          == is_affected
+        if is_affected {
+          some(:on(end)) = Command.parse(command(name).trim()) else panic("it has a minute")
+          expect broken_at + 1m <= end <= broken_at + 65s
+        }
+      }
+    })
+  })
+}
