@@ -19,8 +19,9 @@
    than 1.0 C below the coldest probe.
 3. At a fixed temperature, equilibrium moisture rises as humidity rises.
 4. A probe or weather file that's stale, missing or doesn't parse never turns a fan on. A running
-   fan stops: at once if a file is stale, and within a minute if one is missing or doesn't parse.
-   That minute lets a logger rewrite its file without cycling the fan.
+   fan stops: at once if a file is stale, and within a minute of one's being found missing or
+   broken. It's found so within 5 s, on a farm of a dozen bins with a working disk, and the minute
+   counts from then. That minute lets a logger rewrite its file without cycling the fan.
 5. A fan command is written only after the readings that it rests on have been logged, even "off".
    So while the log can't be written, a running fan goes on in any air until its command ends.
 6. No command keeps a fan running after the readings that it rests on have gone stale. Each "on"
@@ -36,6 +37,8 @@
 12. A minimum run never starts a fan.
 13. A minimum run changes no decision that's made once its minutes have passed.
 14. A humidity below 2% never starts a fan or lengthens its run.
+15. While the disk works, no fan stops for want of a reading that was there 10 s before its command
+    ended, however it got there.
 
 ## Other rules
 - A started fan is kept on for its bin's `min_run_minutes`, though the margin is below the off
@@ -72,14 +75,16 @@
 - A command file that's missing, damaged or over 1 MB (1,048,576 bytes) counts as "off", and is
   written again. A larger one takes no more memory than a 1 MB one. The commands folder and the
   log's are made again if they go missing.
-- The files are read when a logger closes one or renames one into place, and at least every 30 s. If
-  the folder's path comes to lead elsewhere, the new one is watched after the next quiet 30 s.
+- The bins are decided when a logger closes a file or renames one into place, within about a second
+  of any other change to a file, and at least every 30 s. Each of those is a *reading*. So a logger
+  that's slow to write its file may get a line that says it can't be used, until it has finished.
 - A decision is logged and shown only if the bin's readings, command, stage or kind of reason has
   changed, or its command file has. Every bin is logged at the start.
 - If the log can't be written, or a command file can't be read or written, that bin keeps its last
   command, even where the new one was "off". The error goes to standard error, and it's tried again
   at the next reading. The same goes if something else has the log's lock for 2 s, or if a run ends
-  before the command that renews it can be written.
+  before the command that renews it can be written. After a wait for the lock, the next reading is a
+  second later.
 - After a start or a failed write, the day's log is replaced by a copy of itself before it's added
   to. With no room for the copy, no command changes until there is, or until midnight UTC. A reader
   has to follow the log by name, as `tail -F` does.

@@ -43,8 +43,8 @@ below the off threshold doesn't stop the fan. Where only that keeps it on, the l
 
     2027-01-07T12:04:00Z north ON: the fan hasn't had its minimum run, so it stays on (started 2027-01-07T12:00:00Z, minimum 30 min)
 
-Once the minutes have passed, it's decided as any running fan is, at the next reading of the files.
-They're read at least every 30 s.
+Once the minutes have passed, it's decided as any running fan is. Every bin is decided at least every
+30 s.
 
 **A fan can still stop before its minimum,** since the grain comes first. It stops if:
 - the air would wet the grain, or would neither dry nor cool it
@@ -103,6 +103,12 @@ A file can't be used if any reading, before rounding, is outside its range: 1 to
 to 80 C, or 2 to 100% humidity. So a humidity sensor that has died and reads 0 starts no fan. **A
 sensor that sticks inside its range can't be noticed.**
 
+**A file that goes missing or breaks** is found so within 5 s, on a farm of a dozen bins with a
+working disk. A running fan then has a minute at most, and its line says when it will stop. **Mend
+or refresh the files at least 10 s before a fan's command ends,** and it's decided as a running fan,
+with its minimum's count kept. They may be written in place, left open, linked, or in a folder that
+has come back.
+
 **A file that's dated over a minute ahead** is refused until it's written again or its date changes.
 The same bytes under the same date, as in a second copy of a dead logger's file, don't count as
 written again. To keep a refusal across a restart, the advisor saves a hidden file in the commands
@@ -153,7 +159,7 @@ command ends. Readings are *good* if both files parse, and neither is stale or r
   "A bin's plan" say, and the dew point, the minimum or the plan is its reason exactly when they
   say. The run ends when either file would go stale.
 - Bad readings never start a fan or lengthen its run, and a running fan stops within a minute of
-  their being read. Noticing them is only tested. It can take 30 s more, as when a file is removed.
+  their being read. Noticing them, which can take 5 s more, is only tested.
 - Whatever date a file has, it never runs a fan past its freshness limit and a minute, counted from
   when the advisor remembers first seeing it. Remembering is only tested, and has a bug: copying a
   refused file into place again can make the advisor forget, and start a fan (see REVIEWS.md).
@@ -209,6 +215,8 @@ command ends. Readings are *good* if both files parse, and neither is stale or r
 - That a command file over 1 MB counts as off, and is written again.
 - That the lock keeps a second advisor out, even after the commands folder has been replaced.
 - That the fans are still controlled when nobody reads the output.
+- That a broken file is found in 5 s, and that a file which is mended 10 s before a command ends
+  keeps the fan running. Those times are tested on a simulated machine.
 - Watching the folder, including after it has gone missing or been replaced, and with a dozen real
   loggers writing at once.
 - The whole program, against a plain model of one fan, through refreshes, broken files and crashes,

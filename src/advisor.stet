@@ -19,6 +19,7 @@ import ./wording
 pub data Folders { readings: Path, commands: Path, log: Path }
 
 // `latest` has the last decision that was carried out for each bin, by the bin's name.
+// `was_held_up` is true if the last round gave up waiting on some bin, as for the log's lock.
 type Advisor {
   farm: Farm,
   folders: Folders,
@@ -28,6 +29,7 @@ type Advisor {
   commands_lock: FolderLock,
   runs: Runs = Runs(),
   latest: Map<Text, Decision> = Map(),
+  was_held_up: Bool = false,
 }
 
 fn Advisor.new(take farm: Farm, take folders: Folders) -> Advisor {
@@ -54,18 +56,25 @@ pub fn run(take farm: Farm, take folders: Folders) {
   var refreshes = Refreshes.watch(folders.readings)
   while not tasks.is_canceled() {
     advisor.advise_all()
-    refreshes.wait()
+    refreshes.wait(() => advisor.has_news())
   }
 }
 
 // A bin that fails keeps its last command, which ends by itself.
 fn Advisor.advise_all(edit self) {
+  @logger_files.forget_reads()
+  @was_held_up = false
   for bin in copy @farm.bins {
     @advise(bin) catch io.Error(e) {
+      if e.reason is :busy { @was_held_up = true }
       logging.error("the fan's command wasn't updated", [("bin", "{bin.name}"), ("cause", "{e}")])
     }
   }
 }
+
+// A bin that was held up may have readings that have to renew its command before that ends. Other
+// failures aren't news, or a broken disk would be tried and reported every second.
+fn Advisor.has_news(self) -> Bool { @was_held_up or @logger_files.have_changed() }
 
 fn Advisor.advise(edit self, bin: Bin) {
   // Unless this fails, the bin is left with the command that was decided, so no "off" is skipped.

@@ -2,6 +2,7 @@
 import file_details
 import io
 import logging
+import xxh
 import ./decision { Found }
 import ./farm { Bin, weather_file }
 import ./readings { Air, Cable, Malformed, parse_air, parse_cable }
@@ -10,10 +11,18 @@ import ./sightings { Dates, Sightings }
 // This is far more than any cable writes. It keeps one runaway logger from stopping every bin.
 const max_file_bytes = 1 << 20
 
-pub type LoggerFiles { folder: Path, sightings: Sightings }
+// `reads` has each file's name with each version of it that has been read since `forget_reads`. The
+// weather's may have several, since it's read for each bin. None is a read that failed.
+pub type LoggerFiles { folder: Path, sightings: Sightings, reads: Set<(Text, Version?)> }
+
+data Version { modified: Moment, checksum: u32 }
+
+fn Version.of(contents: [u8], dates: Dates) -> Version {
+  Version { modified: dates.modified, checksum: xxh.xxh32(contents) }
+}
 
 pub fn LoggerFiles.new(take folder: Path, take sightings: Sightings) -> LoggerFiles {
-  LoggerFiles { folder, sightings }
+  LoggerFiles { folder, sightings, reads: Set() }
 }
 
 pub fn LoggerFiles.read_cable(edit self, bin: Bin) -> Found<Cable> {
@@ -27,8 +36,10 @@ fn LoggerFiles.read<T: Owned>(
   name: Str,
   parse: fn([u8]) -> T fails Malformed,
 ) -> Found<T> {
+  var version: Version? = none
   found = {
     (contents, dates) = read_with_date("{@folder}/{name}")
+    version = Version.of(contents, dates)
     value = parse(contents)
     Found<T>.parsed(value, dates.modified, @sightings.note(name, dates, contents, Clock.now()))
   } catch e {
@@ -38,12 +49,27 @@ fn LoggerFiles.read<T: Owned>(
     }
   }
 
+  @reads.add((name, version))
+
   // The file is refused either way, so a failure mustn't hold up the fan's "off".
   @sightings.save_if_refused(name) catch e {
     logging.error("a refused file's date wasn't saved", [("file", "{name}"), ("cause", "{e}")])
   }
 
   found
+}
+
+pub fn LoggerFiles.forget_reads(edit self) { @reads = Set() }
+
+// Returns whether any file now differs from a version that was read. It goes by the bytes as well
+// as the date, since a disk's dates may be too coarse to tell two writes apart.
+pub fn LoggerFiles.have_changed(self) -> Bool {
+  @reads.any(((name, version)) => @version_now(name) != version)
+}
+
+fn LoggerFiles.version_now(self, name: Str) -> Version? {
+  (contents, dates) = read_with_date("{@folder}/{name}") catch io.Error(_) { return none }
+  Version.of(contents, dates)
 }
 
 // Old contents must never get the date of newer ones. So the date is read first, and from the open

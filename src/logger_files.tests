@@ -110,3 +110,25 @@ test "what's missing, forbidden or no file is unreadable" {
   file_details.make_pipe("pipe/weather.csv", 0o600)
   expect read_air("pipe") is :unreadable(_)
 }
+
+test "a file has changed if its date or its bytes differ from any that were read" {
+  write_weather("weather.csv", 10)
+  var files = LoggerFiles(".", Sightings("commands"))
+  _ = files.read_air()
+  expect not files.have_changed()
+
+  (hour, date) = each((10, 11), (11, 10))
+  write_weather("weather.csv", hour)
+  file_details.set_times("weather.csv", FileTime.of(at_hour(date)), FileTime.of(at_hour(date)))
+  expect files.have_changed()
+
+  // One bin has gone by each version, so neither will do for both.
+  _ = files.read_air()
+  expect files.have_changed()
+  write_weather("weather.csv", 10)
+  expect files.have_changed()
+
+  files.forget_reads()
+  _ = files.read_air()
+  expect not files.have_changed()
+}

@@ -48,7 +48,6 @@ fn start_advisor() -> HostProcess {
   process
 }
 
-// Returns long before the advisor would read the files unprompted.
 fn refresh(name: Str, contents: Str) {
   write_file("readings/{name}.csv", contents)
   wait(1s)
@@ -300,10 +299,13 @@ test "a readings folder that goes missing is watched again once it's back" with 
   })
 }
 
-// An advisor that only read the files every 30 s could pass one of these checks, but not two.
+// An advisor that only looked every second could pass one check after this long, but not two.
+const at_once = 300ms
+
 fn expect_refreshes_are_noticed_at_once() {
   for weather in [Weather.damp, :dry, :damp, :dry] {
-    refresh("weather", weather_file(weather))
+    write_file("readings/weather.csv", weather_file(weather))
+    wait(at_once)
     expect is_on("north") == (weather is :dry)
   }
 }
@@ -316,7 +318,7 @@ fn save_readings(folder: Path, weather: Weather) {
     io.save("{folder}/weather.csv", weather_file(weather))
   })
 
-  wait(1s)
+  wait(at_once)
 }
 
 fn point_link(name: Path, target: Path) {
@@ -1780,7 +1782,7 @@ test "a fan stays on if its probe file is refreshed 20 s before its limit, and n
     with scenarios {
   is_linked = each(false, true)
   with_north(`, "fresh_minutes": 1`, () => {
-    write_file("readings/n.dat", corn_probes)
+    for name in ["north.csv", "n.dat"] { write_file("readings/{name}", corn_probes) }
     if is_linked { point_link("readings/north.csv", "n.dat") }
     process = start_advisor()
     refresh("weather", air_at(20, 70))
@@ -1811,9 +1813,12 @@ fn deliver(way: Delivery, name: Str, contents: Str, spare: Str, rest: fn()) {
   path: Path = "readings/{name}.csv"
   beside: Path = "readings/{spare}.dat"
   if way is :renamed_in | :linked | :hard_linked { change_disk(() => io.save(beside, contents)) }
-  if way is :linked | :linked_and_left_open { point_link(path, "./{spare}.dat") }
+  if way is :linked | :linked_and_left_open { point_link(path, system.any_path("{spare}.dat")) }
   match way {
-    :closed => write_file("readings/{name}.csv", contents)
+    :closed => {
+      with_open_file(path, file => rewrite(file, contents))
+      _ = date_of(name)  // The fake disk doesn't report a close until it's next used.
+    }
     :renamed_in => change_disk(() => io.rename(beside, path))
     :linked => {}
     :hard_linked => change_disk(() => {
@@ -1956,13 +1961,52 @@ test "however a file breaks among a dozen bins, it's found in 5 s and its fans h
       shown = process.stdout()
       for number, name in names {
         is_affected = broken is none or broken == number or breakage is :folder_away
-        expect shown.lines().any(line => line.contains(" {name} ON") and line.contains(mend_it))
-          == is_affected
+        latest = shown.lines().last_where(line => line.contains(" {name} ")) else panic("no line")
+        expect latest.contains(" ON: ") and latest.contains(mend_it) == is_affected
         if is_affected {
           some(:on(end)) = Command.parse(command(name).trim()) else panic("it has a minute")
           expect broken_at + 1m <= end <= broken_at + 65s
         }
       }
     })
+  })
+}
+
+test "a fan stays on if the log is briefly locked just as its file is mended" with scenarios {
+  with_north("", () => {
+    process = start_advisor()
+    humidity_at(1s, 70)
+    refresh("north", "temp_c,")
+    wait_until(50s)
+    with_log_locked(() => {
+      write_file("readings/north.csv", corn_probes)
+      wait(5s)
+    })
+
+    wait_until(2m)
+    expect_unbroken_run(process)
+  })
+}
+
+test "files that haven't changed add no lines or log entries, good or bad" with scenarios {
+  breakage = each(Breakage.torn(:left_open), Breakage.removed, Breakage.folder_away)
+  with_north("", () => {
+    write_bins("", "")
+    process = start_advisor()
+    break_file(breakage, "north", () => {
+      wait(2m)
+      before = (process.stdout(), process.stderr(), log_lines())
+      wait(5m)
+      expect (process.stdout(), process.stderr(), log_lines()) == before
+    })
+  })
+}
+
+test "a command that can't be written is still tried only every 30 s" with scenarios {
+  with_north("", () => {
+    change_disk(() => io.make_folders("commands/north.fan"))
+    process = start_advisor()
+    wait_until(100s)
+    expect process.stderr().count("the fan's command wasn't updated") == 4
   })
 }

@@ -4,9 +4,14 @@ import logging
 import tasks
 import unix
 
-// No event says that a file has gone stale, or that another machine has written to a network
-// folder. So the files are read at least this often.
+// No event says that a minimum run is over, or that a disk works again. So every bin is decided at
+// least this often.
 const recheck_interval = 30s
+
+// Nor does one say that a logger has finished a file that it keeps open, that a folder has come
+// back, or that another machine has written to it. This leaves most of the 5 s that are allowed for
+// finding a change to log it for a dozen bins.
+const glance_interval = 1s
 
 pub unique type Refreshes { folder: Path, watch: TreeWatch? }
 
@@ -16,13 +21,19 @@ pub fn Refreshes.watch(take folder: Path) -> Refreshes {
   Refreshes { folder, watch }
 }
 
-// Returns when it's time to read the files again.
-pub fn Refreshes.wait(edit self) {
+// Returns when it's time to decide again. Meanwhile, it asks `has_news` at each glance.
+pub fn Refreshes.wait(edit self, has_news: fn() -> Bool) {
+  due = Clock.monotonic() + recheck_interval
   {
-    if edit @watch is some(watch) {
-      if tasks.limit_waits(recheck_interval, () => wait_for_refresh(edit watch)) { return }
-    } else {
-      _ = tasks.sleep(recheck_interval)
+    loop {
+      pause = min(glance_interval, due - Clock.monotonic())
+      if edit @watch is some(watch) {
+        if tasks.limit_waits(pause, () => wait_for_refresh(edit watch)) { return }
+      } else {
+        _ = tasks.sleep(pause)
+      }
+
+      if Clock.monotonic() >= due or tasks.is_canceled() or has_news() { break }
     }
 
     // No event says that the path leads to another folder, as after a mount or a link's change.
@@ -49,7 +60,7 @@ fn is_refresh(change: unix.Change) -> Bool {
     // The name is tested since the advisor's own files may be in this folder too.
     :closed_after_write | :moved_here => change.name.ends_with(".csv")
     :events_lost | :watch_ended => true
-    // A logger is partway through its work, and its file would look broken.
+    // A logger may be partway through its work, so these are left to the next glance.
     :created | :written | :removed | :moved_away | :metadata_changed | :unreadable => false
   }
 }

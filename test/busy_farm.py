@@ -22,8 +22,8 @@ def rewrite_slowly(name, text):
                 file.flush()
 
 
-def await_shown(since, text, bins=BINS):
-    deadline = time.monotonic() + 60
+def await_shown(since, text, bins=BINS, seconds=60):
+    deadline = time.monotonic() + seconds
     while True:
         lines = pathlib.Path("shown").read_text()[since:].splitlines()
         if all(any(f" {name} " in line and text in line for line in lines) for name in bins):
@@ -59,6 +59,23 @@ try:
     for logger in loggers:
         logger.join()
     change("weather", MARGINAL, "the fan stays on")
+
+    # No file is closed or renamed into place here, so no event prompts a reading.
+    since = os.path.getsize("shown")
+    with open("readings/weather.csv", "w") as weather:
+        await_shown(since, "Unless it's mended", seconds=20)
+        since = os.path.getsize("shown")
+        weather.write(MARGINAL)
+        weather.flush()
+        await_shown(since, "the fan stays on", seconds=20)
+
+        since = os.path.getsize("shown")
+        os.rename("readings/weather.csv", "readings/weather.dat")
+        await_shown(since, "Unless it's mended", seconds=20)
+        since = os.path.getsize("shown")
+        os.symlink("weather.dat", "readings/weather.csv")
+        await_shown(since, "the fan stays on", seconds=20)
+
     assert " OFF: " not in pathlib.Path("shown").read_text()
     change("weather", DAMP, "so the fan stops")
 

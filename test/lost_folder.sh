@@ -33,6 +33,12 @@ timeout 20 sh -c 'until grep -q "lost the watch" errors; do sleep 0.1; done'
 make_readings 60
 await 'on until ' 60
 
-# This limit is below the advisor's own interval, so it passes only if the new folder is watched.
-weather 70
-await off 20
+# Glances alone would take a second for each change, so this passes only if the folder is watched.
+began=$(date +%s)
+for _ in $(seq 15); do
+  weather 70
+  await off 20
+  weather 60
+  await 'on until ' 20
+done
+[ $(($(date +%s) - began)) -lt 25 ]

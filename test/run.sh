@@ -2,8 +2,8 @@
 # Runs the built program, $PROGRAM, on real files. It starts in an empty folder.
 set -eu
 
-# Waits for a file to contain some text. The limit is below the advisor's own interval, so this
-# passes only if the advisor is told of each change.
+# Waits for a file to contain some text. The limit is below the 30 s after which the advisor decides
+# anyway, so this passes only if it notices each change.
 await() {
   for _ in $(seq 200); do
     if grep -qsF -- "$2" "$1"; then return; fi
