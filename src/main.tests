@@ -2010,3 +2010,62 @@ test "a command that can't be written is still tried only every 30 s" with scena
     expect process.stderr().count("the fan's command wasn't updated") == 4
   })
 }
+
+fn set_date(path: Path, date: Moment) {
+  change_disk(() => file_details.set_times(path, FileTime.of(date), FileTime.of(date)))
+}
+
+// The probe file has a limit of a minute, and has just been refused for a date 3 minutes ahead.
+fn with_a_refusal(scene: fn(HostProcess)) {
+  with_north(`, "fresh_minutes": 1`, () => {
+    write_file("readings/north.csv", corn_probes)
+    set_date("readings/north.csv", nine + 3m)
+    process = start_advisor()
+    expect last_shown(process) == refused_line
+    scene(process)
+  })
+}
+
+const refused_line = "OFF: the probe file is dated in the future (2027-03-01T09:03:00Z)"
+
+test "a second copy of a refused file is refused once its date is put back" with scenarios {
+  with_a_refusal(first => {
+    wait_until(125s)
+    write_file("readings/north.csv", corn_probes)
+    wait(200ms)
+    set_date("readings/north.csv", nine + 3m)
+    wait_until(131s)
+    expect command("north") == "off\n" and last_shown(first) == refused_line
+
+    wait_until(150s)
+    kill_advisor(first)
+    second = start_advisor()
+    expect command("north") == "off\n" and last_shown(second) == refused_line
+
+    wait_until(210s)
+    refresh("north", corn_probes)
+    expect is_on("north")
+  })
+}
+
+test "a refused file that's renamed away and back starts no fan" with scenarios {
+  is_restarted = each(false, true)
+  with_a_refusal(first => {
+    wait_until(125s)
+    change_disk(() => {
+      io.rename("readings/north.csv", "refused")
+      io.save("readings/north.csv", probes_at(20, 20, moisture: 12))
+    })
+
+    wait_until(127s)
+    expect last_shown(first).contains("the margin of -0.90")
+    if is_restarted { kill_advisor(first) }
+    last = if is_restarted { start_advisor() } else { first }
+    wait_until(130s)
+    change_disk(() => io.rename("refused", "readings/north.csv"))
+    wait_until(136s)
+    expect last_shown(last) == refused_line
+    wait_until(5m)
+    expect not first.stdout().contains("north ON") and not last.stdout().contains("north ON")
+  })
+}
