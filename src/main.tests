@@ -2069,3 +2069,83 @@ test "a refused file that's renamed away and back starts no fan" with scenarios 
     expect not first.stdout().contains("north ON") and not last.stdout().contains("north ON")
   })
 }
+
+// What can happen under the name of a file that has been ruled out, or around it.
+type Shuffle =
+  | stand_in(are_bytes_same: Bool, is_old: Bool)
+  | torn
+  | removed
+  | renamed_back
+  | copied_back(Tenths)  // Its date is put back after this many tenths of a second.
+  | time_passes(Steps)
+
+// Returns whether the file that was ruled out is in place afterward, given whether it was before.
+fn shuffle(name: Str, date: Moment, change: Shuffle, was_in_place: Bool) -> Bool {
+  path: Path = "readings/{name}.csv"
+  match change {
+    :stand_in(are_bytes_same, is_old) => {
+      ending = if are_bytes_same { "\n" } else { "\r\n" }
+      rename_in(
+        name,
+        good_file(name).replace("\n", ending),
+        Clock.now() - if is_old { 5m } else { 0s },
+      )
+    }
+    :torn => write_file("readings/{name}.csv", "temp_c,")
+    :removed => remove_file("readings/{name}.csv")
+    :renamed_back => rename_in(name, good_file(name), date)
+    :copied_back(pause) => {
+      write_file("readings/{name}.csv", good_file(name))
+      wait(pause * 100ms)
+      set_date(path, date)
+    }
+    :time_passes(steps) => wait(steps * 7s)
+  }
+
+  wait(5s)
+  change is :renamed_back | :copied_back(_) or (change is :time_passes(_) and was_in_place)
+}
+
+fn rename_in(name: Str, contents: Str, date: Moment) {
+  write_file("new.csv", contents)
+  set_date("new.csv", date)
+  change_disk(() => io.rename("new.csv", "readings/{name}.csv"))
+}
+
+type Mishap = shuffled(Shuffle) | advisor_killed | power_cut | commands_lost
+type Mishaps = List<Mishap> where it.size <= 6
+
+test "whatever has stood in a refused file's place, it runs no fan when it's back" (
+  is_weather: Bool,
+  mishaps: Mishaps,
+) with scenarios {
+  sim.set_max_delay(0ms)
+  name = if is_weather { "weather" } else { "north" }
+  date = nine + 70s + 1us
+  on_the_farm(() => {
+    set_date("readings/{name}.csv", date)
+    var process = start_advisor(), is_in_place = true
+    wait(15s)  // The date would now pass for a good one.
+    for mishap in mishaps + [Mishap.shuffled(:renamed_back)] {
+      match mishap {
+        :shuffled(change) => is_in_place = shuffle(name, date, change, is_in_place)
+        :advisor_killed | :power_cut => {
+          change_disk(() => io.sync_tree("readings"))
+          if mishap is :power_cut { power_loss() } else { process.signal(:kill) }
+          _ = process.wait_for_exit(1s)
+          process = start_advisor()
+        }
+        :commands_lost => {
+          change_disk(() => io.remove_tree("commands"))
+          wait(31s)
+        }
+      }
+
+      if is_in_place {
+        expect command("north") == "off\n" and last_shown(process).contains("dated in the future")
+      } else if mishap is :shuffled(:stand_in(_, _)) {
+        expect is_on("north")
+      }
+    }
+  })
+}
