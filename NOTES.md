@@ -26,7 +26,8 @@
    So while the log can't be written, a running fan goes on in any air until its command ends.
 6. No command keeps a fan running after the readings that it rests on have gone stale. Each "on"
    has an end time, which is all that stops a fan if the advisor dies or can't write its log.
-7. A restart never turns a refused file into one that starts a fan. README.md gives the limits.
+7. A file that was refused runs no fan until it's really written again, whatever has stood in its
+   place since, and across a restart. README.md gives the limits.
 8. On good readings, a storing bin's fan runs only to cool grain that's above its goal, and no fan
    runs on air below its bin's limit.
 9. A plan never runs a fan that would be off without it, given the same readings and previous
@@ -67,8 +68,8 @@
 - A logger's file may be a link, but one that leads out of the readings folder can't be read.
 - Moisture is rounded to 0.01, and temperature and humidity to 0.1. The dew point goes by the
   rounded readings.
-- A file that's dated more than a minute in the future counts as stale. It stays so until its date
-  or its contents change, even once the clock has caught up, and across a restart.
+- A file that's dated more than a minute in the future counts as stale, even once the clock has
+  caught up. Its saved refusal is kept up until another replaces it, even after good files.
 - If a refusal can't be saved, the fan is still told to stop. The error goes to standard error, and
   it's tried again at each reading. If a saved one can't be read at the start, its file counts as
   unreadable. A damaged one counts as missing.

@@ -111,8 +111,13 @@ has come back.
 
 **A file that's dated over a minute ahead** is refused until it's written again or its date changes.
 The same bytes under the same date, as in a second copy of a dead logger's file, don't count as
-written again. To keep a refusal across a restart, the advisor saves a hidden file in the commands
-folder, such as .north.csv.refused.
+written again. The bytes and date that were last refused for each file stay refused, whatever has
+stood in their place since. To keep them across a restart, the advisor saves a hidden file in the
+commands folder, such as .north.csv.refused.
+
+**Make a copy under another name, and then rename it into place.** A copy has today's date until its
+own is put back, as by `cp -p`, and meanwhile it can't be told from a refresh. So a copy that's made
+in place may start a fan, which is told to stop within 5 s of the date's return.
 
 At the start it also refuses a file that's dated over a minute after the disk last changed it (its
 ctime), which covers one that was written while the advisor was stopped. So if a file server's clock
@@ -125,6 +130,7 @@ fan can run on readings that are older than their limit by as much as the date w
   copied, renamed or given a new mode, or if the disk's own clock was ahead too.
 - It had refused the file, but the ctime is no help and the saved refusal is gone: it couldn't be
   written, or was removed or damaged and hadn't been saved again by the restart.
+- It had refused the file, but has since refused other bytes or another date under the same name.
 
 **A command** is one line in NAME.fan: `off`, or such as `on until 2027-01-07T12:15:00.000Z`. That
 time is when its readings go stale, and fresh ones put it off. **The controller has to stop the fan
@@ -161,8 +167,7 @@ command ends. Readings are *good* if both files parse, and neither is stale or r
 - Bad readings never start a fan or lengthen its run, and a running fan stops within a minute of
   their being read. Noticing them, which can take 5 s more, is only tested.
 - Whatever date a file has, it never runs a fan past its freshness limit and a minute, counted from
-  when the advisor remembers first seeing it. Remembering is only tested, and has a bug: copying a
-  refused file into place again can make the advisor forget, and start a fan (see REVIEWS.md).
+  when the advisor remembers first seeing it. Remembering is only tested.
 - A decision's reason has the figures that were judged, or a fault that was really found in that
   file. It's right about whether the air would wet, dry or cool the grain.
 
@@ -207,7 +212,8 @@ command ends. Readings are *good* if both files parse, and neither is stale or r
 - Putting a reason together as a sentence, and showing it.
 - That a log entry outlasts a kill, a power cut or a failing disk.
 - That a command which comes too late to renew a run doesn't start the fan again.
-- That a file which was dated in the future is still refused after a restart or a power cut.
+- That a file which was dated in the future is still refused after a restart or a power cut, and
+  after other files have stood in its place.
 - That a stage is recorded, and outlasts a restart, a power cut or the loss of the commands folder
   while the advisor runs. Also what happens if its record is damaged, or can't be read or written.
 - That each start begins its own bin's count, even if the disk fails, that a restart forgets it, and

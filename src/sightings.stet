@@ -1,14 +1,15 @@
 // Remembers when each logger's file was first seen with its date.
 //
-// A sighting that gets a file refused is also saved, so that a restart can't forget it. It goes in
-// the commands folder, since that's this advisor's alone, and nobody clears it out.
+// The last sighting that got a file refused is kept apart, since that file may come back after
+// others. It's also saved, so that a restart can't forget it. It goes in the commands folder, since
+// that's this advisor's alone, and nobody clears it out.
 import io
 import json { Json }
 import xxh
 import ./decision { is_dated_ahead }
 
-// `latest` has each file's latest date, by the file's name.
-pub type Sightings { folder: Path, latest: Map<Text, Sighting> }
+// Both go by the file's name. `refused` has no entry until the saved refusal has been looked for.
+pub type Sightings { folder: Path, latest: Map<Text, Sighting>, refused: Map<Text, Sighting?> }
 
 // A logger can set `modified` to anything. The system sets `changed` by its own clock, whenever the
 // file is written, dated, renamed or given a new mode, so it can't stand in for a saved sighting.
@@ -21,36 +22,44 @@ Sighting is Json { is_saved = true }
 // This is far more than a saved sighting takes.
 const max_saved_bytes = 1024
 
-pub fn Sightings.new(take folder: Path) -> Sightings { Sightings { folder, latest: Map() } }
+pub fn Sightings.new(take folder: Path) -> Sightings {
+  Sightings { folder, latest: Map(), refused: Map() }
+}
 
 // Returns the earliest time at which the file is known to have had this date and these contents.
 pub fn Sightings.note(edit self, name: Str, dates: Dates, contents: [u8], now: Moment) -> Moment {
   // The file may have been written while no advisor was running. The disk's word for when is only
   // taken at the start, since a file server whose clock is slow would have every file refused.
-  since = if @latest.has(name) { now } else { min(dates.changed, now) }
+  var earliest = if @latest.has(name) { now } else { min(dates.changed, now) }
   checksum = xxh.xxh32(contents)
-  last = @latest.get(name) else @saved(name)
-  earliest = if last is some(known)
-      and known.modified == dates.modified
-      and known.checksum == checksum {
-    min(known.earliest, since)
-  } else {
-    since
+  refusal = @last_refusal(name)
+  for remembered in [refusal, @latest.get(name)] {
+    if remembered is some(known)
+        and known.modified == dates.modified
+        and known.checksum == checksum {
+      earliest = min(known.earliest, earliest)
+    }
   }
 
-  @latest[name] = Sighting { modified: dates.modified, checksum, earliest }
+  sighting = Sighting { modified: dates.modified, checksum, earliest }
+  @latest[name] = sighting
+  if is_dated_ahead(dates.modified, earliest) { @refused[name] = sighting }
   earliest
 }
 
 // It goes by what's on the disk, so it makes up for a failed save or a folder that was removed.
-pub fn Sightings.save_if_refused(self, name: Str) {
-  claim before io.save(path, _, _) { path == @file(name) }
+pub fn Sightings.save_if_refused(edit self, name: Str) {
+  claim before io.save(path, _, _) { path == (old self).file(name) }
   claim never uses files except [files.read, io.save]
 
-  sighting = @latest.get(name) else return
-  if is_dated_ahead(sighting.modified, sighting.earliest) and @saved(name) != sighting {
-    io.save(@file(name), json.encode(sighting))
-  }
+  // If the saved one has yet to be read, `note` fails too, so there's no newer one to save.
+  refusal = (@last_refusal(name) catch _ { none }) else return
+  if @saved(name) != refusal { io.save(@file(name), json.encode(refusal)) }
+}
+
+fn Sightings.last_refusal(edit self, name: Str) -> Sighting? {
+  if not @refused.has(name) { @refused[name] = @saved(name) }
+  @refused[name]
 }
 
 // Returns none if the file is missing or damaged. One that can't be read may hold a refusal, so

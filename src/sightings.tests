@@ -51,3 +51,19 @@ test "a refusal that can't be read isn't taken for a missing one" {
   Fs.denied = [saved_file]
   expect seen_after_restart(noon + 3m, noon + 4m) fails io.Error { reason: :denied, .. }
 }
+
+test "a refusal is saved again though its file has been missing since the start" {
+  _ = seen_after_restart(noon + 3m, noon)
+  var sightings = Sightings("commands")
+  sightings.save_if_refused("north.csv")
+  io.remove(saved_file)
+  sightings.save_if_refused("north.csv")
+  expect seen_after_restart(noon + 3m, noon + 4m) == noon
+}
+
+test "a refusal that an earlier release saved still holds" {
+  saved = `{"modified":"2027-01-07T12:03:00.000Z","checksum":2408791740,`
+    + `"earliest":"2027-01-07T12:00:00.000Z"}`
+  Fs.files[saved_file] = saved.bytes
+  expect seen_after_restart(noon + 3m, noon + 4m) == noon
+}
