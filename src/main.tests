@@ -2149,3 +2149,38 @@ test "whatever has stood in a refused file's place, it runs no fan when it's bac
     }
   })
 }
+
+// Unlike `refresh`, this dates the file by the machine's clock, even after that has been changed.
+fn refresh_now(name: Str) {
+  rename_in(name, good_file(name), Clock.now())
+  wait(1s)
+}
+
+test "files that were found stale start no fan after the clock is put back" with scenarios {
+  (first, second, still_stale) =
+    each(("north", "weather", "weather"), ("weather", "north", "probe"))
+  on_the_farm(() => {
+    for name in [first, second] { date_ahead(name, -1h) }
+    process = start_advisor()
+    expect last_shown(process).starts_with("OFF: the probe file is stale")
+    move_clock(-1h + 30s)
+    refresh_now(first)
+    expect command("north") == "off\n"
+    expect last_shown(process).starts_with("OFF: the {still_stale} file is stale")
+    refresh_now(second)
+    expect is_on("north")
+  })
+}
+
+test "a fan that stopped on a stale file stays off after the clock is put back" with scenarios {
+  put_back_at = each(3m, 62s)
+  with_north(`, "fresh_minutes": 1`, () => {
+    process = start_advisor()
+    expect run_end() == nine + 1m
+    wait_until(put_back_at)
+    move_clock(-put_back_at)
+    refresh_now("weather")
+    expect command("north") == "off\n"
+    expect last_shown(process).starts_with("OFF: the probe file is stale")
+  })
+}
