@@ -2184,3 +2184,45 @@ test "a fan that stopped on a stale file stays off after the clock is put back" 
     expect last_shown(process).starts_with("OFF: the probe file is stale")
   })
 }
+
+type Quarters = Int where 0 <= it <= 6
+
+type StaleEvent =
+  | shuffled(Shuffle)
+  | clock_set(Quarters)  // It's set to this many quarters of an hour after the file's date.
+  | other_file_broken
+
+type StaleEvents = List<StaleEvent> where it.size <= 6
+
+// The other file is kept fresh, so it's never what holds the fan off.
+test "wherever the clock is set, a file that was found stale runs no fan until it's written again" (
+  is_weather: Bool,
+  is_other_stale_too: Bool,
+  events: StaleEvents,
+) with scenarios {
+  sim.set_max_delay(0ms)
+  (name, other) = if is_weather { ("weather", "north") } else { ("north", "weather") }
+  date = nine - 1h + 1us
+  on_the_farm(() => {
+    set_date("readings/{name}.csv", date)
+    if is_other_stale_too { set_date("readings/{other}.csv", date) }
+    process = start_advisor()
+    for event in events {
+      match event {
+        :shuffled(change) => {
+          _ = shuffle(name, date, change, true)
+          _ = shuffle(name, date, :renamed_back, false)
+        }
+        :clock_set(quarters) => move_clock(date + quarters * 15m + 1s - Clock.now())
+        :other_file_broken => refresh(other, "temp_c,")
+      }
+
+      refresh_now(other)
+      wait(5s)
+      expect command("north") == "off\n" and last_shown(process).contains("file is stale")
+    }
+
+    for each_name in [name, other] { refresh_now(each_name) }
+    expect is_on("north")
+  })
+}
