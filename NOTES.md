@@ -26,8 +26,9 @@
    So while the log can't be written, a running fan goes on in any air until its command ends.
 6. No command keeps a fan running after the readings that it rests on have gone stale. Each "on"
    has an end time, which is all that stops a fan if the advisor dies or can't write its log.
-7. A file that was refused runs no fan until it's really written again, whatever has stood in its
-   place since, and across a restart. README.md gives the limits.
+7. A file that was refused or found stale runs no fan until it's really written again, whatever has
+   stood in its place since, and wherever the clock is set. A refusal outlasts a restart too.
+   README.md gives the limits.
 8. On good readings, a storing bin's fan runs only to cool grain that's above its goal, and no fan
    runs on air below its bin's limit.
 9. A plan never runs a fan that would be off without it, given the same readings and previous
@@ -77,8 +78,10 @@
   written again. A larger one takes no more memory than a 1 MB one. The commands folder and the
   log's are made again if they go missing.
 - The bins are decided when a logger closes a file or renames one into place, within about a second
-  of any other change to a file, and at least every 30 s. Each of those is a *reading*. So a logger
-  that's slow to write its file may get a line that says it can't be used, until it has finished.
+  of a file's changing in any other way or going stale, and at least every 30 s. Each of those is a
+  *reading*. So a logger that's slow to write its file may get a line that says it can't be used,
+  until it has finished.
+- A clock that's put forward and back again leaves the files stale until they're refreshed.
 - A decision is logged and shown only if the bin's readings, command, stage or kind of reason has
   changed, or its command file has. Every bin is logged at the start.
 - If the log can't be written, or a command file can't be read or written, that bin keeps its last

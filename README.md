@@ -103,6 +103,10 @@ A file can't be used if any reading, before rounding, is outside its range: 1 to
 to 80 C, or 2 to 100% humidity. So a humidity sensor that has died and reads 0 starts no fan. **A
 sensor that sticks inside its range can't be noticed.**
 
+**A file that has been found stale** stays so until its date or its contents change, even if the
+clock is put back. The advisor remembers the last such bytes and date for each file, but not across a
+restart. Otherwise, **a clock that's put back makes a file look younger by that much.**
+
 **A file that goes missing or breaks** is found so within 5 s, on a farm of a dozen bins with a
 working disk. A running fan then has a minute at most, and its line says when it will stop. **Mend
 or refresh the files at least 10 s before a fan's command ends,** and it's decided as a running fan,
@@ -167,7 +171,10 @@ command ends. Readings are *good* if both files parse, and neither is stale or r
 - Bad readings never start a fan or lengthen its run, and a running fan stops within a minute of
   their being read. Noticing them, which can take 5 s more, is only tested.
 - Whatever date a file has, it never runs a fan past its freshness limit and a minute, counted from
-  when the advisor remembers first seeing it. Remembering is only tested.
+  when the advisor remembers first seeing it. That's by the clock, so putting it back adds that
+  much. Remembering is only tested.
+- Whatever the clock says, the command is "off" if the advisor remembers finding either file stale.
+  Remembering is only tested.
 - A decision's reason has the figures that were judged, or a fault that was really found in that
   file. It's right about whether the air would wet, dry or cool the grain.
 
@@ -214,6 +221,7 @@ command ends. Readings are *good* if both files parse, and neither is stale or r
 - That a command which comes too late to renew a run doesn't start the fan again.
 - That a file which was dated in the future is still refused after a restart or a power cut, and
   after other files have stood in its place.
+- That a file which was found stale stays so when the clock is put back.
 - That a stage is recorded, and outlasts a restart, a power cut or the loss of the commands folder
   while the advisor runs. Also what happens if its record is damaged, or can't be read or written.
 - That each start begins its own bin's count, even if the disk fails, that a restart forgets it, and

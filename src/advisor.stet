@@ -74,7 +74,9 @@ fn Advisor.advise_all(edit self) {
 
 // A bin that was held up may have readings that have to renew its command before that ends. Other
 // failures aren't news, or a broken disk would be tried and reported every second.
-fn Advisor.has_news(self) -> Bool { @was_held_up or @logger_files.have_changed() }
+fn Advisor.has_news(self) -> Bool {
+  @was_held_up or @logger_files.has_one_gone_stale() or @logger_files.have_changed()
+}
 
 fn Advisor.advise(edit self, bin: Bin) {
   // Unless this fails, the bin is left with the command that was decided, so no "off" is skipped.
@@ -89,7 +91,11 @@ fn Advisor.advise(edit self, bin: Bin) {
   @stages.record(bin)  // An earlier try may have failed.
 
   // The weather is read for each bin, since the ones before it may have waited for the disk.
-  readings = Readings { cable: @logger_files.read_cable(bin), air: @logger_files.read_air() }
+  readings = Readings {
+    cable: @logger_files.read_cable(bin),
+    air: @logger_files.read_air(@farm.weather_fresh_minutes),
+  }
+
   previous = commands.current(@folders.commands, bin)
   monotonic_now = Clock.monotonic()
   run_so_far = @runs.current(bin, monotonic_now)
@@ -133,7 +139,7 @@ fn Advisor.has_carried_out(self, decision: Decision) -> Bool {
   // On the same readings, a fan that "starts" goes on to "stay on", which is no news.
   is_same_reason = latest.reason == decision.reason
     or (latest.reason.is_about_the_air() and decision.reason.is_about_the_air())
-  latest.readings == decision.readings
+  latest.readings.are_same_as(decision.readings)
     and latest.stage == decision.stage
     and latest.command == decision.command
     and is_same_reason

@@ -7,11 +7,28 @@ import ./plan { Hold, Plan, Stage }
 import ./readings { Air, Cable }
 import ./units { Celsius, Moisture }
 
-// What was found in a logger's file. `seen` is the earliest time at which it's known to have had
-// this date.
-pub type Found<T> = parsed(value: T, modified: Moment, seen: Moment) | unreadable(why: Text)
+// What was found in a logger's file.
+pub type Found<T> = parsed(value: T, modified: Moment, seen: Seen) | unreadable(why: Text)
+
+// What's remembered of a file with this date and these contents: the earliest time at which it's
+// known to have had them, and whether it has been found stale. A change of the clock undoes
+// neither.
+pub data Seen { first: Moment, as_stale: Bool = false }
 
 pub data Readings { cable: Found<Cable>, air: Found<Air> }
+
+// This leaves out what's remembered of the files, which can change though they haven't.
+pub fn Readings.are_same_as(self, other: Readings) -> Bool {
+  are_same(@cable, other.cable) and are_same(@air, other.air)
+}
+
+fn are_same<T: Equal>(one: Found<T>, other: Found<T>) -> Bool {
+  if one is :parsed(value, date, _) and other is :parsed(other_value, other_date, _) {
+    value == other_value and date == other_date
+  } else {
+    one == other
+  }
+}
 
 pub type Source = probes | weather
 
@@ -47,6 +64,7 @@ const rewrite_grace = 1m
 const clock_tolerance = 1m
 
 pub fn is_dated_ahead(modified: Moment, seen: Moment) -> Bool { modified - seen > clock_tolerance }
+pub fn is_too_old(modified: Moment, limit: Duration, now: Moment) -> Bool { now - modified > limit }
 
 // `previous` is the command that the fan controller has now. A running fan with no `run` has had
 // its minimum.
@@ -157,9 +175,14 @@ pub fn decide(
       and result.command is :on(until)
       and readings.cable is :parsed(_, _, cable_seen)
       and readings.air is :parsed(_, _, air_seen) {
-    until.micros() - cable_seen.micros() <= (i128(bin.fresh_minutes) + 1) * 60_000_000
-      and until.micros() - air_seen.micros() <= (i128(farm.weather_fresh_minutes) + 1) * 60_000_000
+    until.micros() - cable_seen.first.micros() <= (i128(bin.fresh_minutes) + 1) * 60_000_000
+      and until.micros() - air_seen.first.micros()
+        <= (i128(farm.weather_fresh_minutes) + 1) * 60_000_000
   }
+
+  // Whatever the clock says now, a file that has been found stale runs no fan at all.
+  claim if readings.cable is :parsed(_, _, seen) and seen.as_stale { result.command == :off }
+  claim if readings.air is :parsed(_, _, seen) and seen.as_stale { result.command == :off }
 
   // The reason is true: it has the figures that were judged, or a fault that the file really has.
   claim result.reason.is_about_the_air() == has_good_readings
@@ -364,7 +387,9 @@ spec fn is_dew_of(readings: Readings, dew: Dew) -> Bool {
 }
 
 spec fn is_fresh_at<T>(time: Moment, found: Found<T>, minutes: Int) -> Bool {
-  found is :parsed(_, modified, _) and time.micros() - modified.micros() <= minutes * 60_000_000
+  found is :parsed(_, modified, seen)
+    and not seen.as_stale
+    and time.micros() - modified.micros() <= minutes * 60_000_000
 }
 
 spec fn is_dated<T>(found: Found<T>, date: Moment) -> Bool {
@@ -374,7 +399,7 @@ spec fn is_dated<T>(found: Found<T>, date: Moment) -> Bool {
 spec fn is_far_ahead<T>(now: Moment, found: Found<T>) -> Bool {
   found is :parsed(_, modified, seen)
     and (modified.micros() - now.micros() > 60_000_000
-      or modified.micros() - seen.micros() > 60_000_000)
+      or modified.micros() - seen.first.micros() > 60_000_000)
 }
 
 // What the fan would do without a plan.
@@ -424,8 +449,8 @@ fn choose(
 
 fn date_problem<T>(source: Source, found: Found<T>, limit: Duration, now: Moment) -> Reason? {
   :parsed(_, modified, seen) = found else return none
-  if now - modified > limit { return :stale(source, modified) }
-  if is_dated_ahead(modified, min(seen, now)) { return :future_dated(source, modified) }
+  if seen.as_stale or is_too_old(modified, limit, now) { return :stale(source, modified) }
+  if is_dated_ahead(modified, min(seen.first, now)) { return :future_dated(source, modified) }
   none
 }
 

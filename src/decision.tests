@@ -2,6 +2,7 @@ import ./readings { Probe }
 import ./units { Celsius, Humidity, Moisture }
 
 const noon = Moment.from_seconds(1_799_323_200)
+const seen_at_noon = Seen { first: noon }
 const north = Bin { name: "north", grain: :corn, probes: 1, fresh_minutes: 10 }
 const one_bin = Farm { bins: [north], weather_fresh_minutes: 20 }
 const running = Command.on(noon + 5m)
@@ -9,11 +10,11 @@ const running = Command.on(noon + 5m)
 // Corn at 16% and 15 C. In air at 15 C, its margin is 2.65 at 60% humidity, 1.24 at 68% and 0.86 at
 // 70%.
 fn cable_aged(age: Duration) -> Found<Cable> {
-  :parsed([Probe { moisture: 16, temperature: 15 }], noon - age, noon)
+  :parsed([Probe { moisture: 16, temperature: 15 }], noon - age, seen_at_noon)
 }
 
 fn air_aged(age: Duration, humidity: Humidity = 60) -> Found<Air> {
-  :parsed(Air { temperature: 15, humidity }, noon - age, noon)
+  :parsed(Air { temperature: 15, humidity }, noon - age, seen_at_noon)
 }
 
 fn at_noon(cable: Found<Cable>, air: Found<Air>, previous: Command) -> Decision {
@@ -36,7 +37,7 @@ fn cold_cable(coldest: Celsius, age: Duration = 0s) -> Found<Cable> {
     Probe { moisture: 16, temperature: 15 },
     Probe { moisture: 16, temperature: coldest },
   ]
-  :parsed(probes, noon - age, noon)
+  :parsed(probes, noon - age, seen_at_noon)
 }
 
 test "a run that has ended isn't taken up again near the dew point" {
@@ -80,9 +81,9 @@ test "a file that's dated over a minute ahead means off" {
 
 test "a file that was first seen over a minute before its date means off" {
   :parsed(cable, modified, _) = cable_aged(0s) else panic("it's parsed")
-  expect at_noon(:parsed(cable, modified, noon - 60s), air_aged(0s), :off).command
+  expect at_noon(:parsed(cable, modified, Seen { first: noon - 60s }), air_aged(0s), :off).command
     == :on(noon + 10m)
-  decision = at_noon(:parsed(cable, modified, noon - 61s), air_aged(0s), running)
+  decision = at_noon(:parsed(cable, modified, Seen { first: noon - 61s }), air_aged(0s), running)
   expect decision.command == :off and decision.reason == :future_dated(:probes, noon)
 }
 
@@ -106,7 +107,11 @@ fn in_run(
   air: Air = Air { temperature: 15, humidity: 70 },
   plan: Plan? = none,
 ) -> Decision {
-  readings = Readings { cable: :parsed([probe], noon, noon), air: :parsed(air, noon, noon) }
+  readings = Readings {
+    cable: :parsed([probe], noon, seen_at_noon),
+    air: :parsed(air, noon, seen_at_noon),
+  }
+
   decide(one_bin, Bin { ..north, plan, min_run_minutes: 10 }, readings, running, noon, run: run)
 }
 

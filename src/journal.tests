@@ -1,16 +1,17 @@
 import json
 import system { FakeDisk }
-import ./decision { Readings, decide }
+import ./decision { Readings, Seen, decide }
 import ./farm { Bin, Farm }
 import ./readings { Probe }
 
 const noon = Moment.from_seconds(1_799_323_200)
+const seen_at_noon = Seen { first: noon }
 
 fn logged(cable: Found<Cable>, field: Str) -> Text {
   north = Bin { name: "north", grain: :corn, probes: 2 }
   readings = Readings {
     cable,
-    air: :parsed(Air { temperature: 10, humidity: 40.5 }, noon - 1m, noon),
+    air: :parsed(Air { temperature: 10, humidity: 40.5 }, noon - 1m, seen_at_noon),
   }
 
   line = entry(decide(Farm { bins: [north] }, north, readings, :off, noon), Thresholds {})
@@ -22,7 +23,7 @@ test "an entry has the readings, the command and the reason" {
   cable = Found<Cable>.parsed(
     [Probe { moisture: 15.5, temperature: 15 }, Probe { moisture: 16.5, temperature: -1 }],
     noon,
-    noon,
+    seen_at_noon,
   )
   expect logged(cable, "time") == "2027-01-07T12:00:00.000Z" and logged(cable, "bin") == "north"
   expect logged(cable, "probes")
@@ -33,7 +34,11 @@ test "an entry has the readings, the command and the reason" {
 }
 
 test "no probe of a long cable is left out" {
-  cable = Found<Cable>.parsed(List.filled(500, Probe { moisture: 16, temperature: 15 }), noon, noon)
+  cable = Found<Cable>.parsed(
+    List.filled(500, Probe { moisture: 16, temperature: 15 }),
+    noon,
+    seen_at_noon,
+  )
   expect logged(cable, "probes").count("16.00% at 15.0 C") == 500
 }
 

@@ -2,38 +2,40 @@
 import file_details
 import io
 import logging
-import xxh
 import ./decision { Found }
-import ./farm { Bin, weather_file }
+import ./farm { Bin, Minutes, weather_file }
 import ./readings { Air, Cable, Malformed, parse_air, parse_cable }
-import ./sightings { Dates, Sightings }
+import ./sightings { Dates, Sightings, Version }
 
 // This is far more than any cable writes. It keeps one runaway logger from stopping every bin.
 const max_file_bytes = 1 << 20
 
 // `reads` has each file's name with each version of it that has been read since `forget_reads`. The
 // weather's may have several, since it's read for each bin. None is a read that failed.
-pub type LoggerFiles { folder: Path, sightings: Sightings, reads: Set<(Text, Version?)> }
-
-data Version { modified: Moment, checksum: u32 }
-
-fn Version.of(contents: [u8], dates: Dates) -> Version {
-  Version { modified: dates.modified, checksum: xxh.xxh32(contents) }
+// `fresh_until` is when the first of those that were fresh goes stale.
+pub type LoggerFiles {
+  folder: Path,
+  sightings: Sightings,
+  reads: Set<(Text, Version?)> = Set(),
+  fresh_until: Moment? = none,
 }
 
 pub fn LoggerFiles.new(take folder: Path, take sightings: Sightings) -> LoggerFiles {
-  LoggerFiles { folder, sightings, reads: Set() }
+  LoggerFiles { folder, sightings }
 }
 
 pub fn LoggerFiles.read_cable(edit self, bin: Bin) -> Found<Cable> {
-  @read(bin.probe_file(), contents => parse_cable(contents, bin.probes))
+  @read(bin.probe_file(), bin.fresh_minutes * 1m, contents => parse_cable(contents, bin.probes))
 }
 
-pub fn LoggerFiles.read_air(edit self) -> Found<Air> { @read(weather_file, parse_air) }
+pub fn LoggerFiles.read_air(edit self, fresh_minutes: Minutes) -> Found<Air> {
+  @read(weather_file, fresh_minutes * 1m, parse_air)
+}
 
 fn LoggerFiles.read<T: Owned>(
   edit self,
   name: Str,
+  limit: Duration,
   parse: fn([u8]) -> T fails Malformed,
 ) -> Found<T> {
   var version: Version? = none
@@ -41,7 +43,11 @@ fn LoggerFiles.read<T: Owned>(
     (contents, dates) = read_with_date("{@folder}/{name}")
     version = Version.of(contents, dates)
     value = parse(contents)
-    Found<T>.parsed(value, dates.modified, @sightings.note(name, dates, contents, Clock.now()))
+    Found<T>.parsed(
+      value,
+      dates.modified,
+      @sightings.note(name, dates, contents, limit, Clock.now()),
+    )
   } catch e {
     match e {
       Malformed(malformed) => :unreadable(malformed.why)
@@ -50,6 +56,10 @@ fn LoggerFiles.read<T: Owned>(
   }
 
   @reads.add((name, version))
+  if found is :parsed(_, modified, seen) and not seen.as_stale {
+    end = modified + limit
+    @fresh_until = min(@fresh_until else end, end)
+  }
 
   // The file is refused either way, so a failure mustn't hold up the fan's "off".
   @sightings.save_if_refused(name) catch e {
@@ -59,7 +69,15 @@ fn LoggerFiles.read<T: Owned>(
   found
 }
 
-pub fn LoggerFiles.forget_reads(edit self) { @reads = Set() }
+pub fn LoggerFiles.forget_reads(edit self) {
+  @reads = Set()
+  @fresh_until = none
+}
+
+// Such a file has to be read again, so that it's found stale before the clock can be put back.
+pub fn LoggerFiles.has_one_gone_stale(self) -> Bool {
+  @fresh_until is some(end) and Clock.now() > end
+}
 
 // Returns whether any file now differs from a version that was read. It goes by the bytes as well
 // as the date, since a disk's dates may be too coarse to tell two writes apart.

@@ -1,10 +1,11 @@
 import system { At, FakeDisk, FileAccess, FileTime, OpenFile, OpenMode }
+import ./decision { Seen }
 
 with Fs, Disk, FileInfo, FileControl = FakeDisk.new()
 
 fn read_air(folder: Path) -> Found<Air> {
   var files = LoggerFiles(folder, Sightings("commands"))
-  files.read_air()
+  files.read_air(15)
 }
 
 fn at_hour(hour: Int) -> Moment { Moment.epoch() + hour * 1h }
@@ -72,9 +73,14 @@ fn is_dated_no_later_than_measured(found: Found<Air>) -> Bool {
   found is :parsed(air, modified, _) and modified <= at_hour(air.temperature.to_int(:floor))
 }
 
+fn written_at_ten() -> Found<Air> {
+  seen = Seen { first: disk_time(), as_stale: true }
+  :parsed(Air { temperature: 10, humidity: 60 }, at_hour(10), seen)
+}
+
 test "readings have their file's date" {
   write_weather("weather.csv", 10)
-  expect read_air(".") == :parsed(Air { temperature: 10, humidity: 60 }, at_hour(10), disk_time())
+  expect read_air(".") == written_at_ten()
 }
 
 test "old readings don't pass as fresh if their file is rewritten as it's read" {
@@ -93,7 +99,7 @@ test "old readings don't pass as fresh if their file is replaced as it's read" {
 test "a link is dated by the file that it leads to" {
   write_weather("station.csv", 10)
   file_details.make_symlink("station.csv", "weather.csv")
-  expect read_air(".") == :parsed(Air { temperature: 10, humidity: 60 }, at_hour(10), disk_time())
+  expect read_air(".") == written_at_ten()
 }
 
 test "what's missing, forbidden or no file is unreadable" {
@@ -114,7 +120,7 @@ test "what's missing, forbidden or no file is unreadable" {
 test "a file has changed if its date or its bytes differ from any that were read" {
   write_weather("weather.csv", 10)
   var files = LoggerFiles(".", Sightings("commands"))
-  _ = files.read_air()
+  _ = files.read_air(15)
   expect not files.have_changed()
 
   (hour, date) = each((10, 11), (11, 10))
@@ -123,12 +129,12 @@ test "a file has changed if its date or its bytes differ from any that were read
   expect files.have_changed()
 
   // One bin has gone by each version, so neither will do for both.
-  _ = files.read_air()
+  _ = files.read_air(15)
   expect files.have_changed()
   write_weather("weather.csv", 10)
   expect files.have_changed()
 
   files.forget_reads()
-  _ = files.read_air()
+  _ = files.read_air(15)
   expect not files.have_changed()
 }

@@ -2226,3 +2226,16 @@ test "wherever the clock is set, a file that was found stale runs no fan until i
     expect is_on("north")
   })
 }
+
+test "a second file that goes stale adds no line, and nor does putting the clock back"
+    with scenarios {
+  with_north(`, "fresh_minutes": 1`, () => {
+    process = start_advisor()
+    wait_until(2m)
+    before = (process.stdout(), log_lines())
+    wait_until(20m)
+    move_clock(-30m)
+    wait(1m)
+    expect (process.stdout(), log_lines()) == before
+  })
+}

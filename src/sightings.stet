@@ -1,4 +1,4 @@
-// Remembers when each logger's file was first seen with its date.
+// Remembers when each logger's file was first seen with its date, and whether it was found stale.
 //
 // The last sighting that got a file refused is kept apart, since that file may come back after
 // others. It's also saved, so that a restart can't forget it. It goes in the commands folder, since
@@ -6,45 +6,65 @@
 import io
 import json { Json }
 import xxh
-import ./decision { is_dated_ahead }
+import ./decision { Seen, is_dated_ahead, is_too_old }
 
-// Both go by the file's name. `refused` has no entry until the saved refusal has been looked for.
-pub type Sightings { folder: Path, latest: Map<Text, Sighting>, refused: Map<Text, Sighting?> }
+// Each goes by the file's name. `refused` has no entry until the saved refusal has been looked for.
+// `stale` has the last version that was found stale, and isn't saved.
+pub type Sightings {
+  folder: Path,
+  latest: Map<Text, Sighting> = Map(),
+  refused: Map<Text, Sighting?> = Map(),
+  stale: Map<Text, Version> = Map(),
+}
 
 // A logger can set `modified` to anything. The system sets `changed` by its own clock, whenever the
 // file is written, dated, renamed or given a new mode, so it can't stand in for a saved sighting.
 pub data Dates { modified: Moment, changed: Moment }
 
 // The checksum shows that a file has been written again, if it was given the same date.
+pub data Version { modified: Moment, checksum: u32 }
+
+pub fn Version.of(contents: [u8], dates: Dates) -> Version {
+  Version { modified: dates.modified, checksum: xxh.xxh32(contents) }
+}
+
 data Sighting { modified: Moment, checksum: u32, earliest: Moment }
 Sighting is Json { is_saved = true }
+
+fn Sighting.version(self) -> Version { Version { modified: @modified, checksum: @checksum } }
 
 // This is far more than a saved sighting takes.
 const max_saved_bytes = 1024
 
-pub fn Sightings.new(take folder: Path) -> Sightings {
-  Sightings { folder, latest: Map(), refused: Map() }
-}
+pub fn Sightings.new(take folder: Path) -> Sightings { Sightings { folder } }
 
-// Returns the earliest time at which the file is known to have had this date and these contents.
-pub fn Sightings.note(edit self, name: Str, dates: Dates, contents: [u8], now: Moment) -> Moment {
+// Returns what's known of the file with this date and these contents. `limit` is its freshness
+// limit.
+pub fn Sightings.note(
+  edit self,
+  name: Str,
+  dates: Dates,
+  contents: [u8],
+  limit: Duration,
+  now: Moment,
+) -> Seen {
+  version = Version.of(contents, dates)
+  if is_too_old(dates.modified, limit, now) { @stale[name] = version }
+
   // The file may have been written while no advisor was running. The disk's word for when is only
   // taken at the start, since a file server whose clock is slow would have every file refused.
   var earliest = if @latest.has(name) { now } else { min(dates.changed, now) }
-  checksum = xxh.xxh32(contents)
   refusal = @last_refusal(name)
   for remembered in [refusal, @latest.get(name)] {
-    if remembered is some(known)
-        and known.modified == dates.modified
-        and known.checksum == checksum {
+    if remembered is some(known) and known.version() == version {
       earliest = min(known.earliest, earliest)
     }
   }
 
-  sighting = Sighting { modified: dates.modified, checksum, earliest }
+  sighting = Sighting { modified: dates.modified, checksum: version.checksum, earliest }
   @latest[name] = sighting
   if is_dated_ahead(dates.modified, earliest) { @refused[name] = sighting }
-  earliest
+  Seen { first: earliest, as_stale: @stale.get(name) == version }
 }
 
 // It goes by what's on the disk, so it makes up for a failed save or a folder that was removed.

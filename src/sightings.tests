@@ -14,9 +14,9 @@ const saved_file = "commands/.north.csv.refused"
 // Returns when an advisor that has just started takes north.csv to have been first seen.
 fn seen_after_restart(modified: Moment, now: Moment) -> Moment {
   var sightings = Sightings("commands")
-  seen = sightings.note("north.csv", Dates { modified, changed: now }, "15,20", now)
+  seen = sightings.note("north.csv", Dates { modified, changed: now }, "15,20", 15m, now)
   sightings.save_if_refused("north.csv")
-  seen
+  seen.first
 }
 
 test "a refusal is saved once, and holds for just that date" {
@@ -29,10 +29,15 @@ test "a refusal is saved once, and holds for just that date" {
 
 test "the time that a file last changed counts only at its first reading" {
   var sightings = Sightings("commands")
-  expect sightings.note("north.csv", Dates { modified: noon, changed: noon - 5m }, "15,20", noon)
-    == noon - 5m
+  expect sightings.note(
+    "north.csv",
+    Dates { modified: noon, changed: noon - 5m },
+    "15,20",
+    15m,
+    noon,
+  ).first == noon - 5m
   later = Dates { modified: noon + 1m, changed: noon - 4m }
-  expect sightings.note("north.csv", later, "15,20", noon + 1m) == noon + 1m
+  expect sightings.note("north.csv", later, "15,20", 15m, noon + 1m).first == noon + 1m
 }
 
 test "nothing is saved for a file that isn't refused" {
@@ -66,4 +71,18 @@ test "a refusal that an earlier release saved still holds" {
     + `"earliest":"2027-01-07T12:00:00.000Z"}`
   Fs.files[saved_file] = saved.bytes
   expect seen_after_restart(noon + 3m, noon + 4m) == noon
+}
+
+test "a file stays stale from just past its limit, until its date or its contents change" {
+  var sightings = Sightings("commands")
+  dates = Dates { modified: noon, changed: noon }
+  expect not sightings.note("north.csv", dates, "15,20", 15m, noon + 15m).as_stale
+  expect not sightings.note("north.csv", dates, "15,20", 15m, noon).as_stale
+  expect sightings.note("north.csv", dates, "15,20", 15m, noon + 15m + 1us).as_stale
+  expect sightings.note("north.csv", dates, "15,20", 15m, noon).as_stale
+
+  expect not sightings.note("south.csv", dates, "15,20", 15m, noon).as_stale
+  expect not sightings.note("north.csv", dates, "15,21", 15m, noon).as_stale
+  earlier = Dates { ..dates, modified: noon - 1us }
+  expect not sightings.note("north.csv", earlier, "15,20", 15m, noon).as_stale
 }

@@ -1,21 +1,22 @@
-import ./decision { Found, Readings, decide }
+import ./decision { Found, Readings, Seen, decide }
 import ./fan { Command }
 import ./farm { Bin, Farm }
 import ./readings { Air, Cable, Probe }
 
 const noon = Moment.from_seconds(1_799_323_200)
+const seen_at_noon = Seen { first: noon }
 const north = Bin { name: "north", grain: :corn, probes: 1 }
 const running = Command.on(noon + 5m)
 
 fn cable_of(modified: Moment) -> Found<Cable> {
-  :parsed([Probe { moisture: 16, temperature: 15 }], modified, noon)
+  :parsed([Probe { moisture: 16, temperature: 15 }], modified, seen_at_noon)
 }
 
 fn decided(cable: Found<Cable>, air: Air, previous: Command) -> Decision {
   decide(
     Farm { bins: [north] },
     north,
-    Readings { cable, air: :parsed(air, noon, noon) },
+    Readings { cable, air: :parsed(air, noon, seen_at_noon) },
     previous,
     noon,
   )
@@ -49,7 +50,7 @@ fn reason_with_no_drying(air: Air, previous: Command) -> Text {
     temperature: 15,
   }
 
-  reason(decided(:parsed([probe], noon, noon), air, previous), Thresholds {})
+  reason(decided(:parsed([probe], noon, seen_at_noon), air, previous), Thresholds {})
 }
 
 test "air that wouldn't dry the grain isn't said to" {
@@ -72,8 +73,10 @@ test "a reason says what's wrong with a file" {
     == "the probe file is stale (last written 2027-01-07T11:00:00Z)"
   expect reason_for(cable_of(noon + 1h), :off)
     == "the probe file is dated in the future (2027-01-07T13:00:00Z)"
-  expect reason_for(:parsed([Probe { moisture: 16, temperature: 15 }], noon, noon - 1h), :off)
-    == "the probe file was dated in the future (2027-01-07T12:00:00Z)"
+  expect reason_for(
+    :parsed([Probe { moisture: 16, temperature: 15 }], noon, Seen { first: noon - 1h }),
+    :off,
+  ) == "the probe file was dated in the future (2027-01-07T12:00:00Z)"
   expect reason_for(:unreadable("torn"), :off) == "the probe file can't be used: torn"
   expect reason_for(:unreadable("torn"), running)
     == "the probe file can't be used: torn. Unless it's mended, the fan stops at 2027-01-07T12:01:00Z"
@@ -81,9 +84,13 @@ test "a reason says what's wrong with a file" {
 
 test "a summary says ON just when the command does, and names the weather file if it's at fault" {
   (air, previous, expected) = each(
-    (Found<Air>.parsed(dry_air, noon - 1h, noon), running, "OFF: the weather file is stale"),
     (
-      Found<Air>.parsed(dry_air, noon + 1h, noon),
+      Found<Air>.parsed(dry_air, noon - 1h, seen_at_noon),
+      running,
+      "OFF: the weather file is stale",
+    ),
+    (
+      Found<Air>.parsed(dry_air, noon + 1h, seen_at_noon),
       running,
       "OFF: the weather file is dated in the future",
     ),
