@@ -2239,3 +2239,15 @@ test "a second file that goes stale adds no line, and nor does putting the clock
     expect (process.stdout(), log_lines()) == before
   })
 }
+
+test "each file is found stale by its own limit" with scenarios {
+  (limited, aged) = (each("north", "weather"), each("north", "weather"))
+  on_the_farm(() => {
+    limit_to_a_minute(limited)
+    date_ahead(aged, -65s)
+    _ = start_advisor()
+    move_clock(-40s)
+    wait(31s)
+    expect is_on("north") == (aged != limited)
+  })
+}
