@@ -1,11 +1,9 @@
 # Notes
 
 ## Open questions
-- **Should a minimum run outlast any of the other reasons to stop?** The ticket says to keep a
-  started fan on, and gives no exceptions. But rules 1, 2, 4, 6 and 8 stop a fan, and it doesn't
-  name them, so they come first and a minimum only outlasts a low margin. The closest call is a
-  storing bin's air that's cooler than the grain, but by less than the plan's 2.0 C. That does no
-  harm, but rule 2 says that the fan stops, so it does.
+- **Should rule 4's 5 s hold even while nobody reads the output?** Blocked output can hold the
+  advisor up for 5 s a minute, which the ticket leaves as it is. A missing file can then take about
+  6 s to find. Waiting less would drop lines sooner for a reader who's only slow.
 
 ## Rules that must always hold
 1. A fan is only started or kept going for air that would dry my grain, or cool it without wetting
@@ -44,9 +42,8 @@
 
 ## Other rules
 - A started fan is kept on for its bin's `min_run_minutes`, though the margin is below the off
-  threshold. It still stops for air that would wet the grain or neither dry nor cool it, for
-  condensation, for bad readings and for its plan. Where the plan stops a fan that only the minimum
-  would have kept on, the reason is the plan's.
+  threshold. Every other reason to stop comes first, a storing bin's 2.0 C among them. Where the
+  plan stops a fan that only the minimum would have kept on, the reason is the plan's.
 - Each start begins a new count, even if its command's write is reported as failed but took effect.
   A file that's mended within rule 4's minute doesn't end the count or begin another.
 - Putting the clock back doesn't lengthen a minimum run. Putting it forward shortens one.

@@ -43,8 +43,8 @@ below the off threshold doesn't stop the fan. Where only that keeps it on, the l
 
     2027-01-07T12:04:00Z north ON: the fan hasn't had its minimum run, so it stays on (started 2027-01-07T12:00:00Z, minimum 30 min)
 
-Once the minutes have passed, it's decided as any running fan is. Every bin is decided at least every
-30 s.
+Once the minutes have passed, it's decided as any running fan is. Every bin is decided at least
+every 30 s.
 
 **A fan can still stop before its minimum,** since the grain comes first. It stops if:
 - the air would wet the grain, or would neither dry nor cool it
@@ -104,14 +104,16 @@ to 80 C, or 2 to 100% humidity. So a humidity sensor that has died and reads 0 s
 sensor that sticks inside its range can't be noticed.**
 
 **A file that has been found stale** stays so until its date or its contents change, even if the
-clock is put back. The advisor remembers the last such bytes and date for each file, but not across a
-restart. Otherwise, **a clock that's put back makes a file look younger by that much.**
+clock is put back. The advisor remembers the last such bytes and date for each file, but not across
+a restart. Otherwise, **a clock that's put back makes a file look younger by that much.**
 
 **A file that goes missing or breaks** is found so within 5 s, on a farm of a dozen bins with a
-working disk. A running fan then has a minute at most, and its line says when it will stop. **Mend
-or refresh the files at least 10 s before a fan's command ends,** and it's decided as a running fan,
-with its minimum's count kept. They may be written in place, left open, linked, or in a folder that
-has come back.
+working disk. (Output that nobody reads can hold that up for 5 s.) A running fan then has a minute
+at most, and its line says when it will stop.
+
+**Mend or refresh the files at least 10 s before a fan's command ends,** and it's decided as a
+running fan, with its minimum's count kept. They may be written in place, left open, linked, or in a
+folder that has come back.
 
 **A file that's dated over a minute ahead** is refused until it's written again or its date changes.
 The same bytes under the same date, as in a second copy of a dead logger's file, don't count as
@@ -173,8 +175,8 @@ command ends. Readings are *good* if both files parse, and neither is stale or r
 - Whatever date a file has, it never runs a fan past its freshness limit and a minute, counted from
   when the advisor remembers first seeing it. That's by the clock, so putting it back adds that
   much. Remembering is only tested.
-- Whatever the clock says, the command is "off" if the advisor remembers finding either file stale.
-  Remembering is only tested.
+- Whatever the clock says, the command is "off" if either file is one that the advisor remembers
+  finding stale. Remembering is only tested.
 - A decision's reason has the figures that were judged, or a fault that was really found in that
   file. It's right about whether the air would wet, dry or cool the grain.
 

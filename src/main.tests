@@ -2070,7 +2070,7 @@ test "a refused file that's renamed away and back starts no fan" with scenarios 
   })
 }
 
-// What can happen under the name of a file that has been ruled out, or around it.
+// What can happen under the name of a file that has been refused or found stale.
 type Shuffle =
   | stand_in(are_bytes_same: Bool, is_old: Bool)
   | torn
@@ -2079,7 +2079,7 @@ type Shuffle =
   | copied_back(Tenths)  // Its date is put back after this many tenths of a second.
   | time_passes(Steps)
 
-// Returns whether the file that was ruled out is in place afterward, given whether it was before.
+// Returns whether that file is in place afterward, given whether it was before.
 fn shuffle(name: Str, date: Moment, change: Shuffle, was_in_place: Bool) -> Bool {
   path: Path = "readings/{name}.csv"
   match change {
