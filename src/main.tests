@@ -19,24 +19,38 @@ const farm_json = """
   ]}
   """
 
-// North has damp corn, and south has dry corn.
-const north_probes = "moisture_pct,temp_c\n15.5,15\n16.5,14\n"
-const south_probes = "moisture_pct,temp_c\n12,15\n"
+// A probe file, with a row for each moisture.
+fn probes(moistures: [Moisture], at: [Celsius] = [20, 20]) -> Text {
+  require moistures.size == at.size
 
-// Humidities that put north's margin above the dead band, inside it and below it.
-table Weather | humidity: Int | dew_point: Celsius {
-  dry         | 60            | 7.3
-  marginal    | 68            | 9.2
-  damp        | 70            | 9.6
+  var contents = "moisture_pct,temp_c\n"
+  for row, moisture in moistures { contents.add("{moisture},{at[row]}\n") }
+  contents
 }
 
-fn weather_file(weather: Weather) -> Text { "temp_c,humidity_pct\n15,{weather.humidity}\n" }
+fn air_at(temperature: Celsius, humidity: Humidity) -> Text {
+  "temp_c,humidity_pct\n{temperature},{humidity}\n"
+}
+
+const usual_probes = probes([16, 16])
+
+// North has damp corn, and south has dry corn.
+const north_probes = probes([15.5, 16.5], at: [15, 14])
+const south_probes = probes([12], at: [15])
+
+// This ends partway through the second row.
+const torn_probes = north_probes.trim_suffix(".50,14.0\n")
+
+// These put north's margin above the dead band, inside it and below it.
+const dry_air = air_at(15, 60)
+const marginal_air = air_at(15, 68)
+const damp_air = air_at(15, 70)
 
 fn on_the_farm(scene: fn()) {
   scenarios.run(main, autostart: false, files: [("farm.json", farm_json)], () => {
     write_file("readings/north.csv", north_probes)
     write_file("readings/south.csv", south_probes)
-    write_file("readings/weather.csv", weather_file(:dry))
+    write_file("readings/weather.csv", dry_air)
     scene()
   })
 }
@@ -92,8 +106,8 @@ test "a fan follows the weather file as it's refreshed, but not inside the dead 
   on_the_farm(() => {
     _ = start_advisor()
     var runs = List<Bool>()
-    for weather in [Weather.marginal, :damp, :marginal, :dry] {
-      refresh("weather", weather_file(weather))
+    for weather in [marginal_air, damp_air, marginal_air, dry_air] {
+      refresh("weather", weather)
       runs.push(is_on("north"))
     }
 
@@ -102,12 +116,12 @@ test "a fan follows the weather file as it's refreshed, but not inside the dead 
 }
 
 test "inside the dead band, a restart leaves each fan as it was" with scenarios {
-  earlier = each(Weather.dry, Weather.damp)
+  earlier = each(dry_air, damp_air)
   on_the_farm(() => {
-    for weather in [earlier, :marginal] {
-      refresh("weather", weather_file(weather))
+    for weather in [earlier, marginal_air] {
+      refresh("weather", weather)
       process = start_advisor()
-      expect is_on("north") == (earlier is :dry)
+      expect is_on("north") == (earlier == dry_air)
       process.signal(:term)
       _ = process.wait_for_exit(1s)
     }
@@ -125,7 +139,7 @@ test "a probe file that doesn't parse affects only its own bin" with scenarios {
 
 test "a probe file that ends between two rows starts no fan" with scenarios {
   on_the_farm(() => {
-    refresh("north", "moisture_pct,temp_c\n15.5,15\n")
+    refresh("north", probes([15.5], at: [15]))
     expect start_advisor()
       .stdout()
       .contains("north OFF: the probe file can't be used: it has 1 row")
@@ -149,17 +163,18 @@ test "the farm's own grain and thresholds are obeyed, shown and logged" with sce
 
 test "the farm's own freshness limits are obeyed" with scenarios {
   sim.set_max_delay(0ms)  // The command has an exact time in it.
-  (probes, weather) = each((2, 60), (60, 2), (40, 60), (60, 40))
+  (probe_limit, weather_limit) = each((2, 60), (60, 2), (40, 60), (60, 40))
   on_the_farm(() => {
     write_file(
       "farm.json",
       """
-        \{"weather_fresh_minutes": {weather},
-         "bins": [\{"name": "north", "grain": "corn", "probes": 2, "fresh_minutes": {probes}}]}
+        \{"weather_fresh_minutes": {weather_limit},
+         "bins": [\{"name": "north", "grain": "corn", "probes": 2, "fresh_minutes": {probe_limit}}]}
         """,
     )
     _ = start_advisor()
-    expect run_end() == min(date_of("north") + probes * 1m, date_of("weather") + weather * 1m)
+    expect run_end()
+      == min(date_of("north") + probe_limit * 1m, date_of("weather") + weather_limit * 1m)
   })
 }
 
@@ -167,7 +182,7 @@ test "a fan stops when its logger goes quiet, and starts when it's back" with sc
   on_the_farm(() => {
     process = start_advisor()
     wait(14m)
-    refresh("weather", weather_file(:dry))
+    refresh("weather", dry_air)
     expect is_on("north")
     wait(90s)
     expect command("north") == "off\n"
@@ -181,13 +196,13 @@ test "a fan stops when its logger goes quiet, and starts when it's back" with sc
 test "a half-written file doesn't cycle a fan, but one that stays broken stops it" with scenarios {
   on_the_farm(() => {
     _ = start_advisor()
-    refresh("weather", weather_file(:marginal))
-    refresh("north", north_probes[..30])
+    refresh("weather", marginal_air)
+    refresh("north", torn_probes)
     wait(50s)
     refresh("north", north_probes)
     expect consistently(2m, () => is_on("north"))
 
-    refresh("north", north_probes[..30])
+    refresh("north", torn_probes)
     wait(90s)
     expect command("north") == "off\n"
   })
@@ -215,7 +230,7 @@ test "a damaged command file counts as off, and is written again" with scenarios
   )
   ending: List<u8> = each([], [0], [0xff])
   on_the_farm(() => {
-    refresh("weather", weather_file(:marginal))
+    refresh("weather", marginal_air)
     write_file("commands/north.fan", concat([damaged, ending]))
     expect start_advisor().stdout().contains("so the fan stays off")
     expect command("north") == "off\n"
@@ -232,7 +247,7 @@ test "a freshness limit that outlasts the calendar still has a dead band" with s
         """,
     )
     _ = start_advisor()
-    refresh("weather", weather_file(:marginal))
+    refresh("weather", marginal_air)
     wait(2m)
     expect command("north") == "on until 9999-12-31T23:59:59.999999Z\n" and log_lines().size == 2
   })
@@ -242,18 +257,24 @@ fn change_disk(change: fn() fails io.Error) {
   main_host().run_function(() => change() catch e { panic("the disk wasn't changed: {e}") })
 }
 
-// Gives a file the date that a logger would, if its clock were ahead of this machine's.
-fn date_ahead(name: Str, lead: Duration) {
-  date = FileTime.of(Clock.now() + lead)
-  change_disk(() => file_details.set_times("readings/{name}.csv", date, date))
+fn set_date(name: Str, date: Moment, folder: Path = "readings") {
+  stamp = FileTime.of(date)
+  change_disk(() => file_details.set_times("{folder}/{name}.csv", stamp, stamp))
+}
+
+// The file is dated before it's put in place, so that it's never seen with another date.
+fn rename_in(name: Str, contents: Str, date: Moment) {
+  write_file("new.csv", contents)
+  set_date("new", date, folder: ".")
+  change_disk(() => io.rename("new.csv", "readings/{name}.csv"))
 }
 
 test "a dead logger's file starts no fan once the clock catches up with its date" with scenarios {
   on_the_farm(() => {
-    date_ahead("north", 1h)
+    set_date("north", Clock.now() + 1h)
     _ = start_advisor()
     for _ in 0..16 {
-      refresh("weather", weather_file(:dry))
+      refresh("weather", dry_air)
       wait(5m)
       expect command("north") == "off\n"
     }
@@ -268,8 +289,8 @@ test "a dead logger's file starts no fan after this machine's clock is put back"
     _ = start_advisor()
     move_clock(-1h)
     for _ in 0..16 {
-      write_file("readings/weather.csv", weather_file(:dry))
-      date_ahead("weather", 0s)
+      write_file("readings/weather.csv", dry_air)
+      set_date("weather", Clock.now())
       wait(5m)
       expect command("north") == "off\n"
     }
@@ -291,7 +312,7 @@ test "a readings folder that goes missing is watched again once it's back" with 
       if absence > 90s { expect command("north") == "off\n" }
 
       refresh("north", north_probes)
-      refresh("weather", weather_file(:dry))
+      refresh("weather", dry_air)
       wait(31s)
       expect_refreshes_are_noticed_at_once()
       expect process.stderr().count("lost the watch on the readings") == outage
@@ -303,19 +324,19 @@ test "a readings folder that goes missing is watched again once it's back" with 
 const at_once = 300ms
 
 fn expect_refreshes_are_noticed_at_once() {
-  for weather in [Weather.damp, :dry, :damp, :dry] {
-    write_file("readings/weather.csv", weather_file(weather))
+  for weather in [damp_air, dry_air, damp_air, dry_air] {
+    write_file("readings/weather.csv", weather)
     wait(at_once)
-    expect is_on("north") == (weather is :dry)
+    expect is_on("north") == (weather == dry_air)
   }
 }
 
 // Unlike `refresh`, this follows links.
-fn save_readings(folder: Path, weather: Weather) {
+fn save_readings(folder: Path, weather: Str) {
   change_disk(() => {
     io.make_folders(folder)
     io.save("{folder}/north.csv", north_probes)
-    io.save("{folder}/weather.csv", weather_file(weather))
+    io.save("{folder}/weather.csv", weather)
   })
 
   wait(at_once)
@@ -330,16 +351,16 @@ fn point_link(name: Path, target: Path) {
 
 test "a readings folder is watched again after its link is pointed elsewhere" with scenarios {
   on_the_farm(() => {
-    save_readings("first", :dry)
-    save_readings("second", :dry)
+    save_readings("first", dry_air)
+    save_readings("second", dry_air)
     point_link("link", "first")
     _ = start_command(arguments.replace("--readings readings", "--readings link"))
     wait(1s)
     point_link("link", "second")
     wait(31s)
-    for weather in [Weather.damp, :dry, :damp, :dry] {
+    for weather in [damp_air, dry_air, damp_air, dry_air] {
       save_readings("link", weather)
-      expect is_on("north") == (weather is :dry)
+      expect is_on("north") == (weather == dry_air)
     }
   })
 }
@@ -352,7 +373,7 @@ test "wherever the readings have moved to, refreshes are soon noticed at once" (
     with scenarios {
   sim.set_max_delay(0ms)
   on_the_farm(() => {
-    save_readings("site/readings", :dry)
+    save_readings("site/readings", dry_air)
     _ = start_command(arguments.replace("--readings readings", "--readings site/readings"))
     wait(1s)
     for number, move in moves {
@@ -367,11 +388,11 @@ test "wherever the readings have moved to, refreshes are soon noticed at once" (
         :folder_removed => io.remove_tree("site/readings")
       })
 
-      save_readings("site/readings", :dry)
+      save_readings("site/readings", dry_air)
       wait(31s)
-      for weather in [Weather.damp, :dry, :damp, :dry] {
+      for weather in [damp_air, dry_air, damp_air, dry_air] {
         save_readings("site/readings", weather)
-        expect is_on("north") == (weather is :dry)
+        expect is_on("north") == (weather == dry_air)
       }
     }
   })
@@ -461,7 +482,7 @@ test "a fan whose run ends while the log is locked isn't started inside the dead
     end = run_end() else panic("the air is dry")
     wait(end - Clock.now() - 500ms)
     with_log_locked(() => {
-      write_file("readings/weather.csv", weather_file(:marginal))
+      write_file("readings/weather.csv", marginal_air)
       wait(locked_for)
       expect run_end() is none
     })
@@ -472,12 +493,12 @@ test "a fan whose run ends while the log is locked isn't started inside the dead
 
 test "no fan is started on weather that has turned damp while the log was locked" with scenarios {
   on_the_farm(() => {
-    refresh("weather", weather_file(:damp))
+    refresh("weather", damp_air)
     process = start_advisor()
     with_log_locked(() => {
-      refresh("weather", weather_file(:dry))
+      refresh("weather", dry_air)
       wait(40s)
-      refresh("weather", weather_file(:damp))
+      refresh("weather", damp_air)
       wait(40s)
     })
 
@@ -531,6 +552,13 @@ test "a missing option is reported" with scenarios {
   })
 }
 
+// Humidities that put north's margin above the dead band, inside it and below it.
+table Weather | humidity: Humidity | dew_point: Celsius {
+  dry         | 60                 | 7.3
+  marginal    | 68                 | 9.2
+  damp        | 70                 | 9.6
+}
+
 // What can happen to the north bin. None for the weather or the probes is a file that doesn't
 // parse.
 type Event =
@@ -560,7 +588,7 @@ table Chill  | temperature: Celsius {
   just_below | 7.2
 }
 
-fn chilled_probes(chill: Chill) -> Text { north_probes.replace(",14\n", ",{chill.temperature}\n") }
+fn chilled_probes(chill: Chill) -> Text { probes([15.5, 16.5], at: [15, chill.temperature]) }
 
 // The rules in NOTES.md for one fan, written without the program's code.
 type Model {
@@ -609,11 +637,12 @@ test "whatever happens, a fan runs when a plain model says, on logged readings" 
     for event in events {
       match event {
         :weather_written(weather) => {
-          write_file("readings/weather.csv", weather.map(weather_file) else "temp_c,hum")
+          contents = weather.map(written => air_at(15, written.humidity)) else "temp_c,hum"
+          write_file("readings/weather.csv", contents)
           (model.weather, model.weather_written) = (weather, date_of("weather"))
         }
         :probes_written(chill) => {
-          write_file("readings/north.csv", chill.map(chilled_probes) else north_probes[..30])
+          write_file("readings/north.csv", chill.map(chilled_probes) else torn_probes)
           (model.chill, model.probes_written) = (chill, date_of("north"))
         }
         :time_passes(pause) => wait(pause.length)
@@ -653,7 +682,7 @@ test "whatever happens, a fan runs when a plain model says, on logged readings" 
 
       if model.weather is some(weather) {
         expect entry.contains(
-          "{weather.humidity}.0% humidity at 15.0 C, written {model.weather_written}"
+          "{weather.humidity}% humidity at 15.0 C, written {model.weather_written}"
         )
       }
     }
@@ -678,7 +707,7 @@ table Lead    | length: Duration {
 }
 
 fn good_file(name: Str) -> Text {
-  if name == "weather" { weather_file(:dry) } else { north_probes }
+  if name == "weather" { dry_air } else { north_probes }
 }
 
 // This goes by when the file was really written, and not by its date.
@@ -695,7 +724,7 @@ test "whatever a logger's clock says, no fan runs on its old readings" (
       match event {
         :written(ahead) | :written_while_stopped(ahead, _) => {
           write_file("readings/{suspect}.csv", good_file(suspect))
-          date_ahead(suspect, ahead.length)
+          set_date(suspect, Clock.now() + ahead.length)
           (written, lead) = (Clock.now(), ahead.length)
         }
         :hidden(pause) => {
@@ -732,8 +761,8 @@ test "whatever happens before a restart, a refused file starts no fan until it's
   (suspect, other) = if is_weather { ("weather", "north") } else { ("north", "weather") }
   file: Path = "readings/{suspect}.csv"
   on_the_farm(() => {
-    if is_own_clock_put_back { move_clock(-2m) } else { date_ahead(suspect, 2m) }
-    date_ahead(other, 0s)
+    if is_own_clock_put_back { move_clock(-2m) } else { set_date(suspect, Clock.now() + 2m) }
+    set_date(other, Clock.now())
     change_disk(() => io.sync_tree("readings"))
     var process = start_advisor()
     wait(70s)
@@ -759,7 +788,7 @@ test "whatever happens before a restart, a refused file starts no fan until it's
     }
 
     write_file("readings/{suspect}.csv", good_file(suspect))
-    date_ahead(suspect, 0s)
+    set_date(suspect, Clock.now())
     wait(1s)
     expect is_on("north")
   })
@@ -794,7 +823,7 @@ test "however slow the disk is, a fan that has stopped stays off inside the dead
     _ = start_advisor()
     wait(10m)
     refresh("north", north_probes)
-    expect_no_late_renewal(weather_file(:marginal), sync_time * 20ms, time_left * 100ms)
+    expect_no_late_renewal(marginal_air, sync_time * 20ms, time_left * 100ms)
   })
 }
 
@@ -802,18 +831,10 @@ test "however slow the disk is, a fan that has stopped stays off inside the dead
 fn in_spring(scene: fn()) {
   on_the_farm(() => {
     write_file("farm.json", `{"bins": [{"name": "north", "grain": "corn", "probes": 2}]}`)
-    refresh("north", probes_at(20, 20))
+    refresh("north", probes([15, 15]))
     refresh("weather", air_at(25, 60))
     scene()
   })
-}
-
-fn probes_at(first: Celsius, second: Celsius, moisture: Moisture = 15) -> Text {
-  "moisture_pct,temp_c\n{moisture},{first}\n{moisture},{second}\n"
-}
-
-fn air_at(temperature: Celsius, humidity: Humidity) -> Text {
-  "temp_c,humidity_pct\n{temperature},{humidity}\n"
 }
 
 // The latest line that was shown for north, without its time and its name.
@@ -828,9 +849,9 @@ fn kill_advisor(process: HostProcess) {
 }
 
 test "no fan starts while water would condense on the coldest grain" with scenarios {
-  probes = each(probes_at(-5, 20), probes_at(20, -5))
+  contents = each(probes([15, 15], at: [-5, 20]), probes([15, 15], at: [20, -5]))
   in_spring(() => {
-    refresh("north", probes)
+    refresh("north", contents)
     process = start_advisor()
     reason = "water would condense on the grain, so the fan stays off "
       + "(dew point 16.7 C, coldest probe -5.0 C)"
@@ -853,7 +874,7 @@ test "a fan doesn't cycle within a degree of the dew point, even across a restar
     (16.7, "{near} (dew point 16.7 C, coldest probe 16.7 C)"),
   ]
   in_spring(() => {
-    refresh("north", probes_at(20, 17.7))
+    refresh("north", probes([15, 15], at: [20, 17.7]))
     var process = start_advisor()
     for number, (coldest, shown) in steps {
       if number == restart_before {
@@ -863,7 +884,7 @@ test "a fan doesn't cycle within a degree of the dew point, even across a restar
         expect command("north") == before
       }
 
-      refresh("north", probes_at(20, coldest))
+      refresh("north", probes([15, 15], at: [20, coldest]))
       wait(1m)  // Reading the same files again is no news.
       expect last_shown(process) == shown and is_on("north") == shown.starts_with("ON")
     }
@@ -873,12 +894,12 @@ test "a fan doesn't cycle within a degree of the dew point, even across a restar
 test "a fan stops for condensation inside the margin's dead band, and stays off" with scenarios {
   in_spring(() => {
     process = start_advisor()
-    refresh("north", probes_at(20, 20, moisture: 13.7))
+    refresh("north", probes([13.7, 13.7]))
     expect is_on("north")
-    refresh("north", probes_at(20, 16.6, moisture: 13.7))
+    refresh("north", probes([13.7, 13.7], at: [20, 16.6]))
     expect last_shown(process)
       .starts_with("OFF: water would condense on the grain, so the fan stops")
-    refresh("north", probes_at(20, 17, moisture: 13.7))
+    refresh("north", probes([13.7, 13.7], at: [20, 17]))
     expect last_shown(process)
       == "OFF: the air would dry the grain, and the margin of 1.21 isn't above 1.50, so the fan "
         + "stays off (grain 13.70% at 20.0 C, equilibrium 12.49% at 25.0 C)"
@@ -891,7 +912,7 @@ test "a running fan goes by the dew point rounded up" with scenarios {
     refresh("weather", air_at(25, 55))  // The dew point is 15.33 C.
     _ = start_advisor()
     expect is_on("north")
-    refresh("north", probes_at(coldest, 20))
+    refresh("north", probes([15, 15], at: [coldest, 20]))
     expect is_on("north") == (coldest == 15.4)
   })
 }
@@ -899,7 +920,7 @@ test "a running fan goes by the dew point rounded up" with scenarios {
 test "even the driest air that's accepted has a dew point" with scenarios {
   in_spring(() => {
     refresh("weather", air_at(25, 2))
-    refresh("north", probes_at(-45, -45))
+    refresh("north", probes([15, 15], at: [-45, -45]))
     expect last_shown(start_advisor()).starts_with("OFF: water would condense on the grain")
     expect command("north") == "off\n"
   })
@@ -908,7 +929,7 @@ test "even the driest air that's accepted has a dew point" with scenarios {
 test "condensation is the reason even where the margin would keep the fan off" with scenarios {
   in_spring(() => {
     refresh("weather", air_at(10, 90))
-    refresh("north", probes_at(-5, -5))
+    refresh("north", probes([15, 15], at: [-5, -5]))
     expect last_shown(start_advisor())
       == "OFF: water would condense on the grain, so the fan stays off "
         + "(dew point 8.5 C, coldest probe -5.0 C)"
@@ -917,22 +938,22 @@ test "condensation is the reason even where the margin would keep the fan off" w
 
 // Gives north's probe file or the weather's a freshness limit of a minute.
 fn limit_to_a_minute(name: Str, settings: Str = "") {
-  (probes, weather) = if name == "weather" { (15, 1) } else { (1, 15) }
+  (probe_limit, weather_limit) = if name == "weather" { (15, 1) } else { (1, 15) }
   write_file(
     "farm.json",
     """
-      \{"weather_fresh_minutes": {weather},
+      \{"weather_fresh_minutes": {weather_limit},
        "bins": [\{"name": "north", "grain": "corn", "probes": 2,
-                 "fresh_minutes": {probes}{settings}}]}
+                 "fresh_minutes": {probe_limit}{settings}}]}
       """,
   )
 }
 
 test "a file that was dated in the future is still refused after a restart" with scenarios {
-  (name, contents) = each(("north", probes_at(20, 20)), ("weather", air_at(25, 60)))
+  (name, contents) = each(("north", probes([15, 15])), ("weather", air_at(25, 60)))
   in_spring(() => {
     limit_to_a_minute(name)
-    date_ahead(name, 3m)
+    set_date(name, Clock.now() + 3m)
     first = start_advisor()
     expect last_shown(first).contains("is dated in the future")
     wait(150s)
@@ -949,8 +970,8 @@ test "a refusal that can't be saved holds up no command, and is saved once it ca
   in_spring(() => {
     first = start_advisor()
     change_disk(() => io.make_folders("commands/.north.csv.refused"))
-    write_file("readings/north.csv", probes_at(20, 20))
-    date_ahead("north", 3m)
+    write_file("readings/north.csv", probes([15, 15]))
+    set_date("north", Clock.now() + 3m)
     wait(1s)
     expect command("north") == "off\n"
     expect first.stderr().contains("a refused file's date wasn't saved")
@@ -966,13 +987,13 @@ test "a refusal that can't be saved holds up no command, and is saved once it ca
 test "a refused file that gets new readings under the same date is judged afresh" with scenarios {
   (is_restarted, are_new) = (each(true, false), each(true, false))
   in_spring(() => {
-    date_ahead("north", 3m)
+    set_date("north", Clock.now() + 3m)
     date = date_of("north")
     process = start_advisor()
     wait(3m)
     if is_restarted { kill_advisor(process) }
-    write_file("readings/north.csv", probes_at(20, if are_new { 21 } else { 20 }))
-    date_ahead("north", date - Clock.now())
+    write_file("readings/north.csv", probes([15, 15], at: [20, if are_new { 21 } else { 20 }]))
+    set_date("north", date)
     if is_restarted { _ = start_advisor() } else { wait(1s) }
     expect date_of("north") == date and is_on("north") == are_new
   })
@@ -981,7 +1002,7 @@ test "a refused file that gets new readings under the same date is judged afresh
 test "a command file that's over 1 MB counts as off, and is written again" with scenarios {
   size = each(1 << 20, (1 << 20) + 1, 2 << 20)
   in_spring(() => {
-    refresh("north", probes_at(20, 20, moisture: 13.7))
+    refresh("north", probes([13.7, 13.7]))
     write_file("commands/north.fan", "{Command.on(Clock.now() + 5m)}".pad_end(size))
     shown = last_shown(start_advisor())
     if size > 1 << 20 {
@@ -1006,7 +1027,7 @@ fn write_plan(plan: Str) {
 fn with_a_plan(scene: fn()) {
   on_the_farm(() => {
     write_plan(`{"moisture_pct": 15}`)
-    refresh("north", probes_at(20, 20, moisture: 16))
+    refresh("north", usual_probes)
     refresh("weather", air_at(20, 50))
     scene()
   })
@@ -1040,10 +1061,10 @@ test "a bin's stage is shown and logged, and doesn't change inside its band" wit
   ]
   with_a_plan(() => {
     refresh("weather", air_at(20, 90))  // The stage changes even though the fan stays off.
-    refresh("north", probes_at(20, 20, moisture: 15.3))
+    refresh("north", probes([15.3, 15.3]))
     process = start_advisor()
     for (moisture, stage) in steps {
-      refresh("north", probes_at(20, 20, moisture))
+      refresh("north", probes([moisture, moisture]))
       expect last_shown(process).starts_with("OFF ({stage}): the air would wet the grain")
       expect last_logged().contains("\"stage\":\"{stage}\"")
     }
@@ -1053,9 +1074,9 @@ test "a bin's stage is shown and logged, and doesn't change inside its band" wit
 test "good probe readings change no stage while the weather is bad" with scenarios {
   lead = each(none, some(-1h), some(1h))
   with_a_plan(() => {
-    refresh("north", probes_at(20, 20, moisture: 15))
+    refresh("north", probes([15, 15]))
     if lead is some(ahead) {
-      date_ahead("weather", ahead)
+      set_date("weather", Clock.now() + ahead)
     } else {
       refresh("weather", "temp_c,hum")
     }
@@ -1107,32 +1128,31 @@ const too_warm = "the grain is dry, and the air isn't cool enough, so the fan"
 const cool_enough = "the grain is dry and cool enough, so the fan"
 const too_cold = "the air is too cold, so the fan"
 
-fn layers(first: Moisture, second: Moisture) -> Text {
-  "moisture_pct,temp_c\n{first},20\n{second},20\n"
-}
-
 test "a bin is dried to its target, and again if it gets over half a point wetter" with scenarios {
   figures = "(grain 16.00% at 20.0 C, equilibrium 11.31% at 20.0 C)"
   steps = [
     step(
-      layers(16, 16),
+      probes([16, 16]),
       "ON (drying): {would_dry} 4.69 is above 1.50, so the fan starts {figures}",
     ),
-    step(layers(15.01, 15.01), "ON (drying): {would_dry} 3.70 isn't below 1.00"),
-    step(layers(15, 15), "OFF (storing): {too_warm} stops (warmest probe 20.0 C, air 20.0 C)"),
-    step(layers(15.5, 15.5), "OFF (storing): {too_warm} stays off"),
-    step(layers(15.51, 15.51), "ON (drying): {would_dry} 4.20 is above 1.50, so the fan starts"),
+    step(probes([15.01, 15.01]), "ON (drying): {would_dry} 3.70 isn't below 1.00"),
+    step(probes([15, 15]), "OFF (storing): {too_warm} stops (warmest probe 20.0 C, air 20.0 C)"),
+    step(probes([15.5, 15.5]), "OFF (storing): {too_warm} stays off"),
+    step(probes([15.51, 15.51]), "ON (drying): {would_dry} 4.20 is above 1.50, so the fan starts"),
   ]
   with_a_plan(() => expect_steps("north", steps))
 }
 
 test "a wet layer keeps a bin drying" with scenarios {
   steps = [
-    step(layers(12, 18), "ON (drying): {would_dry} 3.69 is above 1.50, so the fan starts"),
-    step(layers(13, 16.01), "ON (drying): {would_dry} 3.19 isn't below 1.00, so the fan stays on"),
-    step(layers(13, 16), "OFF (storing): {too_warm} stops"),
-    step(layers(13, 16.5), "OFF (storing): {too_warm} stays off"),
-    step(layers(13, 16.51), "ON (drying): {would_dry} 3.44 is above 1.50, so the fan starts"),
+    step(probes([12, 18]), "ON (drying): {would_dry} 3.69 is above 1.50, so the fan starts"),
+    step(
+      probes([13, 16.01]),
+      "ON (drying): {would_dry} 3.19 isn't below 1.00, so the fan stays on",
+    ),
+    step(probes([13, 16]), "OFF (storing): {too_warm} stops"),
+    step(probes([13, 16.5]), "OFF (storing): {too_warm} stays off"),
+    step(probes([13, 16.51]), "ON (drying): {would_dry} 3.44 is above 1.50, so the fan starts"),
   ]
   with_a_plan(() => expect_steps("north", steps))
 }
@@ -1146,7 +1166,7 @@ test "a storing bin's fan only runs on air that's well below its warmest probe" 
     step(air_at(17, 50), "OFF (storing): {too_warm} stays off"),
   ]
   with_a_plan(() => {
-    refresh("north", probes_at(10, 20))
+    refresh("north", probes([15, 15], at: [10, 20]))
     expect_steps("weather", steps)
   })
 }
@@ -1154,13 +1174,16 @@ test "a storing bin's fan only runs on air that's well below its warmest probe" 
 test "a storing bin is cooled to its goal, and again once it's over 3 C warmer" with scenarios {
   steps = [
     step(
-      probes_at(2, 8),
+      probes([15, 15], at: [2, 8]),
       "OFF (storing): {cool_enough} stays off (warmest probe 8.0 C, goal 5.0 C)",
     ),
-    step(probes_at(2, 8.1), "ON (storing): {would_dry_and_cool} 2.74 is above 1.50"),
-    step(probes_at(2, 5.1), "ON (storing): {would_dry_and_cool}"),
-    step(probes_at(2, 5), "OFF (storing): {cool_enough} stops (warmest probe 5.0 C, goal 5.0 C)"),
-    step(probes_at(2, 7), "OFF (storing): {cool_enough} stays off"),
+    step(probes([15, 15], at: [2, 8.1]), "ON (storing): {would_dry_and_cool} 2.74 is above 1.50"),
+    step(probes([15, 15], at: [2, 5.1]), "ON (storing): {would_dry_and_cool}"),
+    step(
+      probes([15, 15], at: [2, 5]),
+      "OFF (storing): {cool_enough} stops (warmest probe 5.0 C, goal 5.0 C)",
+    ),
+    step(probes([15, 15], at: [2, 7]), "OFF (storing): {cool_enough} stays off"),
   ]
   with_a_plan(() => {
     refresh("weather", air_at(0, 50))
@@ -1177,7 +1200,7 @@ test "no fan runs on air below its bin's limit, or starts within a degree of it"
     step(air_at(-4.5, 50), "OFF (drying): {too_cold} stays off"),
   ]
   with_a_plan(() => {
-    refresh("north", probes_at(10, 10, moisture: 17))
+    refresh("north", probes([17, 17], at: [10, 10]))
     expect_steps("weather", steps)
   })
 }
@@ -1191,7 +1214,7 @@ test "a plan's reasons come after the others, and in their own order" with scena
   ]
   (temperature, air, reason) = grains[each(0..4)]
   with_a_plan(() => {
-    refresh("north", probes_at(temperature, temperature))
+    refresh("north", probes([15, 15], at: [temperature, temperature]))
     expect_steps("weather", [step(air, "OFF (storing): {reason}")])
   })
 }
@@ -1200,7 +1223,7 @@ test "a plan's own figures are obeyed, and only in its own bin" with scenarios {
   on_the_farm(() => {
     plan = `"plan": {"moisture_pct": 17, "cool_to_c": 21, "min_air_c": 10}`
     write_file("farm.json", farm_json.replace(`"probes": 2`, `"probes": 2, ` + plan))
-    refresh("south", "moisture_pct,temp_c\n16,15\n")
+    refresh("south", probes([16], at: [15]))
     process = start_advisor()
     expect last_shown(process)
       == "OFF (storing): {cool_enough} stays off (warmest probe 15.0 C, goal 21.0 C)"
@@ -1212,21 +1235,14 @@ test "a plan's own figures are obeyed, and only in its own bin" with scenarios {
 
 test "a stage outlasts a stale file, and follows its plan's edits" with scenarios {
   with_a_plan(() => {
-    refresh("north", layers(15, 15))
+    refresh("north", probes([15, 15]))
     var process = start_advisor()
     expect last_heading(process) == "OFF (storing)"
 
-    // The file is dated before it's put in place, so that it's never seen fresh.
-    hour_ago = FileTime.of(Clock.now() - 1h)
-    change_disk(() => {
-      io.save("old.csv", layers(17, 17))
-      file_details.set_times("old.csv", hour_ago, hour_ago)
-      io.rename("old.csv", "readings/north.csv")
-    })
-
+    rename_in("north", probes([17, 17]), Clock.now() - 1h)
     wait(1s)
     expect last_shown(process).starts_with("OFF (storing): the probe file is stale")
-    refresh("north", layers(15.3, 15.3))
+    refresh("north", probes([15.3, 15.3]))
     expect last_shown(process).starts_with("OFF (storing): {too_warm} stays off")
 
     edits = [("14.9", "OFF (storing)"), ("14", "ON (drying)"), ("15", "ON (drying)")]
@@ -1250,9 +1266,9 @@ test "a stage that can't be recorded holds up no command, and is recorded once i
     change_disk(() => io.make_folders("commands/.north.stage"))
     first = start_advisor()
     expect last_heading(first) == "ON (drying)" and first.stderr() == ""
-    refresh("north", layers(15, 15))
+    refresh("north", probes([15, 15]))
     expect command("north") == "off\n" and first.stderr().count("stage wasn't recorded") == 1
-    refresh("north", layers(15.3, 15.3))
+    refresh("north", probes([15.3, 15.3]))
     expect last_heading(first) == "OFF (storing)"
     expect first.stderr().count("stage wasn't recorded") == 2
 
@@ -1321,7 +1337,7 @@ fn PlanModel.decide(edit self) {
 }
 
 fn PlanModel.probe_file(self) -> Text {
-  "moisture_pct,temp_c\n{@layers.first},-10\n{@layers.second},{@warmest}\n"
+  probes([@layers.first, @layers.second], at: [-10, @warmest])
 }
 
 test "whatever happens, a bin's stage and fan are what a plain model says" (events: PlanEvents)
@@ -1349,7 +1365,7 @@ test "whatever happens, a bin's stage and fan are what a plain model says" (even
         }
         :air_stale => {
           model.is_air_fresh = false
-          date_ahead("weather", -1h)
+          set_date("weather", Clock.now() - 1h)
           wait(31s)
         }
         :target_edited(is_lower) => {
@@ -1384,7 +1400,7 @@ test "whatever fails, a stage has been logged, and isn't forgotten once it has s
     with scenarios {
   with_a_plan(() => {
     kill_advisor(start_advisor())
-    refresh("north", layers(15, 15))
+    refresh("north", probes([15, 15]))
     var errors = ""
     simulate(() => {
       process = start_advisor()
@@ -1397,7 +1413,7 @@ test "whatever fails, a stage has been logged, and isn't forgotten once it has s
 
     is_logged = log_lines().any(line => line.contains(too_warm) and line.ends_with("}"))
     has_stopped = is_logged and command("north") == "off\n"
-    refresh("north", layers(15.3, 15.3))
+    refresh("north", probes([15.3, 15.3]))
     refresh("weather", air_at(20, 50))
     is_storing = last_heading(start_advisor()) == "OFF (storing)"
     if is_storing { expect is_logged }
@@ -1436,9 +1452,7 @@ fn with_a_minimum(scene: fn()) {
   sim.set_max_delay(0ms)  // The reasons have exact times in them.
   on_the_farm(() => {
     write_bins(minimum("10"))
-    for bin in ["north", "south"] {
-      write_file("readings/{bin}.csv", probes_at(20, 20, moisture: 16))
-    }
+    for bin in ["north", "south"] { write_file("readings/{bin}.csv", usual_probes) }
 
     write_file("readings/weather.csv", air_at(20, 60))
     scene()
@@ -1551,8 +1565,8 @@ test "a minimum keeps no fan on against the rules that must always hold" with sc
     ("weather", air_at(20, 80), "OFF (drying): the air would wet the grain"),
     // The cooling brings this margin up to 0.76.
     ("weather", air_at(15, 75.5), "OFF (drying): the air would wet the grain"),
-    ("north", probes_at(20, 20, moisture: 15.41), "OFF (drying): the air would neither dry nor"),
-    ("north", probes_at(20, 15, moisture: 16), "OFF (drying): water would condense on the grain"),
+    ("north", probes([15.41, 15.41]), "OFF (drying): the air would neither dry nor"),
+    ("north", probes([16, 16], at: [20, 15]), "OFF (drying): water would condense on the grain"),
     ("weather", air_at(-5.1, 50), "OFF (drying): {too_cold} stops"),
     ("north", "moisture_pct,temp_c\n", "ON (drying): the probe file can't be used"),
   )
@@ -1567,7 +1581,7 @@ test "a minimum keeps no fan on against the rules that must always hold" with sc
 
     // Nor does what's left of the minimum start it again.
     humidity_at(4m, 74)
-    refresh("north", probes_at(20, 20, moisture: 16))
+    refresh("north", usual_probes)
     expect last_shown(process).starts_with("OFF (drying): {would_dry} 0.59 isn't above 1.50")
   })
 }
@@ -1604,7 +1618,7 @@ test "however slow the disk is, a minimum doesn't start a fan whose command has 
     write_bins(minimum("30"))
     _ = start_advisor()
     wait(10m)
-    refresh("north", probes_at(20, 20, moisture: 16))
+    refresh("north", usual_probes)
     expect_no_late_renewal(air_at(20, 74), sync_time * 20ms, time_left * 100ms)
   })
 }
@@ -1659,7 +1673,7 @@ test "whatever happens, each fan has the minimum run that a plain model says" (e
         :air_written(dampness) => air = dampness
         :air_torn_and_mended => refresh("weather", "temp_c,hum")
         :north_chilled_and_warmed => {
-          refresh("north", probes_at(20, 5, moisture: 16))
+          refresh("north", probes([16, 16], at: [20, 5]))
           north.is_running = false
         }
         :time_passes(_) => {}
@@ -1677,9 +1691,7 @@ test "whatever happens, each fan has the minimum run that a plain model says" (e
       // The new air comes first, so that every reading from here on goes by it.
       wait_until(elapsed + 3s)
       write_file("readings/weather.csv", air_at(20, air.humidity))
-      for bin in ["north", "south"] {
-        write_file("readings/{bin}.csv", probes_at(20, 20, moisture: 16))
-      }
+      for bin in ["north", "south"] { write_file("readings/{bin}.csv", usual_probes) }
 
       north.decide(air, nine + elapsed + 3s)
       south.decide(air, nine + elapsed + 3s)
@@ -1717,8 +1729,6 @@ test "a dead humidity sensor starts no fan, and stops a running one in a minute"
   })
 }
 
-const corn_probes = "moisture_pct,temp_c\n16,20\n16,20\n"
-
 // Writes as a logger does that never closes its file, which stays open until the scene is over.
 fn with_open_file(path: Path, scene: fn(io.File) fails io.Error) {
   change_disk(() => scene(io.open_to_write(path)))
@@ -1741,7 +1751,7 @@ test "a fan keeps its minimum run though the readings folder is away for 35 s" w
     change_disk(() => io.rename("readings", "away"))
     wait_until(45s)
     change_disk(() => io.rename("away", "readings"))
-    refresh("north", corn_probes)
+    refresh("north", usual_probes)
     refresh("weather", air_at(20, 74))
     wait_until(2m)
     expect_unbroken_run(process)
@@ -1754,10 +1764,10 @@ test "a fan stays on if its probe file is finished after 45 s, and left open" wi
     process = start_advisor()
     wait_until(5s)
     with_open_file("readings/north.csv", file => {
-      rewrite(file, corn_probes[..16])
+      rewrite(file, usual_probes[..16])
       refresh("weather", air_at(20, 70))
       wait_until(50s)
-      file.write_at(16, corn_probes[16..])
+      file.write_at(16, usual_probes[16..])
       wait_until(2m)
       expect_unbroken_run(process)
     })
@@ -1766,7 +1776,7 @@ test "a fan stays on if its probe file is finished after 45 s, and left open" wi
 
 test "a fan stays on if its probe file is put back after 45 s, as a link" with scenarios {
   with_north("", () => {
-    write_file("readings/n.dat", corn_probes)
+    write_file("readings/n.dat", usual_probes)
     process = start_advisor()
     wait_until(5s)
     remove_file("readings/north.csv")
@@ -1782,14 +1792,14 @@ test "a fan stays on if its probe file is refreshed 20 s before its limit, and n
     with scenarios {
   is_linked = each(false, true)
   with_north(`, "fresh_minutes": 1`, () => {
-    for name in ["north.csv", "n.dat"] { write_file("readings/{name}", corn_probes) }
+    for name in ["north.csv", "n.dat"] { write_file("readings/{name}", usual_probes) }
     if is_linked { point_link("readings/north.csv", "n.dat") }
     process = start_advisor()
     refresh("weather", air_at(20, 70))
     with_open_file(if is_linked { "readings/n.dat" } else { "readings/north.csv" }, file => {
       for number in 1..=7 {
         wait_until(number * 40s)
-        file.write_at(0, corn_probes)
+        file.write_at(0, usual_probes)
       }
 
       wait_until(5m)
@@ -1870,7 +1880,7 @@ fn wait_offset(offset: Offset) { wait(offset * 100ms) }
 
 // Only its minimum keeps a fan running on these.
 fn low_margin_file(name: Str) -> Text {
-  if name == "weather" { air_at(20, 74) } else { corn_probes }
+  if name == "weather" { air_at(20, 74) } else { usual_probes }
 }
 
 type TimeLeft = Int where 10 <= it <= 20
@@ -1951,7 +1961,7 @@ test "however a file breaks among a dozen bins, it's found in 5 s and its fans h
   with_north("", () => {
     bins = names.map(name => "\{\"name\": \"{name}\", \"grain\": \"corn\", \"probes\": 2}")
     write_file("farm.json", "\{\"bins\": [{bins.join(", ")}]}")
-    for name in names { write_file("readings/{name}.csv", corn_probes) }
+    for name in names { write_file("readings/{name}.csv", usual_probes) }
     process = start_advisor()
     set_disk_fault(:slow(30ms), optional: true)
     wait_offset(offset)
@@ -1979,7 +1989,7 @@ test "a fan stays on if the log is briefly locked just as its file is mended" wi
     refresh("north", "temp_c,")
     wait_until(50s)
     with_log_locked(() => {
-      write_file("readings/north.csv", corn_probes)
+      write_file("readings/north.csv", usual_probes)
       wait(5s)
     })
 
@@ -2011,15 +2021,11 @@ test "a command that can't be written is still tried only every 30 s" with scena
   })
 }
 
-fn set_date(path: Path, date: Moment) {
-  change_disk(() => file_details.set_times(path, FileTime.of(date), FileTime.of(date)))
-}
-
 // The probe file has a limit of a minute, and has just been refused for a date 3 minutes ahead.
 fn with_a_refusal(scene: fn(HostProcess)) {
   with_north(`, "fresh_minutes": 1`, () => {
-    write_file("readings/north.csv", corn_probes)
-    set_date("readings/north.csv", nine + 3m)
+    write_file("readings/north.csv", usual_probes)
+    set_date("north", nine + 3m)
     process = start_advisor()
     expect last_shown(process) == refused_line
     scene(process)
@@ -2031,9 +2037,9 @@ const refused_line = "OFF: the probe file is dated in the future (2027-03-01T09:
 test "a second copy of a refused file is refused once its date is put back" with scenarios {
   with_a_refusal(first => {
     wait_until(125s)
-    write_file("readings/north.csv", corn_probes)
+    write_file("readings/north.csv", usual_probes)
     wait(200ms)
-    set_date("readings/north.csv", nine + 3m)
+    set_date("north", nine + 3m)
     wait_until(131s)
     expect command("north") == "off\n" and last_shown(first) == refused_line
 
@@ -2043,7 +2049,7 @@ test "a second copy of a refused file is refused once its date is put back" with
     expect command("north") == "off\n" and last_shown(second) == refused_line
 
     wait_until(210s)
-    refresh("north", corn_probes)
+    refresh("north", usual_probes)
     expect is_on("north")
   })
 }
@@ -2054,7 +2060,7 @@ test "a refused file that's renamed away and back starts no fan" with scenarios 
     wait_until(125s)
     change_disk(() => {
       io.rename("readings/north.csv", "refused")
-      io.save("readings/north.csv", probes_at(20, 20, moisture: 12))
+      io.save("readings/north.csv", probes([12, 12]))
     })
 
     wait_until(127s)
@@ -2081,7 +2087,6 @@ type Shuffle =
 
 // Returns whether that file is in place afterward, given whether it was before.
 fn shuffle(name: Str, date: Moment, change: Shuffle, was_in_place: Bool) -> Bool {
-  path: Path = "readings/{name}.csv"
   match change {
     :stand_in(are_bytes_same, is_old) => {
       ending = if are_bytes_same { "\n" } else { "\r\n" }
@@ -2097,19 +2102,13 @@ fn shuffle(name: Str, date: Moment, change: Shuffle, was_in_place: Bool) -> Bool
     :copied_back(pause) => {
       write_file("readings/{name}.csv", good_file(name))
       wait(pause * 100ms)
-      set_date(path, date)
+      set_date(name, date)
     }
     :time_passes(steps) => wait(steps * 7s)
   }
 
   wait(5s)
   change is :renamed_back | :copied_back(_) or (change is :time_passes(_) and was_in_place)
-}
-
-fn rename_in(name: Str, contents: Str, date: Moment) {
-  write_file("new.csv", contents)
-  set_date("new.csv", date)
-  change_disk(() => io.rename("new.csv", "readings/{name}.csv"))
 }
 
 type Mishap = shuffled(Shuffle) | advisor_killed | power_cut | commands_lost
@@ -2123,7 +2122,7 @@ test "whatever has stood in a refused file's place, it runs no fan when it's bac
   name = if is_weather { "weather" } else { "north" }
   date = nine + 70s + 1us
   on_the_farm(() => {
-    set_date("readings/{name}.csv", date)
+    set_date(name, date)
     var process = start_advisor(), is_in_place = true
     wait(15s)  // The date would now pass for a good one.
     for mishap in mishaps + [Mishap.shuffled(:renamed_back)] {
@@ -2160,7 +2159,7 @@ test "files that were found stale start no fan after the clock is put back" with
   (first, second, still_stale) =
     each(("north", "weather", "weather"), ("weather", "north", "probe"))
   on_the_farm(() => {
-    for name in [first, second] { date_ahead(name, -1h) }
+    for name in [first, second] { set_date(name, Clock.now() - 1h) }
     process = start_advisor()
     expect last_shown(process).starts_with("OFF: the probe file is stale")
     move_clock(-1h + 30s)
@@ -2204,8 +2203,8 @@ test "wherever the clock is set, a file that was found stale runs no fan until i
   (name, other) = if is_weather { ("weather", "north") } else { ("north", "weather") }
   date = nine - 1h + 1us
   on_the_farm(() => {
-    set_date("readings/{name}.csv", date)
-    if is_other_stale_too { set_date("readings/{other}.csv", date) }
+    set_date(name, date)
+    if is_other_stale_too { set_date(other, date) }
     process = start_advisor()
     for event in events {
       match event {
@@ -2244,7 +2243,7 @@ test "each file is found stale by its own limit" with scenarios {
   (limited, aged) = (each("north", "weather"), each("north", "weather"))
   on_the_farm(() => {
     limit_to_a_minute(limited)
-    date_ahead(aged, -65s)
+    set_date(aged, Clock.now() - 65s)
     _ = start_advisor()
     move_clock(-40s)
     wait(31s)
