@@ -12,13 +12,6 @@ import ./units { Celsius, Humidity, Moisture }
 
 const arguments = "--farm farm.json --readings readings --commands commands --log log"
 
-const farm_json = """
-  \{"bins": [
-    \{"name": "north", "grain": "corn", "probes": 2},
-    \{"name": "south", "grain": "corn", "probes": 1}
-  ]}
-  """
-
 // A probe file, with a row for each moisture.
 fn probes(moistures: [Moisture], at: [Celsius] = [20, 20]) -> Text {
   require moistures.size == at.size
@@ -46,11 +39,58 @@ const dry_air = air_at(15, 60)
 const marginal_air = air_at(15, 68)
 const damp_air = air_at(15, 70)
 
-fn on_the_farm(scene: fn()) {
-  scenarios.run(main, autostart: false, files: [("farm.json", farm_json)], () => {
-    write_file("readings/north.csv", north_probes)
-    write_file("readings/south.csv", south_probes)
-    write_file("readings/weather.csv", dry_air)
+// What a scene begins with: the farm's file, as JSON for each bin and each other setting, and the
+// loggers' files. By default there's only north, whose corn is at 16% and 20 C, as warm as the air.
+// Its margin is then 3.10 at 60% humidity, 1.36 at 70% and 0.59 at 74%.
+data Setup {
+  bins: List<Text> = [bin_entry("north")],
+  settings: List<Text> = [],
+  north: Text = usual_probes,
+  south: Text = usual_probes,
+  weather: Text = air_at(20, 60),
+}
+
+fn bin_entry(name: Str, settings: [Text] = [], grain: Str = "corn", probe_count: Int = 2) -> Text {
+  json_object("\"name\": \"{name}\", \"grain\": \"{grain}\", \"probes\": {probe_count}", settings)
+}
+
+fn minimum(minutes: Str) -> Text { "\"min_run_minutes\": {minutes}" }
+fn plan(json: Str) -> Text { "\"plan\": {json}" }
+
+fn Setup.farm_json(self) -> Text { json_object("\"bins\": [{@bins.join(", ")}]", @settings) }
+
+fn json_object(first: Str, rest: [Text]) -> Text {
+  "\{{first}{rest.map(member => ", {member}").join("")}}"
+}
+
+fn write_farm(setup: Setup) { write_file("farm.json", setup.farm_json()) }
+
+const two_bins = Setup {
+  bins: [bin_entry("north"), bin_entry("south", probe_count: 1)],
+  north: north_probes,
+  south: south_probes,
+  weather: dry_air,
+}
+
+fn north_with(settings: [Text]) -> Setup { Setup { bins: [bin_entry("north", settings)] } }
+
+fn fresh_for(probe_minutes: Int, weather_minutes: Int, settings: [Text] = []) -> Setup {
+  Setup {
+    ..north_with(settings + ["\"fresh_minutes\": {probe_minutes}"]),
+    settings: ["\"weather_fresh_minutes\": {weather_minutes}"],
+  }
+}
+
+// `name` is north or weather. The other file has the usual limit.
+fn limited_to_a_minute(name: Str, settings: [Text] = []) -> Setup {
+  if name == "weather" { fresh_for(15, 1, settings) } else { fresh_for(1, 15, settings) }
+}
+
+fn on_the_farm(setup: Setup = Setup {}, scene: fn()) {
+  scenarios.run(main, autostart: false, files: [("farm.json", setup.farm_json())], () => {
+    write_file("readings/north.csv", setup.north)
+    write_file("readings/south.csv", setup.south)
+    write_file("readings/weather.csv", setup.weather)
     scene()
   })
 }
@@ -75,7 +115,7 @@ fn log_lines() -> List<Text> {
 }
 
 test "each bin's decision is shown with its reason" with scenarios {
-  on_the_farm(() => {
+  on_the_farm(two_bins, () => {
     shown = start_advisor().stdout()
     expect shown.lines().size == 2
     expect shown.contains("north ON: the air would dry the grain")
@@ -84,7 +124,7 @@ test "each bin's decision is shown with its reason" with scenarios {
 }
 
 test "each decision is logged with its readings, and only once" with scenarios {
-  on_the_farm(() => {
+  on_the_farm(two_bins, () => {
     _ = start_advisor()
     wait(2m)
     expect log_lines().size == 2 and log_lines()[0].contains("15.50% at 15.0 C, 16.50% at 14.0 C")
@@ -95,7 +135,7 @@ test "each decision is logged with its readings, and only once" with scenarios {
 
 test "each bin's command is written" with scenarios {
   sim.set_max_delay(0ms)  // The command has an exact time in it.
-  on_the_farm(() => {
+  on_the_farm(two_bins, () => {
     _ = start_advisor()
     expect command("north") == "on until 2027-03-01T09:15:00.000Z\n" and command("south") == "off\n"
   })
@@ -103,7 +143,7 @@ test "each bin's command is written" with scenarios {
 
 test "a fan follows the weather file as it's refreshed, but not inside the dead band"
     with scenarios {
-  on_the_farm(() => {
+  on_the_farm(two_bins, () => {
     _ = start_advisor()
     var runs = List<Bool>()
     for weather in [marginal_air, damp_air, marginal_air, dry_air] {
@@ -117,7 +157,7 @@ test "a fan follows the weather file as it's refreshed, but not inside the dead 
 
 test "inside the dead band, a restart leaves each fan as it was" with scenarios {
   earlier = each(dry_air, damp_air)
-  on_the_farm(() => {
+  on_the_farm(two_bins, () => {
     for weather in [earlier, marginal_air] {
       refresh("weather", weather)
       process = start_advisor()
@@ -129,7 +169,7 @@ test "inside the dead band, a restart leaves each fan as it was" with scenarios 
 }
 
 test "a probe file that doesn't parse affects only its own bin" with scenarios {
-  on_the_farm(() => {
+  on_the_farm(two_bins, () => {
     refresh("south", "moisture_pct,temp_c\nERR,15\n")
     shown = start_advisor().stdout()
     expect shown.contains("north ON")
@@ -138,7 +178,7 @@ test "a probe file that doesn't parse affects only its own bin" with scenarios {
 }
 
 test "a probe file that ends between two rows starts no fan" with scenarios {
-  on_the_farm(() => {
+  on_the_farm(two_bins, () => {
     refresh("north", probes([15.5], at: [15]))
     expect start_advisor()
       .stdout()
@@ -147,14 +187,13 @@ test "a probe file that ends between two rows starts no fan" with scenarios {
 }
 
 test "the farm's own grain and thresholds are obeyed, shown and logged" with scenarios {
-  on_the_farm(() => {
-    write_file(
-      "farm.json",
-      """
-        \{"bins": [\{"name": "north", "grain": "soybeans", "probes": 2}],
-         "thresholds": \{"on": 6, "off": 2}}
-        """,
-    )
+  setup = Setup {
+    ..two_bins,
+    bins: [bin_entry("north", grain: "soybeans")],
+    settings: [`"thresholds": {"on": 6, "off": 2}`],
+  }
+
+  on_the_farm(setup, () => {
     reason = "isn't above 6.00, so the fan stays off (grain 16.00% at 15.0 C, equilibrium 10.56%"
     expect start_advisor().stdout().contains(reason) and log_lines()[0].contains(reason)
     expect command("north") == "off\n"
@@ -164,14 +203,7 @@ test "the farm's own grain and thresholds are obeyed, shown and logged" with sce
 test "the farm's own freshness limits are obeyed" with scenarios {
   sim.set_max_delay(0ms)  // The command has an exact time in it.
   (probe_limit, weather_limit) = each((2, 60), (60, 2), (40, 60), (60, 40))
-  on_the_farm(() => {
-    write_file(
-      "farm.json",
-      """
-        \{"weather_fresh_minutes": {weather_limit},
-         "bins": [\{"name": "north", "grain": "corn", "probes": 2, "fresh_minutes": {probe_limit}}]}
-        """,
-    )
+  on_the_farm(fresh_for(probe_limit, weather_limit), () => {
     _ = start_advisor()
     expect run_end()
       == min(date_of("north") + probe_limit * 1m, date_of("weather") + weather_limit * 1m)
@@ -179,7 +211,7 @@ test "the farm's own freshness limits are obeyed" with scenarios {
 }
 
 test "a fan stops when its logger goes quiet, and starts when it's back" with scenarios {
-  on_the_farm(() => {
+  on_the_farm(two_bins, () => {
     process = start_advisor()
     wait(14m)
     refresh("weather", dry_air)
@@ -194,7 +226,7 @@ test "a fan stops when its logger goes quiet, and starts when it's back" with sc
 }
 
 test "a half-written file doesn't cycle a fan, but one that stays broken stops it" with scenarios {
-  on_the_farm(() => {
+  on_the_farm(two_bins, () => {
     _ = start_advisor()
     refresh("weather", marginal_air)
     refresh("north", torn_probes)
@@ -209,7 +241,7 @@ test "a half-written file doesn't cycle a fan, but one that stays broken stops i
 }
 
 test "a command file that has gone missing is written again" with scenarios {
-  on_the_farm(() => {
+  on_the_farm(two_bins, () => {
     _ = start_advisor()
     remove_file("commands/south.fan")
     wait(31s)
@@ -229,7 +261,7 @@ test "a damaged command file counts as off, and is written again" with scenarios
     "ON UNTIL 2027-03-01T09:15:00.000Z\n",
   )
   ending: List<u8> = each([], [0], [0xff])
-  on_the_farm(() => {
+  on_the_farm(two_bins, () => {
     refresh("weather", marginal_air)
     write_file("commands/north.fan", concat([damaged, ending]))
     expect start_advisor().stdout().contains("so the fan stays off")
@@ -238,16 +270,9 @@ test "a damaged command file counts as off, and is written again" with scenarios
 }
 
 test "a freshness limit that outlasts the calendar still has a dead band" with scenarios {
-  on_the_farm(() => {
-    write_file(
-      "farm.json",
-      """
-        \{"weather_fresh_minutes": 9999999999,
-         "bins": [\{"name": "north", "grain": "corn", "probes": 2, "fresh_minutes": 9999999999}]}
-        """,
-    )
+  on_the_farm(fresh_for(9_999_999_999, 9_999_999_999), () => {
     _ = start_advisor()
-    refresh("weather", marginal_air)
+    refresh("weather", air_at(20, 70))
     wait(2m)
     expect command("north") == "on until 9999-12-31T23:59:59.999999Z\n" and log_lines().size == 2
   })
@@ -270,7 +295,7 @@ fn rename_in(name: Str, contents: Str, date: Moment) {
 }
 
 test "a dead logger's file starts no fan once the clock catches up with its date" with scenarios {
-  on_the_farm(() => {
+  on_the_farm(two_bins, () => {
     set_date("north", Clock.now() + 1h)
     _ = start_advisor()
     for _ in 0..16 {
@@ -285,7 +310,7 @@ test "a dead logger's file starts no fan once the clock catches up with its date
 }
 
 test "a dead logger's file starts no fan after this machine's clock is put back" with scenarios {
-  on_the_farm(() => {
+  on_the_farm(two_bins, () => {
     _ = start_advisor()
     move_clock(-1h)
     for _ in 0..16 {
@@ -299,7 +324,7 @@ test "a dead logger's file starts no fan after this machine's clock is put back"
 
 test "a readings folder that goes missing is watched again once it's back" with scenarios {
   (is_moved, absence) = (each(true, false), each(0s, 10s, 5m))
-  on_the_farm(() => {
+  on_the_farm(two_bins, () => {
     process = start_advisor()
     for outage in 1..=2 {
       change_disk(() => if is_moved {
@@ -350,7 +375,7 @@ fn point_link(name: Path, target: Path) {
 }
 
 test "a readings folder is watched again after its link is pointed elsewhere" with scenarios {
-  on_the_farm(() => {
+  on_the_farm(two_bins, () => {
     save_readings("first", dry_air)
     save_readings("second", dry_air)
     point_link("link", "first")
@@ -372,7 +397,7 @@ type Moves = List<Move> where it.size <= 4
 test "wherever the readings have moved to, refreshes are soon noticed at once" (moves: Moves)
     with scenarios {
   sim.set_max_delay(0ms)
-  on_the_farm(() => {
+  on_the_farm(two_bins, () => {
     save_readings("site/readings", dry_air)
     _ = start_command(arguments.replace("--readings readings", "--readings site/readings"))
     wait(1s)
@@ -399,7 +424,7 @@ test "wherever the readings have moved to, refreshes are soon noticed at once" (
 }
 
 test "other files' changes don't put off the check for stale readings" with scenarios {
-  on_the_farm(() => {
+  on_the_farm(two_bins, () => {
     _ = start_advisor()
     for _ in 0..94 {
       write_file("readings/logger.txt", "alive\n")
@@ -411,7 +436,7 @@ test "other files' changes don't put off the check for stale readings" with scen
 }
 
 test "a readings folder that's missing at the start is reported" with scenarios {
-  on_the_farm(() => {
+  on_the_farm(two_bins, () => {
     change_disk(() => io.remove_tree("readings"))
     refused = run_command(arguments)
     expect refused.exit_code == 1 and refused.stderr.contains("readings")
@@ -421,7 +446,7 @@ test "a readings folder that's missing at the start is reported" with scenarios 
 
 test "a folder that can't be made at the start is reported" with scenarios {
   folder = each("commands", "log")
-  on_the_farm(() => {
+  on_the_farm(two_bins, () => {
     write_file(folder, "This file is in the way.")
     process = start_advisor()
     expect process.exit_code() == 1 and process.stderr().contains(folder)
@@ -429,7 +454,7 @@ test "a folder that can't be made at the start is reported" with scenarios {
 }
 
 test "whatever fails, a command is whole and has been logged" with scenarios {
-  on_the_farm(() => {
+  on_the_farm(two_bins, () => {
     simulate(() => {
       process = start_advisor()
       process.signal(:kill)
@@ -450,7 +475,7 @@ test "whatever fails, a command is whole and has been logged" with scenarios {
 }
 
 test "with a full disk no command changes, and the advisor catches up afterward" with scenarios {
-  on_the_farm(() => {
+  on_the_farm(two_bins, () => {
     process = start_advisor()
     first_command = command("north")
     set_disk_fault(:full)
@@ -475,7 +500,7 @@ fn with_log_locked(scene: fn()) {
 test "a fan whose run ends while the log is locked isn't started inside the dead band"
     with scenarios {
   locked_for = each(1s, 5s)
-  on_the_farm(() => {
+  on_the_farm(two_bins, () => {
     _ = start_advisor()
     wait(10m)
     refresh("north", north_probes)
@@ -492,7 +517,7 @@ test "a fan whose run ends while the log is locked isn't started inside the dead
 }
 
 test "no fan is started on weather that has turned damp while the log was locked" with scenarios {
-  on_the_farm(() => {
+  on_the_farm(two_bins, () => {
     refresh("weather", damp_air)
     process = start_advisor()
     with_log_locked(() => {
@@ -510,7 +535,7 @@ test "no fan is started on weather that has turned damp while the log was locked
 }
 
 test "a second advisor refuses to start" with scenarios {
-  on_the_farm(() => {
+  on_the_farm(two_bins, () => {
     _ = start_advisor()
     refused = run_command(arguments)
     expect refused.exit_code == 1 and refused.stderr.contains("another advisor is using")
@@ -518,7 +543,7 @@ test "a second advisor refuses to start" with scenarios {
 }
 
 test "a commands folder that has been removed is made again" with scenarios {
-  on_the_farm(() => {
+  on_the_farm(two_bins, () => {
     _ = start_advisor()
     change_disk(() => io.remove_tree("commands"))
     wait(31s)
@@ -527,7 +552,7 @@ test "a commands folder that has been removed is made again" with scenarios {
 }
 
 test "two advisors don't share a commands folder that has been made again" with scenarios {
-  on_the_farm(() => {
+  on_the_farm(two_bins, () => {
     first = start_advisor()
     change_disk(() => io.remove_tree("commands"))
     second = start_advisor()
@@ -538,15 +563,15 @@ test "two advisors don't share a commands folder that has been made again" with 
 }
 
 test "a mistake in the farm's file is reported" with scenarios {
-  on_the_farm(() => {
-    write_file("farm.json", farm_json.replace("probes", "probe"))
+  on_the_farm(two_bins, () => {
+    write_file("farm.json", two_bins.farm_json().replace("probes", "probe"))
     refused = run_command(arguments)
     expect refused.exit_code == 2 and refused.stderr.contains("probe")
   })
 }
 
 test "a missing option is reported" with scenarios {
-  on_the_farm(() => {
+  on_the_farm(two_bins, () => {
     refused = run_command(arguments.replace(" --log log", ""))
     expect refused.exit_code == 2 and refused.stderr.contains("--log")
   })
@@ -630,7 +655,7 @@ fn run_end() -> Moment? {
 test "whatever happens, a fan runs when a plain model says, on logged readings" (events: Events)
     with scenarios {
   sim.set_max_delay(0ms)  // The commands have exact times in them.
-  on_the_farm(() => {
+  on_the_farm(two_bins, () => {
     var model = Model { weather_written: date_of("weather"), probes_written: date_of("north") }
     model.decide(Clock.now())
     var process = start_advisor()
@@ -717,7 +742,7 @@ test "whatever a logger's clock says, no fan runs on its old readings" (
 ) with scenarios {
   sim.set_max_delay(0ms)
   (suspect, other) = if is_weather { ("weather", "north") } else { ("north", "weather") }
-  on_the_farm(() => {
+  on_the_farm(two_bins, () => {
     var written = Clock.now(), lead = 0s, process = start_advisor()
     for event in events {
       if event is :written_while_stopped(_, _) | :restarted(_) { kill_advisor(process) }
@@ -760,7 +785,7 @@ test "whatever happens before a restart, a refused file starts no fan until it's
   sim.set_max_delay(0ms)
   (suspect, other) = if is_weather { ("weather", "north") } else { ("north", "weather") }
   file: Path = "readings/{suspect}.csv"
-  on_the_farm(() => {
+  on_the_farm(two_bins, () => {
     if is_own_clock_put_back { move_clock(-2m) } else { set_date(suspect, Clock.now() + 2m) }
     set_date(other, Clock.now())
     change_disk(() => io.sync_tree("readings"))
@@ -819,7 +844,7 @@ test "however slow the disk is, a fan that has stopped stays off inside the dead
   time_left: Tenths,
 ) with scenarios {
   sim.set_max_delay(0ms)
-  on_the_farm(() => {
+  on_the_farm(two_bins, () => {
     _ = start_advisor()
     wait(10m)
     refresh("north", north_probes)
@@ -827,15 +852,8 @@ test "however slow the disk is, a fan that has stopped stays off inside the dead
   })
 }
 
-// The farm has only north, and the air's equilibrium is 12.49%, with a dew point of 16.7 C.
-fn in_spring(scene: fn()) {
-  on_the_farm(() => {
-    write_file("farm.json", `{"bins": [{"name": "north", "grain": "corn", "probes": 2}]}`)
-    refresh("north", probes([15, 15]))
-    refresh("weather", air_at(25, 60))
-    scene()
-  })
-}
+// The air's equilibrium is 12.49%, with a dew point of 16.7 C.
+const spring = Setup { north: probes([15, 15]), weather: air_at(25, 60) }
 
 // The latest line that was shown for north, without its time and its name.
 fn last_shown(process: HostProcess) -> Text {
@@ -850,7 +868,7 @@ fn kill_advisor(process: HostProcess) {
 
 test "no fan starts while water would condense on the coldest grain" with scenarios {
   contents = each(probes([15, 15], at: [-5, 20]), probes([15, 15], at: [20, -5]))
-  in_spring(() => {
+  on_the_farm(spring, () => {
     refresh("north", contents)
     process = start_advisor()
     reason = "water would condense on the grain, so the fan stays off "
@@ -873,7 +891,7 @@ test "a fan doesn't cycle within a degree of the dew point, even across a restar
     (16.6, "{condensing} (dew point 16.7 C, coldest probe 16.6 C)"),
     (16.7, "{near} (dew point 16.7 C, coldest probe 16.7 C)"),
   ]
-  in_spring(() => {
+  on_the_farm(spring, () => {
     refresh("north", probes([15, 15], at: [20, 17.7]))
     var process = start_advisor()
     for number, (coldest, shown) in steps {
@@ -892,7 +910,7 @@ test "a fan doesn't cycle within a degree of the dew point, even across a restar
 }
 
 test "a fan stops for condensation inside the margin's dead band, and stays off" with scenarios {
-  in_spring(() => {
+  on_the_farm(spring, () => {
     process = start_advisor()
     refresh("north", probes([13.7, 13.7]))
     expect is_on("north")
@@ -908,7 +926,7 @@ test "a fan stops for condensation inside the margin's dead band, and stays off"
 
 test "a running fan goes by the dew point rounded up" with scenarios {
   coldest: Celsius = each(15.3, 15.4)
-  in_spring(() => {
+  on_the_farm(spring, () => {
     refresh("weather", air_at(25, 55))  // The dew point is 15.33 C.
     _ = start_advisor()
     expect is_on("north")
@@ -918,7 +936,7 @@ test "a running fan goes by the dew point rounded up" with scenarios {
 }
 
 test "even the driest air that's accepted has a dew point" with scenarios {
-  in_spring(() => {
+  on_the_farm(spring, () => {
     refresh("weather", air_at(25, 2))
     refresh("north", probes([15, 15], at: [-45, -45]))
     expect last_shown(start_advisor()).starts_with("OFF: water would condense on the grain")
@@ -927,7 +945,7 @@ test "even the driest air that's accepted has a dew point" with scenarios {
 }
 
 test "condensation is the reason even where the margin would keep the fan off" with scenarios {
-  in_spring(() => {
+  on_the_farm(spring, () => {
     refresh("weather", air_at(10, 90))
     refresh("north", probes([15, 15], at: [-5, -5]))
     expect last_shown(start_advisor())
@@ -936,23 +954,9 @@ test "condensation is the reason even where the margin would keep the fan off" w
   })
 }
 
-// Gives north's probe file or the weather's a freshness limit of a minute.
-fn limit_to_a_minute(name: Str, settings: Str = "") {
-  (probe_limit, weather_limit) = if name == "weather" { (15, 1) } else { (1, 15) }
-  write_file(
-    "farm.json",
-    """
-      \{"weather_fresh_minutes": {weather_limit},
-       "bins": [\{"name": "north", "grain": "corn", "probes": 2,
-                 "fresh_minutes": {probe_limit}{settings}}]}
-      """,
-  )
-}
-
 test "a file that was dated in the future is still refused after a restart" with scenarios {
-  (name, contents) = each(("north", probes([15, 15])), ("weather", air_at(25, 60)))
-  in_spring(() => {
-    limit_to_a_minute(name)
+  (name, contents) = each(("north", usual_probes), ("weather", air_at(20, 60)))
+  on_the_farm(limited_to_a_minute(name), () => {
     set_date(name, Clock.now() + 3m)
     first = start_advisor()
     expect last_shown(first).contains("is dated in the future")
@@ -967,10 +971,10 @@ test "a file that was dated in the future is still refused after a restart" with
 
 test "a refusal that can't be saved holds up no command, and is saved once it can be"
     with scenarios {
-  in_spring(() => {
+  on_the_farm(() => {
     first = start_advisor()
     change_disk(() => io.make_folders("commands/.north.csv.refused"))
-    write_file("readings/north.csv", probes([15, 15]))
+    write_file("readings/north.csv", probes([16, 16]))
     set_date("north", Clock.now() + 3m)
     wait(1s)
     expect command("north") == "off\n"
@@ -986,13 +990,13 @@ test "a refusal that can't be saved holds up no command, and is saved once it ca
 
 test "a refused file that gets new readings under the same date is judged afresh" with scenarios {
   (is_restarted, are_new) = (each(true, false), each(true, false))
-  in_spring(() => {
+  on_the_farm(() => {
     set_date("north", Clock.now() + 3m)
     date = date_of("north")
     process = start_advisor()
     wait(3m)
     if is_restarted { kill_advisor(process) }
-    write_file("readings/north.csv", probes([15, 15], at: [20, if are_new { 21 } else { 20 }]))
+    write_file("readings/north.csv", probes([16, 16], at: [20, if are_new { 21 } else { 20 }]))
     set_date("north", date)
     if is_restarted { _ = start_advisor() } else { wait(1s) }
     expect date_of("north") == date and is_on("north") == are_new
@@ -1001,8 +1005,7 @@ test "a refused file that gets new readings under the same date is judged afresh
 
 test "a command file that's over 1 MB counts as off, and is written again" with scenarios {
   size = each(1 << 20, (1 << 20) + 1, 2 << 20)
-  in_spring(() => {
-    refresh("north", probes([13.7, 13.7]))
+  on_the_farm(Setup { north: probes([13.7, 13.7]), weather: air_at(25, 60) }, () => {
     write_file("commands/north.fan", "{Command.on(Clock.now() + 5m)}".pad_end(size))
     shown = last_shown(start_advisor())
     if size > 1 << 20 {
@@ -1013,36 +1016,20 @@ test "a command file that's over 1 MB counts as off, and is written again" with 
   })
 }
 
-fn write_plan(plan: Str) {
-  write_file(
-    "farm.json",
-    `{"bins": [{"name": "north", "grain": "corn", "probes": 2, "plan": PLAN}]}`.replace(
-      "PLAN",
-      plan,
-    ),
-  )
-}
-
-// The farm has only north, whose target is 15%. Its corn is at 16% and 20 C, as warm as the air.
-fn with_a_plan(scene: fn()) {
-  on_the_farm(() => {
-    write_plan(`{"moisture_pct": 15}`)
-    refresh("north", usual_probes)
-    refresh("weather", air_at(20, 50))
-    scene()
-  })
+// North has this plan, and the air's equilibrium is 11.31%.
+fn planned(json: Str = `{"moisture_pct": 15}`) -> Setup {
+  Setup { ..north_with([plan(json)]), weather: air_at(20, 50) }
 }
 
 test "a bad plan is a bad farm file" with scenarios {
-  (plan, exit_code) = each(
+  (json, exit_code) = each(
     (`{}`, some(2)),
     (`{"moisture_pct": 50.01}`, some(2)),
     (`{"moisture_pct": 15, "cool_to_c": 5.05}`, some(2)),
     (`{"moisture_pct": 15, "cool_to_c": -5}`, some(2)),
     (`{"moisture_pct": 15, "cool_to_c": -4.9}`, none),
   )
-  with_a_plan(() => {
-    write_plan(plan)
+  on_the_farm(planned(json), () => {
     process = start_advisor()
     expect process.exit_code() == exit_code
     expect process.stderr().contains("farm.json") == (exit_code is not none)
@@ -1059,7 +1046,7 @@ test "a bin's stage is shown and logged, and doesn't change inside its band" wit
     (16, "drying"),
     (15.3, "drying"),
   ]
-  with_a_plan(() => {
+  on_the_farm(planned(), () => {
     refresh("weather", air_at(20, 90))  // The stage changes even though the fan stays off.
     refresh("north", probes([15.3, 15.3]))
     process = start_advisor()
@@ -1073,7 +1060,7 @@ test "a bin's stage is shown and logged, and doesn't change inside its band" wit
 
 test "good probe readings change no stage while the weather is bad" with scenarios {
   lead = each(none, some(-1h), some(1h))
-  with_a_plan(() => {
+  on_the_farm(planned(), () => {
     refresh("north", probes([15, 15]))
     if lead is some(ahead) {
       set_date("weather", Clock.now() + ahead)
@@ -1140,7 +1127,7 @@ test "a bin is dried to its target, and again if it gets over half a point wette
     step(probes([15.5, 15.5]), "OFF (storing): {too_warm} stays off"),
     step(probes([15.51, 15.51]), "ON (drying): {would_dry} 4.20 is above 1.50, so the fan starts"),
   ]
-  with_a_plan(() => expect_steps("north", steps))
+  on_the_farm(planned(), () => expect_steps("north", steps))
 }
 
 test "a wet layer keeps a bin drying" with scenarios {
@@ -1154,7 +1141,7 @@ test "a wet layer keeps a bin drying" with scenarios {
     step(probes([13, 16.5]), "OFF (storing): {too_warm} stays off"),
     step(probes([13, 16.51]), "ON (drying): {would_dry} 3.44 is above 1.50, so the fan starts"),
   ]
-  with_a_plan(() => expect_steps("north", steps))
+  on_the_farm(planned(), () => expect_steps("north", steps))
 }
 
 test "a storing bin's fan only runs on air that's well below its warmest probe" with scenarios {
@@ -1165,7 +1152,7 @@ test "a storing bin's fan only runs on air that's well below its warmest probe" 
     step(air_at(18.1, 50), "OFF (storing): {too_warm} stops (warmest probe 20.0 C, air 18.1 C)"),
     step(air_at(17, 50), "OFF (storing): {too_warm} stays off"),
   ]
-  with_a_plan(() => {
+  on_the_farm(planned(), () => {
     refresh("north", probes([15, 15], at: [10, 20]))
     expect_steps("weather", steps)
   })
@@ -1185,7 +1172,7 @@ test "a storing bin is cooled to its goal, and again once it's over 3 C warmer" 
     ),
     step(probes([15, 15], at: [2, 7]), "OFF (storing): {cool_enough} stays off"),
   ]
-  with_a_plan(() => {
+  on_the_farm(planned(), () => {
     refresh("weather", air_at(0, 50))
     expect_steps("north", steps)
   })
@@ -1199,7 +1186,7 @@ test "no fan runs on air below its bin's limit, or starts within a degree of it"
     step(air_at(-5.1, 50), "OFF (drying): {too_cold} stops (air -5.1 C, limit -5.0 C)"),
     step(air_at(-4.5, 50), "OFF (drying): {too_cold} stays off"),
   ]
-  with_a_plan(() => {
+  on_the_farm(planned(), () => {
     refresh("north", probes([17, 17], at: [10, 10]))
     expect_steps("weather", steps)
   })
@@ -1213,17 +1200,21 @@ test "a plan's reasons come after the others, and in their own order" with scena
     (4, air_at(10, 40), "the grain is dry and cool enough"),
   ]
   (temperature, air, reason) = grains[each(0..4)]
-  with_a_plan(() => {
+  on_the_farm(planned(), () => {
     refresh("north", probes([15, 15], at: [temperature, temperature]))
     expect_steps("weather", [step(air, "OFF (storing): {reason}")])
   })
 }
 
 test "a plan's own figures are obeyed, and only in its own bin" with scenarios {
-  on_the_farm(() => {
-    plan = `"plan": {"moisture_pct": 17, "cool_to_c": 21, "min_air_c": 10}`
-    write_file("farm.json", farm_json.replace(`"probes": 2`, `"probes": 2, ` + plan))
-    refresh("south", probes([16], at: [15]))
+  figures = plan(`{"moisture_pct": 17, "cool_to_c": 21, "min_air_c": 10}`)
+  setup = Setup {
+    ..two_bins,
+    bins: [bin_entry("north", [figures]), bin_entry("south", probe_count: 1)],
+    south: probes([16], at: [15]),
+  }
+
+  on_the_farm(setup, () => {
     process = start_advisor()
     expect last_shown(process)
       == "OFF (storing): {cool_enough} stays off (warmest probe 15.0 C, goal 21.0 C)"
@@ -1234,7 +1225,7 @@ test "a plan's own figures are obeyed, and only in its own bin" with scenarios {
 }
 
 test "a stage outlasts a stale file, and follows its plan's edits" with scenarios {
-  with_a_plan(() => {
+  on_the_farm(planned(), () => {
     refresh("north", probes([15, 15]))
     var process = start_advisor()
     expect last_heading(process) == "OFF (storing)"
@@ -1248,21 +1239,21 @@ test "a stage outlasts a stale file, and follows its plan's edits" with scenario
     edits = [("14.9", "OFF (storing)"), ("14", "ON (drying)"), ("15", "ON (drying)")]
     for (target, heading) in edits {
       kill_advisor(process)
-      write_plan("\{\"moisture_pct\": {target}}")
+      write_farm(planned("\{\"moisture_pct\": {target}}"))
       process = start_advisor()
       expect last_heading(process) == heading
       expect last_shown(process).contains("so the fan starts") == (target == "14")
     }
 
     kill_advisor(process)
-    write_file("farm.json", `{"bins": [{"name": "north", "grain": "corn", "probes": 2}]}`)
+    write_farm(Setup {})
     expect last_heading(start_advisor()) == "ON" and not last_logged().contains("stage")
   })
 }
 
 test "a stage that can't be recorded holds up no command, and is recorded once it can be"
     with scenarios {
-  with_a_plan(() => {
+  on_the_farm(planned(), () => {
     change_disk(() => io.make_folders("commands/.north.stage"))
     first = start_advisor()
     expect last_heading(first) == "ON (drying)" and first.stderr() == ""
@@ -1343,7 +1334,7 @@ fn PlanModel.probe_file(self) -> Text {
 test "whatever happens, a bin's stage and fan are what a plain model says" (events: PlanEvents)
     with scenarios {
   sim.set_max_delay(0ms)
-  with_a_plan(() => {
+  on_the_farm(planned(), () => {
     var model = PlanModel {}
     refresh("north", model.probe_file())
     refresh("weather", air_at(model.air, 10))
@@ -1370,7 +1361,7 @@ test "whatever happens, a bin's stage and fan are what a plain model says" (even
         }
         :target_edited(is_lower) => {
           model.target = if is_lower { 14.7 } else { 15 }
-          write_plan("\{\"moisture_pct\": {model.target}}")
+          write_farm(planned("\{\"moisture_pct\": {model.target}}"))
           kill_advisor(process)
           process = start_advisor()
         }
@@ -1398,7 +1389,7 @@ test "whatever happens, a bin's stage and fan are what a plain model says" (even
 
 test "whatever fails, a stage has been logged, and isn't forgotten once it has stopped a fan"
     with scenarios {
-  with_a_plan(() => {
+  on_the_farm(planned(), () => {
     kill_advisor(start_advisor())
     refresh("north", probes([15, 15]))
     var errors = ""
@@ -1421,23 +1412,10 @@ test "whatever fails, a stage has been logged, and isn't forgotten once it has s
   })
 }
 
-// Each of these is what a bin has after its probes, such as `, "min_run_minutes": 10`.
-fn write_bins(north: Str, south: Str? = none) {
-  var bins = `{"name": "north", "grain": "corn", "probes": 2` + north + "}"
-  if south is some(rest) {
-    bins += `, {"name": "south", "grain": "corn", "probes": 2` + rest + "}"
-  }
-
-  write_file("farm.json", "\{\"bins\": [{bins}]}")
-}
-
-fn minimum(minutes: Str) -> Text { ", \"min_run_minutes\": {minutes}" }
-
 test "a bad minimum run is a bad farm file" with scenarios {
   minutes = each("-1", "121", "2.5", "null", "0", "120")
   is_good = minutes is "0" | "120"
-  on_the_farm(() => {
-    write_bins(minimum(minutes))
+  on_the_farm(north_with([minimum(minutes)]), () => {
     process = start_advisor()
     expect process.exit_code() == if is_good { none } else { some(2) }
     expect process.stderr().contains("min_run_minutes") == not is_good
@@ -1446,18 +1424,7 @@ test "a bad minimum run is a bad farm file" with scenarios {
 
 const nine = Moment.from_seconds(1_803_891_600)
 
-// North has a minimum of 10 minutes. Its corn is at 16% and 20 C, as warm as the air, so the margin
-// is 3.10 at 60% humidity, 1.36 at 70% and 0.59 at 74%. The scene begins at 09:00:00, on 60%.
-fn with_a_minimum(scene: fn()) {
-  sim.set_max_delay(0ms)  // The reasons have exact times in them.
-  on_the_farm(() => {
-    write_bins(minimum("10"))
-    for bin in ["north", "south"] { write_file("readings/{bin}.csv", usual_probes) }
-
-    write_file("readings/weather.csv", air_at(20, 60))
-    scene()
-  })
-}
+const ten_minutes = north_with([minimum("10")])
 
 // These times are counted from 09:00:00, plus a little, as the advisor takes some milliseconds to
 // start. src/decision.tests tries the end of a minimum to the microsecond.
@@ -1482,7 +1449,8 @@ fn kept_since(time: Str) -> Text {
 }
 
 test "a started fan is kept on for its minimum, and then stops with no refresh" with scenarios {
-  with_a_minimum(() => {
+  sim.set_max_delay(0ms)
+  on_the_farm(ten_minutes, () => {
     process = start_advisor()
     expect process.stdout() == "2027-03-01T09:00:00Z north {starts_on_60}\n"
     humidity_at(2m, 70)
@@ -1499,7 +1467,8 @@ test "a started fan is kept on for its minimum, and then stops with no refresh" 
 }
 
 test "a fan that was kept on goes on inside the dead band after its minimum" with scenarios {
-  with_a_minimum(() => {
+  sim.set_max_delay(0ms)
+  on_the_farm(ten_minutes, () => {
     process = start_advisor()
     humidity_at(4m, 74)
     expect last_shown(process) == "ON: {kept_since("09:00:00")}"
@@ -1512,7 +1481,8 @@ test "a fan that was kept on goes on inside the dead band after its minimum" wit
 }
 
 test "each start begins a new count, and staying on doesn't" with scenarios {
-  with_a_minimum(() => {
+  sim.set_max_delay(0ms)
+  on_the_farm(ten_minutes, () => {
     process = start_advisor()
     humidity_at(5m, 60)
     expect last_shown(process).contains("so the fan stays on")
@@ -1528,9 +1498,10 @@ test "each start begins a new count, and staying on doesn't" with scenarios {
 }
 
 test "a minimum is for its own bin alone" with scenarios {
-  south = each("", minimum("0"), minimum("4"))
-  with_a_minimum(() => {
-    write_bins(minimum("10"), south)
+  sim.set_max_delay(0ms)
+  south: List<Text> = each([], [minimum("0")], [minimum("4")])
+  setup = Setup { bins: [bin_entry("north", [minimum("10")]), bin_entry("south", south)] }
+  on_the_farm(setup, () => {
     process = start_advisor()
     expect is_on("north") and is_on("south")
     humidity_at(4m, 74)
@@ -1540,7 +1511,8 @@ test "a minimum is for its own bin alone" with scenarios {
 }
 
 test "a fan that's running when the advisor starts has had its minimum" with scenarios {
-  with_a_minimum(() => {
+  sim.set_max_delay(0ms)
+  on_the_farm(ten_minutes, () => {
     first = start_advisor()
     wait_until(2m)
     kill_advisor(first)
@@ -1552,8 +1524,8 @@ test "a fan that's running when the advisor starts has had its minimum" with sce
 }
 
 test "a bin with a plan is kept on too" with scenarios {
-  with_a_minimum(() => {
-    write_bins(minimum("10") + `, "plan": {"moisture_pct": 15}`)
+  sim.set_max_delay(0ms)
+  on_the_farm(north_with([minimum("10"), plan(`{"moisture_pct": 15}`)]), () => {
     process = start_advisor()
     humidity_at(4m, 74)
     expect last_shown(process) == "ON (drying): {kept_since("09:00:00")}"
@@ -1561,6 +1533,7 @@ test "a bin with a plan is kept on too" with scenarios {
 }
 
 test "a minimum keeps no fan on against the rules that must always hold" with scenarios {
+  sim.set_max_delay(0ms)
   (name, contents, shown) = each(
     ("weather", air_at(20, 80), "OFF (drying): the air would wet the grain"),
     // The cooling brings this margin up to 0.76.
@@ -1570,8 +1543,7 @@ test "a minimum keeps no fan on against the rules that must always hold" with sc
     ("weather", air_at(-5.1, 50), "OFF (drying): {too_cold} stops"),
     ("north", "moisture_pct,temp_c\n", "ON (drying): the probe file can't be used"),
   )
-  with_a_minimum(() => {
-    write_bins(minimum("10") + `, "plan": {"moisture_pct": 15}`)
+  on_the_farm(north_with([minimum("10"), plan(`{"moisture_pct": 15}`)]), () => {
     process = start_advisor()
     humidity_at(1m, 74)
     refresh(name, contents)
@@ -1587,8 +1559,8 @@ test "a minimum keeps no fan on against the rules that must always hold" with sc
 }
 
 test "a fan that's kept on stops when a file goes stale" with scenarios {
-  with_a_minimum(() => {
-    write_bins(minimum("120"))
+  sim.set_max_delay(0ms)
+  on_the_farm(north_with([minimum("120")]), () => {
     process = start_advisor()
     humidity_at(4m, 74)
     expect last_shown(process).ends_with("minimum 120 min)") and run_end() == date_of("north") + 15m
@@ -1598,7 +1570,8 @@ test "a fan that's kept on stops when a file goes stale" with scenarios {
 }
 
 test "putting the clock back doesn't lengthen a minimum" with scenarios {
-  with_a_minimum(() => {
+  sim.set_max_delay(0ms)
+  on_the_farm(ten_minutes, () => {
     process = start_advisor()
     humidity_at(1m, 74)
     wait_until(9m)
@@ -1614,8 +1587,8 @@ test "however slow the disk is, a minimum doesn't start a fan whose command has 
   sync_time: Tenths,
   time_left: Tenths,
 ) with scenarios {
-  with_a_minimum(() => {
-    write_bins(minimum("30"))
+  sim.set_max_delay(0ms)
+  on_the_farm(north_with([minimum("30")]), () => {
     _ = start_advisor()
     wait(10m)
     refresh("north", usual_probes)
@@ -1659,8 +1632,9 @@ fn RunModel.decide(edit self, air: Dampness, now: Moment) {
 
 test "whatever happens, each fan has the minimum run that a plain model says" (events: RunEvents)
     with scenarios {
-  with_a_minimum(() => {
-    write_bins(minimum("2"), minimum("1"))
+  sim.set_max_delay(0ms)
+  setup = Setup { bins: [bin_entry("north", [minimum("2")]), bin_entry("south", [minimum("1")])] }
+  on_the_farm(setup, () => {
     var north = RunModel { minimum: 2m }, south = RunModel { minimum: 1m }
     var air = Dampness.above_band, elapsed = 0s
     north.decide(air, nine)
@@ -1701,19 +1675,12 @@ test "whatever happens, each fan has the minimum run that a plain model says" (e
   })
 }
 
-// As `with_a_minimum`, but north has just these settings.
-fn with_north(settings: Str, scene: fn()) {
-  with_a_minimum(() => {
-    write_bins(settings)
-    scene()
-  })
-}
-
 const mend_it = "Unless it's mended"
 
 test "a dead humidity sensor starts no fan, and stops a running one in a minute" with scenarios {
+  sim.set_max_delay(0ms)
   dead = each("0", "0.98", "1.0", "1.99")
-  with_north("", () => {
+  on_the_farm(() => {
     write_file("readings/weather.csv", air_at(20, 100))
     process = start_advisor()
     refresh("weather", "temp_c,humidity_pct\n20,{dead}\n")
@@ -1744,7 +1711,8 @@ fn expect_unbroken_run(process: HostProcess) {
 }
 
 test "a fan keeps its minimum run though the readings folder is away for 35 s" with scenarios {
-  with_north(minimum("30"), () => {
+  sim.set_max_delay(0ms)
+  on_the_farm(north_with([minimum("30")]), () => {
     process = start_advisor()
     humidity_at(5s, 74)
     wait_until(10s)
@@ -1760,7 +1728,8 @@ test "a fan keeps its minimum run though the readings folder is away for 35 s" w
 }
 
 test "a fan stays on if its probe file is finished after 45 s, and left open" with scenarios {
-  with_north("", () => {
+  sim.set_max_delay(0ms)
+  on_the_farm(() => {
     process = start_advisor()
     wait_until(5s)
     with_open_file("readings/north.csv", file => {
@@ -1775,7 +1744,8 @@ test "a fan stays on if its probe file is finished after 45 s, and left open" wi
 }
 
 test "a fan stays on if its probe file is put back after 45 s, as a link" with scenarios {
-  with_north("", () => {
+  sim.set_max_delay(0ms)
+  on_the_farm(() => {
     write_file("readings/n.dat", usual_probes)
     process = start_advisor()
     wait_until(5s)
@@ -1790,8 +1760,9 @@ test "a fan stays on if its probe file is put back after 45 s, as a link" with s
 
 test "a fan stays on if its probe file is refreshed 20 s before its limit, and never closed"
     with scenarios {
+  sim.set_max_delay(0ms)
   is_linked = each(false, true)
-  with_north(`, "fresh_minutes": 1`, () => {
+  on_the_farm(limited_to_a_minute("north"), () => {
     for name in ["north.csv", "n.dat"] { write_file("readings/{name}", usual_probes) }
     if is_linked { point_link("readings/north.csv", "n.dat") }
     process = start_advisor()
@@ -1893,9 +1864,11 @@ test "however a file is mended 10 s before a command ends, the fan keeps its run
   offset: Offset,
   seconds_left: TimeLeft,
 ) with scenarios {
+  sim.set_max_delay(0ms)
   (name, other) = if is_weather { ("weather", "north") } else { ("north", "weather") }
-  with_north(minimum("30"), () => {
-    if breakage is none { limit_to_a_minute(name, minimum("30")) }
+  settings = [minimum("30")]
+  setup = if breakage is none { limited_to_a_minute(name, settings) } else { north_with(settings) }
+  on_the_farm(setup, () => {
     process = start_advisor()
     refresh("weather", air_at(20, 74))
     wait_offset(offset)
@@ -1933,12 +1906,13 @@ fn expect_mended_in_time(
 }
 
 test "a fan stops within 65 s of a file going missing or being left half written" with scenarios {
+  sim.set_max_delay(0ms)
   (breakage, name) = each(
     (Breakage.removed, "north"),
     (Breakage.renamed_away, "weather"),
     (Breakage.torn(:left_open), "north"),
   )
-  with_north("", () => {
+  on_the_farm(() => {
     process = start_advisor()
     break_file(breakage, name, () => {
       wait_until(6s)
@@ -1957,10 +1931,9 @@ test "however a file breaks among a dozen bins, it's found in 5 s and its fans h
   breakage: Breakage,
   offset: Offset,
 ) with scenarios {
+  sim.set_max_delay(0ms)
   names = List.filled_by(12, number => "bin-{number}")
-  with_north("", () => {
-    bins = names.map(name => "\{\"name\": \"{name}\", \"grain\": \"corn\", \"probes\": 2}")
-    write_file("farm.json", "\{\"bins\": [{bins.join(", ")}]}")
+  on_the_farm(Setup { bins: names.map(name => bin_entry(name)) }, () => {
     for name in names { write_file("readings/{name}.csv", usual_probes) }
     process = start_advisor()
     set_disk_fault(:slow(30ms), optional: true)
@@ -1983,7 +1956,8 @@ test "however a file breaks among a dozen bins, it's found in 5 s and its fans h
 }
 
 test "a fan stays on if the log is briefly locked just as its file is mended" with scenarios {
-  with_north("", () => {
+  sim.set_max_delay(0ms)
+  on_the_farm(() => {
     process = start_advisor()
     humidity_at(1s, 70)
     refresh("north", "temp_c,")
@@ -1999,9 +1973,9 @@ test "a fan stays on if the log is briefly locked just as its file is mended" wi
 }
 
 test "files that haven't changed add no lines or log entries, good or bad" with scenarios {
+  sim.set_max_delay(0ms)
   breakage = each(Breakage.torn(:left_open), Breakage.removed, Breakage.folder_away)
-  with_north("", () => {
-    write_bins("", "")
+  on_the_farm(Setup { bins: [bin_entry("north"), bin_entry("south")] }, () => {
     process = start_advisor()
     break_file(breakage, "north", () => {
       wait(2m)
@@ -2013,7 +1987,8 @@ test "files that haven't changed add no lines or log entries, good or bad" with 
 }
 
 test "a command that can't be written is still tried only every 30 s" with scenarios {
-  with_north("", () => {
+  sim.set_max_delay(0ms)
+  on_the_farm(() => {
     change_disk(() => io.make_folders("commands/north.fan"))
     process = start_advisor()
     wait_until(100s)
@@ -2021,21 +1996,20 @@ test "a command that can't be written is still tried only every 30 s" with scena
   })
 }
 
-// The probe file has a limit of a minute, and has just been refused for a date 3 minutes ahead.
-fn with_a_refusal(scene: fn(HostProcess)) {
-  with_north(`, "fresh_minutes": 1`, () => {
-    write_file("readings/north.csv", usual_probes)
-    set_date("north", nine + 3m)
-    process = start_advisor()
-    expect last_shown(process) == refused_line
-    scene(process)
-  })
+// Starts the advisor on a probe file that it refuses, for a date 3 minutes ahead.
+fn start_refusing() -> HostProcess {
+  set_date("north", nine + 3m)
+  process = start_advisor()
+  expect last_shown(process) == refused_line
+  process
 }
 
 const refused_line = "OFF: the probe file is dated in the future (2027-03-01T09:03:00Z)"
 
 test "a second copy of a refused file is refused once its date is put back" with scenarios {
-  with_a_refusal(first => {
+  sim.set_max_delay(0ms)
+  on_the_farm(limited_to_a_minute("north"), () => {
+    first = start_refusing()
     wait_until(125s)
     write_file("readings/north.csv", usual_probes)
     wait(200ms)
@@ -2055,8 +2029,10 @@ test "a second copy of a refused file is refused once its date is put back" with
 }
 
 test "a refused file that's renamed away and back starts no fan" with scenarios {
+  sim.set_max_delay(0ms)
   is_restarted = each(false, true)
-  with_a_refusal(first => {
+  on_the_farm(limited_to_a_minute("north"), () => {
+    first = start_refusing()
     wait_until(125s)
     change_disk(() => {
       io.rename("readings/north.csv", "refused")
@@ -2121,7 +2097,7 @@ test "whatever has stood in a refused file's place, it runs no fan when it's bac
   sim.set_max_delay(0ms)
   name = if is_weather { "weather" } else { "north" }
   date = nine + 70s + 1us
-  on_the_farm(() => {
+  on_the_farm(two_bins, () => {
     set_date(name, date)
     var process = start_advisor(), is_in_place = true
     wait(15s)  // The date would now pass for a good one.
@@ -2158,7 +2134,7 @@ fn refresh_now(name: Str) {
 test "files that were found stale start no fan after the clock is put back" with scenarios {
   (first, second, still_stale) =
     each(("north", "weather", "weather"), ("weather", "north", "probe"))
-  on_the_farm(() => {
+  on_the_farm(two_bins, () => {
     for name in [first, second] { set_date(name, Clock.now() - 1h) }
     process = start_advisor()
     expect last_shown(process).starts_with("OFF: the probe file is stale")
@@ -2172,8 +2148,9 @@ test "files that were found stale start no fan after the clock is put back" with
 }
 
 test "a fan that stopped on a stale file stays off after the clock is put back" with scenarios {
+  sim.set_max_delay(0ms)
   put_back_at = each(3m, 62s)
-  with_north(`, "fresh_minutes": 1`, () => {
+  on_the_farm(limited_to_a_minute("north"), () => {
     process = start_advisor()
     expect run_end() == nine + 1m
     wait_until(put_back_at)
@@ -2202,7 +2179,7 @@ test "wherever the clock is set, a file that was found stale runs no fan until i
   sim.set_max_delay(0ms)
   (name, other) = if is_weather { ("weather", "north") } else { ("north", "weather") }
   date = nine - 1h + 1us
-  on_the_farm(() => {
+  on_the_farm(two_bins, () => {
     set_date(name, date)
     if is_other_stale_too { set_date(other, date) }
     process = start_advisor()
@@ -2228,7 +2205,8 @@ test "wherever the clock is set, a file that was found stale runs no fan until i
 
 test "a second file that goes stale adds no line, and nor does putting the clock back"
     with scenarios {
-  with_north(`, "fresh_minutes": 1`, () => {
+  sim.set_max_delay(0ms)
+  on_the_farm(limited_to_a_minute("north"), () => {
     process = start_advisor()
     wait_until(2m)
     before = (process.stdout(), log_lines())
@@ -2241,8 +2219,7 @@ test "a second file that goes stale adds no line, and nor does putting the clock
 
 test "each file is found stale by its own limit" with scenarios {
   (limited, aged) = (each("north", "weather"), each("north", "weather"))
-  on_the_farm(() => {
-    limit_to_a_minute(limited)
+  on_the_farm(limited_to_a_minute(limited), () => {
     set_date(aged, Clock.now() - 65s)
     _ = start_advisor()
     move_clock(-40s)
