@@ -96,10 +96,20 @@ fn on_the_farm(setup: Setup = Setup {}, scene: fn()) {
 }
 
 // Returns once the advisor has had time to decide on every bin.
-fn start_advisor() -> HostProcess {
-  process = start_command(arguments)
+fn start_advisor(readings: Str = "readings") -> HostProcess {
+  process = start_command(arguments.replace("--readings readings", "--readings {readings}"))
   wait(1s)
   process
+}
+
+fn kill_advisor(process: HostProcess, is_power_cut: Bool = false) {
+  if is_power_cut { power_loss() } else { process.signal(:kill) }
+  _ = process.wait_for_exit(1s)
+}
+
+fn restart_advisor(process: HostProcess, is_power_cut: Bool = false) -> HostProcess {
+  kill_advisor(process, is_power_cut)
+  start_advisor()
 }
 
 fn refresh(name: Str, contents: Str) {
@@ -282,6 +292,16 @@ fn change_disk(change: fn() fails io.Error) {
   main_host().run_function(() => change() catch e { panic("the disk wasn't changed: {e}") })
 }
 
+// Returns once the advisor has had time to notice.
+fn lose_commands_folder(is_replaced: Bool = false) {
+  change_disk(() => {
+    io.remove_tree("commands")
+    if is_replaced { io.make_folders("commands") }
+  })
+
+  wait(31s)
+}
+
 fn set_date(name: Str, date: Moment, folder: Path = "readings") {
   stamp = FileTime.of(date)
   change_disk(() => file_details.set_times("{folder}/{name}.csv", stamp, stamp))
@@ -379,8 +399,7 @@ test "a readings folder is watched again after its link is pointed elsewhere" wi
     save_readings("first", dry_air)
     save_readings("second", dry_air)
     point_link("link", "first")
-    _ = start_command(arguments.replace("--readings readings", "--readings link"))
-    wait(1s)
+    _ = start_advisor(readings: "link")
     point_link("link", "second")
     wait(31s)
     for weather in [damp_air, dry_air, damp_air, dry_air] {
@@ -399,8 +418,7 @@ test "wherever the readings have moved to, refreshes are soon noticed at once" (
   sim.set_max_delay(0ms)
   on_the_farm(two_bins, () => {
     save_readings("site/readings", dry_air)
-    _ = start_command(arguments.replace("--readings readings", "--readings site/readings"))
-    wait(1s)
+    _ = start_advisor(readings: "site/readings")
     for number, move in moves {
       change_disk(() => match move {
         :relinked => {
@@ -545,8 +563,7 @@ test "a second advisor refuses to start" with scenarios {
 test "a commands folder that has been removed is made again" with scenarios {
   on_the_farm(two_bins, () => {
     _ = start_advisor()
-    change_disk(() => io.remove_tree("commands"))
-    wait(31s)
+    lose_commands_folder()
     expect is_on("north") and command("south") == "off\n"
   })
 }
@@ -677,18 +694,12 @@ test "whatever happens, a fan runs when a plain model says, on logged readings" 
           wait(31s)
         }
         :commands_lost(is_folder_replaced) => {
-          change_disk(() => {
-            io.remove_tree("commands")
-            if is_folder_replaced { io.make_folders("commands") }
-          })
-
           model.run_ends = none
-          wait(31s)
+          lose_commands_folder(is_folder_replaced)
         }
         :rival_started => expect start_command(arguments).wait_for_exit(1s) == 1
         :advisor_killed | :power_cut => {
-          if event is :power_cut { power_loss() } else { process.signal(:kill) }
-          _ = process.wait_for_exit(1s)
+          kill_advisor(process, is_power_cut: event is :power_cut)
           process = start_command(arguments)
         }
       }
@@ -731,6 +742,11 @@ table Lead    | length: Duration {
   large       | 12m
 }
 
+// A generated test picks on one of the two files that north's fan depends on.
+fn file_and_other(is_weather: Bool) -> (Text, Text) {
+  if is_weather { ("weather", "north") } else { ("north", "weather") }
+}
+
 fn good_file(name: Str) -> Text {
   if name == "weather" { dry_air } else { north_probes }
 }
@@ -741,7 +757,7 @@ test "whatever a logger's clock says, no fan runs on its old readings" (
   events: ClockEvents,
 ) with scenarios {
   sim.set_max_delay(0ms)
-  (suspect, other) = if is_weather { ("weather", "north") } else { ("north", "weather") }
+  (suspect, other) = file_and_other(is_weather)
   on_the_farm(two_bins, () => {
     var written = Clock.now(), lead = 0s, process = start_advisor()
     for event in events {
@@ -783,7 +799,7 @@ test "whatever happens before a restart, a refused file starts no fan until it's
   upsets: Upsets,
 ) with scenarios {
   sim.set_max_delay(0ms)
-  (suspect, other) = if is_weather { ("weather", "north") } else { ("north", "weather") }
+  (suspect, other) = file_and_other(is_weather)
   file: Path = "readings/{suspect}.csv"
   on_the_farm(two_bins, () => {
     if is_own_clock_put_back { move_clock(-2m) } else { set_date(suspect, Clock.now() + 2m) }
@@ -793,22 +809,18 @@ test "whatever happens before a restart, a refused file starts no fan until it's
     wait(70s)
     for upset in upsets {
       match upset {
-        :power_cut => power_loss()
+        :power_cut => {}
         :mode_changed => change_disk(() => file_details.chmod(file, 0o640))
         :moved_and_back => change_disk(() => {
           io.rename(file, "hidden")
           io.rename("hidden", file)
         })
         :logs_cleared => change_disk(() => io.remove_tree("log"))
-        :commands_lost => {
-          change_disk(() => io.remove_tree("commands"))
-          wait(31s)
-        }
+        :commands_lost => lose_commands_folder()
         :time_passes => wait(1m)
       }
 
-      if upset is :power_cut { _ = process.wait_for_exit(1s) } else { kill_advisor(process) }
-      process = start_advisor()
+      process = restart_advisor(process, is_power_cut: upset is :power_cut)
       expect command("north") == "off\n" and last_shown(process).contains("dated in the future")
     }
 
@@ -861,11 +873,6 @@ fn last_shown(process: HostProcess) -> Text {
   shown.lines().filter_map(line => line.cut_text(" north ").1).last() else panic("it was decided")
 }
 
-fn kill_advisor(process: HostProcess) {
-  process.signal(:kill)
-  _ = process.wait_for_exit(1s)
-}
-
 test "no fan starts while water would condense on the coldest grain" with scenarios {
   contents = each(probes([15, 15], at: [-5, 20]), probes([15, 15], at: [20, -5]))
   on_the_farm(spring, () => {
@@ -897,8 +904,7 @@ test "a fan doesn't cycle within a degree of the dew point, even across a restar
     for number, (coldest, shown) in steps {
       if number == restart_before {
         before = command("north")
-        kill_advisor(process)
-        process = start_advisor()
+        process = restart_advisor(process)
         expect command("north") == before
       }
 
@@ -961,8 +967,7 @@ test "a file that was dated in the future is still refused after a restart" with
     first = start_advisor()
     expect last_shown(first).contains("is dated in the future")
     wait(150s)
-    kill_advisor(first)
-    second = start_advisor()
+    second = restart_advisor(first)
     expect command("north") == "off\n" and last_shown(second).contains("dated in the future")
     refresh(name, contents)
     expect is_on("north")
@@ -1092,8 +1097,7 @@ fn expect_steps(name: Str, steps: [Step]) {
   for number, Step { contents, shown } in steps {
     if number == restart_before {
       before = (command("north"), last_heading(process))
-      kill_advisor(process)
-      process = start_advisor()
+      process = restart_advisor(process)
       expect (command("north"), last_heading(process)) == before
     }
 
@@ -1265,8 +1269,7 @@ test "a stage that can't be recorded holds up no command, and is recorded once i
 
     change_disk(() => io.remove("commands/.north.stage"))
     wait(31s)
-    kill_advisor(first)
-    expect last_heading(start_advisor()) == "OFF (storing)" and log_lines().size == 4
+    expect last_heading(restart_advisor(first)) == "OFF (storing)" and log_lines().size == 4
   })
 }
 
@@ -1297,8 +1300,8 @@ table Layers  | first: Moisture | second: Moisture {
 type Warmth = Int where 0 <= it < 12
 const warmths: [Celsius; 12] = [-5.1, -5, -4, -3.9, 0, 3, 3.1, 5, 5.1, 6.1, 8, 8.1]
 
-// The ticket's rules, written without the program's code. The margin is always ample in dry air,
-// and never in damp air.
+// The rules under "A bin's plan" in README.md, written without the program's code. The margin is
+// always ample in dry air, and never in damp air.
 type PlanModel {
   target: Moisture = 15,
   layers: Layers = :too_wet,
@@ -1362,19 +1365,15 @@ test "whatever happens, a bin's stage and fan are what a plain model says" (even
         :target_edited(is_lower) => {
           model.target = if is_lower { 14.7 } else { 15 }
           write_farm(planned("\{\"moisture_pct\": {model.target}}"))
-          kill_advisor(process)
-          process = start_advisor()
+          process = restart_advisor(process)
         }
         :commands_lost => {
           model.is_running = false
-          change_disk(() => io.remove_tree("commands"))
-          wait(31s)
+          lose_commands_folder()
         }
         :advisor_killed | :power_cut => {
           change_disk(() => io.sync_tree("readings"))
-          if event is :power_cut { power_loss() } else { process.signal(:kill) }
-          _ = process.wait_for_exit(1s)
-          process = start_advisor()
+          process = restart_advisor(process, is_power_cut: event is :power_cut)
         }
       }
 
@@ -1515,8 +1514,7 @@ test "a fan that's running when the advisor starts has had its minimum" with sce
   on_the_farm(ten_minutes, () => {
     first = start_advisor()
     wait_until(2m)
-    kill_advisor(first)
-    second = start_advisor()
+    second = restart_advisor(first)
     expect is_on("north") and last_shown(second).contains("so the fan stays on")
     humidity_at(4m, 74)
     expect last_shown(second) == stops_on_74
@@ -1617,7 +1615,7 @@ table Dampness   | humidity: Humidity {
   wets_the_grain | 80
 }
 
-// The ticket's rules for one fan, written without the program's code.
+// The rules under "A minimum run" in README.md, written without the program's code.
 type RunModel { minimum: Duration, is_running: Bool = false, started: Moment? = none }
 
 fn RunModel.decide(edit self, air: Dampness, now: Moment) {
@@ -1656,8 +1654,7 @@ test "whatever happens, each fan has the minimum run that a plain model says" (e
           north.is_running = false
         }
         :advisor_killed => {
-          kill_advisor(process)
-          process = start_advisor()
+          process = restart_advisor(process)
           (north.started, south.started) = (none, none)
         }
       }
@@ -1865,7 +1862,7 @@ test "however a file is mended 10 s before a command ends, the fan keeps its run
   seconds_left: TimeLeft,
 ) with scenarios {
   sim.set_max_delay(0ms)
-  (name, other) = if is_weather { ("weather", "north") } else { ("north", "weather") }
+  (name, other) = file_and_other(is_weather)
   settings = [minimum("30")]
   setup = if breakage is none { limited_to_a_minute(name, settings) } else { north_with(settings) }
   on_the_farm(setup, () => {
@@ -2018,8 +2015,7 @@ test "a second copy of a refused file is refused once its date is put back" with
     expect command("north") == "off\n" and last_shown(first) == refused_line
 
     wait_until(150s)
-    kill_advisor(first)
-    second = start_advisor()
+    second = restart_advisor(first)
     expect command("north") == "off\n" and last_shown(second) == refused_line
 
     wait_until(210s)
@@ -2041,8 +2037,7 @@ test "a refused file that's renamed away and back starts no fan" with scenarios 
 
     wait_until(127s)
     expect last_shown(first).contains("the margin of -0.90")
-    if is_restarted { kill_advisor(first) }
-    last = if is_restarted { start_advisor() } else { first }
+    last = if is_restarted { restart_advisor(first) } else { first }
     wait_until(130s)
     change_disk(() => io.rename("refused", "readings/north.csv"))
     wait_until(136s)
@@ -2106,14 +2101,9 @@ test "whatever has stood in a refused file's place, it runs no fan when it's bac
         :shuffled(change) => is_in_place = shuffle(name, date, change, is_in_place)
         :advisor_killed | :power_cut => {
           change_disk(() => io.sync_tree("readings"))
-          if mishap is :power_cut { power_loss() } else { process.signal(:kill) }
-          _ = process.wait_for_exit(1s)
-          process = start_advisor()
+          process = restart_advisor(process, is_power_cut: mishap is :power_cut)
         }
-        :commands_lost => {
-          change_disk(() => io.remove_tree("commands"))
-          wait(31s)
-        }
+        :commands_lost => lose_commands_folder()
       }
 
       if is_in_place {
@@ -2177,7 +2167,7 @@ test "wherever the clock is set, a file that was found stale runs no fan until i
   events: StaleEvents,
 ) with scenarios {
   sim.set_max_delay(0ms)
-  (name, other) = if is_weather { ("weather", "north") } else { ("north", "weather") }
+  (name, other) = file_and_other(is_weather)
   date = nine - 1h + 1us
   on_the_farm(two_bins, () => {
     set_date(name, date)
