@@ -1,127 +1,37 @@
-// These tests run the real main on a simulated machine, whose clock starts at 09:00 on 2027-03-01.
+// These tests run the real main on a simulated machine.
 import file_details
 import sim
-import system { FileTime }
-import time
+import system
 import server/scenarios {
-  HostProcess, becomes_true, consistently, main_host, move_clock, power_loss, read_file,
-  remove_file, run_command, set_disk_fault, start_command, wait, write_file,
+  HostProcess, becomes_true, consistently, move_clock, power_loss, read_file, remove_file,
+  run_command, set_disk_fault, start_command, wait, write_file,
 }
 import ./fan { Command }
+import ./scenes/support/loggers {
+  Breakage, Delivery, Shuffle, break_file, date_of, deliver, humidity_at, point_link, refresh,
+  refresh_now, rename_in, rewrite, set_date, shuffle, with_open_file,
+}
+import ./scenes/support/machine {
+  Offset, Pause, Steps, Tenths, arguments, change_disk, command, expect_unbroken_run, is_on,
+  kill_advisor, last_heading, last_logged, last_shown, log_lines, lose_commands_folder, mend_it,
+  nine, restart_advisor, run_end, start_advisor, too_cold, wait_offset, wait_until, with_log_locked,
+  would_dry,
+}
+import ./scenes/support/setups {
+  Setup, air_at, bin_entry, damp_air, dry_air, file_and_other, fresh_for, good_file,
+  limited_to_a_minute, marginal_air, minimum, north_probes, north_with, plan, probes, south_probes,
+  torn_probes, two_bins, usual_probes, write_farm,
+}
 import ./units { Celsius, Humidity, Moisture }
 
-const arguments = "--farm farm.json --readings readings --commands commands --log log"
-
-// A probe file, with a row for each moisture.
-fn probes(moistures: [Moisture], at: [Celsius] = [20, 20]) -> Text {
-  require moistures.size == at.size
-
-  var contents = "moisture_pct,temp_c\n"
-  for row, moisture in moistures { contents.add("{moisture},{at[row]}\n") }
-  contents
-}
-
-fn air_at(temperature: Celsius, humidity: Humidity) -> Text {
-  "temp_c,humidity_pct\n{temperature},{humidity}\n"
-}
-
-const usual_probes = probes([16, 16])
-
-// North has damp corn, and south has dry corn.
-const north_probes = probes([15.5, 16.5], at: [15, 14])
-const south_probes = probes([12], at: [15])
-
-// This ends partway through the second row.
-const torn_probes = north_probes.trim_suffix(".50,14.0\n")
-
-// These put north's margin above the dead band, inside it and below it.
-const dry_air = air_at(15, 60)
-const marginal_air = air_at(15, 68)
-const damp_air = air_at(15, 70)
-
-// What a scene begins with: the farm's file, as JSON for each bin and each other setting, and the
-// loggers' files. By default there's only north, whose corn is at 16% and 20 C, as warm as the air.
-// Its margin is then 3.10 at 60% humidity, 1.36 at 70% and 0.59 at 74%.
-data Setup {
-  bins: List<Text> = [bin_entry("north")],
-  settings: List<Text> = [],
-  north: Text = usual_probes,
-  south: Text = usual_probes,
-  weather: Text = air_at(20, 60),
-}
-
-fn bin_entry(name: Str, settings: [Text] = [], grain: Str = "corn", probe_count: Int = 2) -> Text {
-  json_object("\"name\": \"{name}\", \"grain\": \"{grain}\", \"probes\": {probe_count}", settings)
-}
-
-fn minimum(minutes: Str) -> Text { "\"min_run_minutes\": {minutes}" }
-fn plan(json: Str) -> Text { "\"plan\": {json}" }
-
-fn Setup.farm_json(self) -> Text { json_object("\"bins\": [{@bins.join(", ")}]", @settings) }
-
-fn json_object(first: Str, rest: [Text]) -> Text {
-  "\{{first}{rest.map(member => ", {member}").join("")}}"
-}
-
-fn write_farm(setup: Setup) { write_file("farm.json", setup.farm_json()) }
-
-const two_bins = Setup {
-  bins: [bin_entry("north"), bin_entry("south", probe_count: 1)],
-  north: north_probes,
-  south: south_probes,
-  weather: dry_air,
-}
-
-fn north_with(settings: [Text]) -> Setup { Setup { bins: [bin_entry("north", settings)] } }
-
-fn fresh_for(probe_minutes: Int, weather_minutes: Int, settings: [Text] = []) -> Setup {
-  Setup {
-    ..north_with(settings + ["\"fresh_minutes\": {probe_minutes}"]),
-    settings: ["\"weather_fresh_minutes\": {weather_minutes}"],
-  }
-}
-
-// `name` is north or weather. The other file has the usual limit.
-fn limited_to_a_minute(name: Str, settings: [Text] = []) -> Setup {
-  if name == "weather" { fresh_for(15, 1, settings) } else { fresh_for(1, 15, settings) }
-}
-
-fn on_the_farm(setup: Setup = Setup {}, scene: fn()) {
+// Every scene is played inside this. It's here since no other file can name `main`.
+pub fn on_the_farm(setup: Setup = Setup {}, scene: fn()) {
   scenarios.run(main, autostart: false, files: [("farm.json", setup.farm_json())], () => {
     write_file("readings/north.csv", setup.north)
     write_file("readings/south.csv", setup.south)
     write_file("readings/weather.csv", setup.weather)
     scene()
   })
-}
-
-// Returns once the advisor has had time to decide on every bin.
-fn start_advisor(readings: Str = "readings") -> HostProcess {
-  process = start_command(arguments.replace("--readings readings", "--readings {readings}"))
-  wait(1s)
-  process
-}
-
-fn kill_advisor(process: HostProcess, is_power_cut: Bool = false) {
-  if is_power_cut { power_loss() } else { process.signal(:kill) }
-  _ = process.wait_for_exit(1s)
-}
-
-fn restart_advisor(process: HostProcess, is_power_cut: Bool = false) -> HostProcess {
-  kill_advisor(process, is_power_cut)
-  start_advisor()
-}
-
-fn refresh(name: Str, contents: Str) {
-  write_file("readings/{name}.csv", contents)
-  wait(1s)
-}
-
-fn command(bin: Str) -> Text { read_file("commands/{bin}.fan") else "none" }
-fn is_on(bin: Str) -> Bool { command(bin).starts_with("on until ") }
-
-fn log_lines() -> List<Text> {
-  (read_file("log/2027-03-01.jsonl") else "").lines().map(line => Text(line))
 }
 
 test "each bin's decision is shown with its reason" with scenarios {
@@ -288,32 +198,6 @@ test "a freshness limit that outlasts the calendar still has a dead band" with s
   })
 }
 
-fn change_disk(change: fn() fails io.Error) {
-  main_host().run_function(() => change() catch e { panic("the disk wasn't changed: {e}") })
-}
-
-// Returns once the advisor has had time to notice.
-fn lose_commands_folder(is_replaced: Bool = false) {
-  change_disk(() => {
-    io.remove_tree("commands")
-    if is_replaced { io.make_folders("commands") }
-  })
-
-  wait(31s)
-}
-
-fn set_date(name: Str, date: Moment, folder: Path = "readings") {
-  stamp = FileTime.of(date)
-  change_disk(() => file_details.set_times("{folder}/{name}.csv", stamp, stamp))
-}
-
-// The file is dated before it's put in place, so that it's never seen with another date.
-fn rename_in(name: Str, contents: Str, date: Moment) {
-  write_file("new.csv", contents)
-  set_date("new", date, folder: ".")
-  change_disk(() => io.rename("new.csv", "readings/{name}.csv"))
-}
-
 test "a dead logger's file starts no fan once the clock catches up with its date" with scenarios {
   on_the_farm(two_bins, () => {
     set_date("north", Clock.now() + 1h)
@@ -385,13 +269,6 @@ fn save_readings(folder: Path, weather: Str) {
   })
 
   wait(at_once)
-}
-
-fn point_link(name: Path, target: Path) {
-  change_disk(() => {
-    io.remove(name)
-    file_details.make_symlink(target, name)
-  })
 }
 
 test "a readings folder is watched again after its link is pointed elsewhere" with scenarios {
@@ -507,14 +384,6 @@ test "with a full disk no command changes, and the advisor catches up afterward"
   })
 }
 
-// Holds the lock that a backup, or another advisor, would take on the day's log.
-fn with_log_locked(scene: fn()) {
-  change_disk(() => {
-    _lock = io.lock("log/2027-03-01.jsonl")
-    scene()
-  })
-}
-
 test "a fan whose run ends while the log is locked isn't started inside the dead band"
     with scenarios {
   locked_for = each(1s, 5s)
@@ -615,12 +484,6 @@ type Event =
 
 type Events = List<Event> where it.size <= 20
 
-table Pause | length: Duration {
-  brief     | 20s
-  short     | 70s
-  long      | 8m
-}
-
 // The north bin's colder probe, beside dry air's dew point. It has no effect on the margin.
 table Chill  | temperature: Celsius {
   far_above  | 14
@@ -655,18 +518,6 @@ fn Model.decide(edit self, now: Moment) {
   } else {
     @run_ends = @run_ends.map(end => min(end, now + 1m))
   }
-}
-
-// The fake disk's clock is a little behind the machine's.
-fn date_of(name: Str) -> Moment {
-  stat = main_host().run_function(() => io.stat("readings/{name}.csv") catch _ { none })
-  (stat else panic("the file has been written")).modified.moment()
-}
-
-// When the controller would stop the north fan, or none if it isn't running.
-fn run_end() -> Moment? {
-  end = try time.parse(try command("north").trim().strip_prefix("on until "))
-  if end < Clock.now() { none } else { end }
 }
 
 test "whatever happens, a fan runs when a plain model says, on logged readings" (events: Events)
@@ -740,15 +591,6 @@ table Lead    | length: Duration {
   tolerated   | 50s
   slight      | 2m
   large       | 12m
-}
-
-// A generated test picks on one of the two files that north's fan depends on.
-fn file_and_other(is_weather: Bool) -> (Text, Text) {
-  if is_weather { ("weather", "north") } else { ("north", "weather") }
-}
-
-fn good_file(name: Str) -> Text {
-  if name == "weather" { dry_air } else { north_probes }
 }
 
 // This goes by when the file was really written, and not by its date.
@@ -831,8 +673,6 @@ test "whatever happens before a restart, a refused file starts no fan until it's
   })
 }
 
-type Tenths = Int where 1 <= it <= 40
-
 // Writes weather that can only keep the north fan going, just before its run ends. It watches the
 // command as a controller would, so it doesn't matter which step is the slow one.
 fn expect_no_late_renewal(weather: Str, sync_time: Duration, time_left: Duration) {
@@ -866,12 +706,6 @@ test "however slow the disk is, a fan that has stopped stays off inside the dead
 
 // The air's equilibrium is 12.49%, with a dew point of 16.7 C.
 const spring = Setup { north: probes([15, 15]), weather: air_at(25, 60) }
-
-// The latest line that was shown for north, without its time and its name.
-fn last_shown(process: HostProcess) -> Text {
-  shown = process.stdout()
-  shown.lines().filter_map(line => line.cut_text(" north ").1).last() else panic("it was decided")
-}
 
 test "no fan starts while water would condense on the coldest grain" with scenarios {
   contents = each(probes([15, 15], at: [-5, 20]), probes([15, 15], at: [20, -5]))
@@ -1041,8 +875,6 @@ test "a bad plan is a bad farm file" with scenarios {
   })
 }
 
-fn last_logged() -> Text { log_lines().last() else panic("it was decided") }
-
 test "a bin's stage is shown and logged, and doesn't change inside its band" with scenarios {
   steps: List<(Moisture, Text)> = [
     (15.3, "drying"),
@@ -1080,9 +912,6 @@ test "good probe readings change no stage while the weather is bad" with scenari
   })
 }
 
-// The latest line as far as its reason, such as "OFF (storing)".
-fn last_heading(process: HostProcess) -> Text { last_shown(process).cut(':').0 }
-
 // A file's new contents, and how the line that's then shown begins.
 type Step { contents: Text, shown: Text }
 
@@ -1112,12 +941,6 @@ fn expect_steps(name: Str, steps: [Step]) {
     expect last_logged().contains("\"stage\":\"{stage}\"")
   }
 }
-
-const would_dry = "the air would dry the grain, and the margin of"
-const would_dry_and_cool = "the air would dry and cool the grain, and the margin of"
-const too_warm = "the grain is dry, and the air isn't cool enough, so the fan"
-const cool_enough = "the grain is dry and cool enough, so the fan"
-const too_cold = "the air is too cold, so the fan"
 
 test "a bin is dried to its target, and again if it gets over half a point wetter" with scenarios {
   figures = "(grain 16.00% at 20.0 C, equilibrium 11.31% at 20.0 C)"
@@ -1421,18 +1244,8 @@ test "a bad minimum run is a bad farm file" with scenarios {
   })
 }
 
-const nine = Moment.from_seconds(1_803_891_600)
-
+// North has a minimum of 10 minutes.
 const ten_minutes = north_with([minimum("10")])
-
-// These times are counted from 09:00:00, plus a little, as the advisor takes some milliseconds to
-// start. src/decision.tests tries the end of a minimum to the microsecond.
-fn wait_until(time: Duration) { wait(nine + 50ms + time - Clock.now()) }
-
-fn humidity_at(time: Duration, humidity: Humidity) {
-  wait_until(time)
-  refresh("weather", air_at(20, humidity))
-}
 
 const starts_on_60 = "ON: {would_dry} 3.10 is above 1.50, so the fan starts "
   + "(grain 16.00% at 20.0 C, equilibrium 12.90% at 20.0 C)"
@@ -1605,9 +1418,6 @@ type RunEvent =
 
 type RunEvents = List<RunEvent> where it.size <= 16
 
-// Time passes in steps of 7 s, so that no event falls just as a minimum ends.
-type Steps = Int where 1 <= it <= 12
-
 table Dampness   | humidity: Humidity {
   above_band     | 60
   inside_band    | 70
@@ -1672,7 +1482,9 @@ test "whatever happens, each fan has the minimum run that a plain model says" (e
   })
 }
 
-const mend_it = "Unless it's mended"
+const would_dry_and_cool = "the air would dry and cool the grain, and the margin of"
+const too_warm = "the grain is dry, and the air isn't cool enough, so the fan"
+const cool_enough = "the grain is dry and cool enough, so the fan"
 
 test "a dead humidity sensor starts no fan, and stops a running one in a minute" with scenarios {
   sim.set_max_delay(0ms)
@@ -1691,20 +1503,6 @@ test "a dead humidity sensor starts no fan, and stops a running one in a minute"
     wait_until(81s)
     expect run_end() is none
   })
-}
-
-// Writes as a logger does that never closes its file, which stays open until the scene is over.
-fn with_open_file(path: Path, scene: fn(io.File) fails io.Error) {
-  change_disk(() => scene(io.open_to_write(path)))
-}
-
-fn rewrite(file: io.File, contents: Str) {
-  file.resize(0)
-  file.write_at(0, contents)
-}
-
-fn expect_unbroken_run(process: HostProcess) {
-  expect run_end() is not none and not process.stdout().contains("north OFF")
 }
 
 test "a fan keeps its minimum run though the readings folder is away for 35 s" with scenarios {
@@ -1775,76 +1573,6 @@ test "a fan stays on if its probe file is refreshed 20 s before its limit, and n
     })
   })
 }
-
-// The ways that new contents can come to be under a logger's file's name.
-type Delivery =
-  | closed
-  | renamed_in
-  | left_open
-  | linked
-  | linked_and_left_open
-  | hard_linked
-  | in_new_folder
-
-// Delivers the contents, and then plays the rest of the scene. `spare` is a name that's unused.
-fn deliver(way: Delivery, name: Str, contents: Str, spare: Str, rest: fn()) {
-  path: Path = "readings/{name}.csv"
-  beside: Path = "readings/{spare}.dat"
-  if way is :renamed_in | :linked | :hard_linked { change_disk(() => io.save(beside, contents)) }
-  if way is :linked | :linked_and_left_open { point_link(path, system.any_path("{spare}.dat")) }
-  match way {
-    :closed => {
-      with_open_file(path, file => rewrite(file, contents))
-      _ = date_of(name)  // The fake disk doesn't report a close until it's next used.
-    }
-    :renamed_in => change_disk(() => io.rename(beside, path))
-    :linked => {}
-    :hard_linked => change_disk(() => {
-      io.remove(path)
-      file_details.make_hard_link(beside, path)
-    })
-    :in_new_folder => change_disk(() => {
-      io.make_folders("new")
-      for kept in io.list_names("readings") { io.copy_file("readings/{kept}", "new/{kept}") }
-      io.save("new/{name}.csv", contents)
-      io.rename("readings", "./{spare}")
-      io.rename("new", "readings")
-    })
-    :left_open | :linked_and_left_open => {
-      with_open_file(if way is :left_open { path } else { beside }, file => {
-        rewrite(file, contents)
-        rest()
-      })
-
-      return
-    }
-  }
-
-  rest()
-}
-
-// The ways that a logger's file can stop being usable.
-type Breakage = torn(Delivery) | removed | renamed_away | made_a_folder | folder_away
-
-fn break_file(breakage: Breakage, name: Str, rest: fn()) {
-  path: Path = "readings/{name}.csv"
-  match breakage {
-    :torn(way) => return deliver(way, name, "temp_c,", "torn", rest)
-    :removed => change_disk(() => io.remove(path))
-    :renamed_away => change_disk(() => io.rename(path, "readings/{name}.old"))
-    :made_a_folder => change_disk(() => {
-      io.remove(path)
-      io.make_folders(path)
-    })
-    :folder_away => change_disk(() => io.rename("readings", "away"))
-  }
-
-  rest()
-}
-
-// This moves a change about among the times at which the advisor would look anyway.
-type Offset = Int where 0 <= it < 350
-fn wait_offset(offset: Offset) { wait(offset * 100ms) }
 
 // Only its minimum keeps a fan running on these.
 fn low_margin_file(name: Str) -> Text {
@@ -2047,41 +1775,6 @@ test "a refused file that's renamed away and back starts no fan" with scenarios 
   })
 }
 
-// What can happen under the name of a file that has been refused or found stale.
-type Shuffle =
-  | stand_in(are_bytes_same: Bool, is_old: Bool)
-  | torn
-  | removed
-  | renamed_back
-  | copied_back(Tenths)  // Its date is put back after this many tenths of a second.
-  | time_passes(Steps)
-
-// Returns whether that file is in place afterward, given whether it was before.
-fn shuffle(name: Str, date: Moment, change: Shuffle, was_in_place: Bool) -> Bool {
-  match change {
-    :stand_in(are_bytes_same, is_old) => {
-      ending = if are_bytes_same { "\n" } else { "\r\n" }
-      rename_in(
-        name,
-        good_file(name).replace("\n", ending),
-        Clock.now() - if is_old { 5m } else { 0s },
-      )
-    }
-    :torn => write_file("readings/{name}.csv", "temp_c,")
-    :removed => remove_file("readings/{name}.csv")
-    :renamed_back => rename_in(name, good_file(name), date)
-    :copied_back(pause) => {
-      write_file("readings/{name}.csv", good_file(name))
-      wait(pause * 100ms)
-      set_date(name, date)
-    }
-    :time_passes(steps) => wait(steps * 7s)
-  }
-
-  wait(5s)
-  change is :renamed_back | :copied_back(_) or (change is :time_passes(_) and was_in_place)
-}
-
 type Mishap = shuffled(Shuffle) | advisor_killed | power_cut | commands_lost
 type Mishaps = List<Mishap> where it.size <= 6
 
@@ -2113,12 +1806,6 @@ test "whatever has stood in a refused file's place, it runs no fan when it's bac
       }
     }
   })
-}
-
-// Unlike `refresh`, this dates the file by the machine's clock, even after that has been changed.
-fn refresh_now(name: Str) {
-  rename_in(name, good_file(name), Clock.now())
-  wait(1s)
 }
 
 test "files that were found stale start no fan after the clock is put back" with scenarios {
