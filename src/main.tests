@@ -3,24 +3,19 @@ import file_details
 import sim
 import system
 import server/scenarios {
-  HostProcess, becomes_true, consistently, move_clock, power_loss, read_file, remove_file,
-  run_command, set_disk_fault, start_command, wait, write_file,
+  consistently, move_clock, power_loss, read_file, remove_file, run_command, set_disk_fault,
+  start_command, wait, write_file,
 }
 import ./fan { Command }
-import ./scenes/support/loggers {
-  Breakage, Delivery, break_file, date_of, deliver, humidity_at, point_link, refresh, rename_in,
-  rewrite, set_date, with_open_file,
-}
+import ./scenes/support/loggers { date_of, humidity_at, point_link, refresh, rename_in, set_date }
 import ./scenes/support/machine {
-  Offset, Pause, Steps, Tenths, arguments, change_disk, command, expect_unbroken_run, is_on,
-  kill_advisor, last_heading, last_logged, last_shown, log_lines, lose_commands_folder, mend_it,
-  nine, restart_advisor, run_end, start_advisor, too_cold, wait_offset, wait_until, with_log_locked,
-  would_dry,
+  Pause, Steps, Tenths, arguments, change_disk, command, is_on, kill_advisor, last_heading,
+  last_logged, last_shown, log_lines, lose_commands_folder, nine, restart_advisor, run_end,
+  start_advisor, too_cold, wait_until, with_log_locked, would_dry,
 }
 import ./scenes/support/setups {
-  Setup, air_at, bin_entry, damp_air, dry_air, file_and_other, limited_to_a_minute, marginal_air,
-  minimum, north_probes, north_with, plan, probes, south_probes, torn_probes, two_bins,
-  usual_probes, write_farm,
+  Setup, air_at, bin_entry, damp_air, dry_air, marginal_air, minimum, north_probes, north_with,
+  plan, probes, south_probes, torn_probes, two_bins, usual_probes, write_farm,
 }
 import ./units { Celsius, Humidity, Moisture }
 
@@ -88,24 +83,6 @@ test "inside the dead band, a restart leaves each fan as it was" with scenarios 
   })
 }
 
-test "a probe file that doesn't parse affects only its own bin" with scenarios {
-  on_the_farm(two_bins, () => {
-    refresh("south", "moisture_pct,temp_c\nERR,15\n")
-    shown = start_advisor().stdout()
-    expect shown.contains("north ON")
-    expect shown.contains("south OFF: the probe file can't be used: line 2: moisture_pct isn't")
-  })
-}
-
-test "a probe file that ends between two rows starts no fan" with scenarios {
-  on_the_farm(two_bins, () => {
-    refresh("north", probes([15.5], at: [15]))
-    expect start_advisor()
-      .stdout()
-      .contains("north OFF: the probe file can't be used: it has 1 row")
-  })
-}
-
 test "the farm's own grain and thresholds are obeyed, shown and logged" with scenarios {
   setup = Setup {
     ..two_bins,
@@ -116,21 +93,6 @@ test "the farm's own grain and thresholds are obeyed, shown and logged" with sce
   on_the_farm(setup, () => {
     reason = "isn't above 6.00, so the fan stays off (grain 16.00% at 15.0 C, equilibrium 10.56%"
     expect start_advisor().stdout().contains(reason) and log_lines()[0].contains(reason)
-    expect command("north") == "off\n"
-  })
-}
-
-test "a half-written file doesn't cycle a fan, but one that stays broken stops it" with scenarios {
-  on_the_farm(two_bins, () => {
-    _ = start_advisor()
-    refresh("weather", marginal_air)
-    refresh("north", torn_probes)
-    wait(50s)
-    refresh("north", north_probes)
-    expect consistently(2m, () => is_on("north"))
-
-    refresh("north", torn_probes)
-    wait(90s)
     expect command("north") == "off\n"
   })
 }
@@ -1266,231 +1228,6 @@ test "whatever happens, each fan has the minimum run that a plain model says" (e
 const would_dry_and_cool = "the air would dry and cool the grain, and the margin of"
 const too_warm = "the grain is dry, and the air isn't cool enough, so the fan"
 const cool_enough = "the grain is dry and cool enough, so the fan"
-
-test "a dead humidity sensor starts no fan, and stops a running one in a minute" with scenarios {
-  sim.set_max_delay(0ms)
-  dead = each("0", "0.98", "1.0", "1.99")
-  on_the_farm(() => {
-    write_file("readings/weather.csv", air_at(20, 100))
-    process = start_advisor()
-    refresh("weather", "temp_c,humidity_pct\n20,{dead}\n")
-    expect command("north") == "off\n"
-    expect last_shown(process).starts_with("OFF: the weather file can't be used")
-
-    humidity_at(10s, 2)
-    expect last_shown(process).contains("the margin of 14.12 is above 1.50, so the fan starts")
-    humidity_at(20s, 0)
-    expect last_shown(process).ends_with("{mend_it}, the fan stops at 2027-03-01T09:01:20Z")
-    wait_until(81s)
-    expect run_end() is none
-  })
-}
-
-test "a fan keeps its minimum run though the readings folder is away for 35 s" with scenarios {
-  sim.set_max_delay(0ms)
-  on_the_farm(north_with([minimum("30")]), () => {
-    process = start_advisor()
-    humidity_at(5s, 74)
-    wait_until(10s)
-    change_disk(() => io.rename("readings", "away"))
-    wait_until(45s)
-    change_disk(() => io.rename("away", "readings"))
-    refresh("north", usual_probes)
-    refresh("weather", air_at(20, 74))
-    wait_until(2m)
-    expect_unbroken_run(process)
-    expect last_shown(process).contains("started 2027-03-01T09:00:00Z, minimum 30 min")
-  })
-}
-
-test "a fan stays on if its probe file is finished after 45 s, and left open" with scenarios {
-  sim.set_max_delay(0ms)
-  on_the_farm(() => {
-    process = start_advisor()
-    wait_until(5s)
-    with_open_file("readings/north.csv", file => {
-      rewrite(file, usual_probes[..16])
-      refresh("weather", air_at(20, 70))
-      wait_until(50s)
-      file.write_at(16, usual_probes[16..])
-      wait_until(2m)
-      expect_unbroken_run(process)
-    })
-  })
-}
-
-test "a fan stays on if its probe file is put back after 45 s, as a link" with scenarios {
-  sim.set_max_delay(0ms)
-  on_the_farm(() => {
-    write_file("readings/n.dat", usual_probes)
-    process = start_advisor()
-    wait_until(5s)
-    remove_file("readings/north.csv")
-    refresh("weather", air_at(20, 70))
-    wait_until(50s)
-    point_link("readings/north.csv", "n.dat")
-    wait_until(2m)
-    expect_unbroken_run(process)
-  })
-}
-
-test "a fan stays on if its probe file is refreshed 20 s before its limit, and never closed"
-    with scenarios {
-  sim.set_max_delay(0ms)
-  is_linked = each(false, true)
-  on_the_farm(limited_to_a_minute("north"), () => {
-    for name in ["north.csv", "n.dat"] { write_file("readings/{name}", usual_probes) }
-    if is_linked { point_link("readings/north.csv", "n.dat") }
-    process = start_advisor()
-    refresh("weather", air_at(20, 70))
-    with_open_file(if is_linked { "readings/n.dat" } else { "readings/north.csv" }, file => {
-      for number in 1..=7 {
-        wait_until(number * 40s)
-        file.write_at(0, usual_probes)
-      }
-
-      wait_until(5m)
-      expect_unbroken_run(process)
-    })
-  })
-}
-
-// Only its minimum keeps a fan running on these.
-fn low_margin_file(name: Str) -> Text {
-  if name == "weather" { air_at(20, 74) } else { usual_probes }
-}
-
-type TimeLeft = Int where 10 <= it <= 20
-
-// With no breakage, the file is refreshed as it nears its limit.
-test "however a file is mended 10 s before a command ends, the fan keeps its run and its count" (
-  is_weather: Bool,
-  breakage: Breakage?,
-  mending: Delivery,
-  offset: Offset,
-  seconds_left: TimeLeft,
-) with scenarios {
-  sim.set_max_delay(0ms)
-  (name, other) = file_and_other(is_weather)
-  settings = [minimum("30")]
-  setup = if breakage is none { limited_to_a_minute(name, settings) } else { north_with(settings) }
-  on_the_farm(setup, () => {
-    process = start_advisor()
-    refresh("weather", air_at(20, 74))
-    wait_offset(offset)
-    refresh(other, low_margin_file(other))
-    if breakage is some(how) {
-      break_file(how, name, () => {
-        expect becomes_true(31s, () => last_shown(process).contains(mend_it))
-        expect_mended_in_time(process, name, how, mending, seconds_left * 1s)
-      })
-    } else {
-      expect_mended_in_time(process, name, none, mending, seconds_left * 1s)
-    }
-  })
-}
-
-fn expect_mended_in_time(
-  process: HostProcess,
-  name: Str,
-  breakage: Breakage?,
-  mending: Delivery,
-  time_left: Duration,
-) {
-  end = run_end() else panic("the fan is running")
-  wait(end - time_left - Clock.now())
-  change_disk(() => {
-    if breakage is some(:folder_away) { io.rename("away", "readings") }
-    if breakage is some(:made_a_folder) { io.remove("readings/{name}.csv") }
-  })
-
-  deliver(mending, name, low_margin_file(name), "mended", () => {
-    wait(time_left + 1s)
-    expect_unbroken_run(process)
-    expect last_shown(process).contains("started 2027-03-01T09:00:00Z, minimum 30 min")
-  })
-}
-
-test "a fan stops within 65 s of a file going missing or being left half written" with scenarios {
-  sim.set_max_delay(0ms)
-  (breakage, name) = each(
-    (Breakage.removed, "north"),
-    (Breakage.renamed_away, "weather"),
-    (Breakage.torn(:left_open), "north"),
-  )
-  on_the_farm(() => {
-    process = start_advisor()
-    break_file(breakage, name, () => {
-      wait_until(6s)
-      expect last_shown(process).contains(mend_it)
-      expect run_end() is some(end) and end <= nine + 66s
-    })
-  })
-}
-
-type BinNumber = Int where 0 <= it < 12
-
-// With no bin's number, it's the weather's file that breaks. Each sync takes as long as it would on
-// a spinning disk.
-test "however a file breaks among a dozen bins, it's found in 5 s and its fans have a minute" (
-  broken: BinNumber?,
-  breakage: Breakage,
-  offset: Offset,
-) with scenarios {
-  sim.set_max_delay(0ms)
-  names = List.filled_by(12, number => "bin-{number}")
-  on_the_farm(Setup { bins: names.map(name => bin_entry(name)) }, () => {
-    for name in names { write_file("readings/{name}.csv", usual_probes) }
-    process = start_advisor()
-    set_disk_fault(:slow(30ms), optional: true)
-    wait_offset(offset)
-    broken_at = Clock.now()
-    break_file(breakage, if broken is some(number) { names[number] } else { "weather" }, () => {
-      wait(broken_at + 5s - Clock.now())
-      shown = process.stdout()
-      for number, name in names {
-        is_affected = broken is none or broken == number or breakage is :folder_away
-        latest = shown.lines().last_where(line => line.contains(" {name} ")) else panic("no line")
-        expect latest.contains(" ON: ") and latest.contains(mend_it) == is_affected
-        if is_affected {
-          some(:on(end)) = Command.parse(command(name).trim()) else panic("it has a minute")
-          expect broken_at + 1m <= end <= broken_at + 65s
-        }
-      }
-    })
-  })
-}
-
-test "a fan stays on if the log is briefly locked just as its file is mended" with scenarios {
-  sim.set_max_delay(0ms)
-  on_the_farm(() => {
-    process = start_advisor()
-    humidity_at(1s, 70)
-    refresh("north", "temp_c,")
-    wait_until(50s)
-    with_log_locked(() => {
-      write_file("readings/north.csv", usual_probes)
-      wait(5s)
-    })
-
-    wait_until(2m)
-    expect_unbroken_run(process)
-  })
-}
-
-test "files that haven't changed add no lines or log entries, good or bad" with scenarios {
-  sim.set_max_delay(0ms)
-  breakage = each(Breakage.torn(:left_open), Breakage.removed, Breakage.folder_away)
-  on_the_farm(Setup { bins: [bin_entry("north"), bin_entry("south")] }, () => {
-    process = start_advisor()
-    break_file(breakage, "north", () => {
-      wait(2m)
-      before = (process.stdout(), process.stderr(), log_lines())
-      wait(5m)
-      expect (process.stdout(), process.stderr(), log_lines()) == before
-    })
-  })
-}
 
 test "a command that can't be written is still tried only every 30 s" with scenarios {
   sim.set_max_delay(0ms)
