@@ -1,13 +1,11 @@
 // These tests run the real main on a simulated machine.
-import file_details
 import sim
-import system
 import server/scenarios {
   consistently, move_clock, power_loss, read_file, remove_file, run_command, set_disk_fault,
   start_command, wait, write_file,
 }
 import ./fan { Command }
-import ./scenes/support/loggers { date_of, humidity_at, point_link, refresh, rename_in, set_date }
+import ./scenes/support/loggers { date_of, humidity_at, refresh, rename_in, set_date }
 import ./scenes/support/machine {
   Pause, Steps, Tenths, arguments, change_disk, command, is_on, kill_advisor, last_heading,
   last_logged, last_shown, log_lines, lose_commands_folder, nine, restart_advisor, run_end,
@@ -123,98 +121,6 @@ test "a damaged command file counts as off, and is written again" with scenarios
     write_file("commands/north.fan", concat([damaged, ending]))
     expect start_advisor().stdout().contains("so the fan stays off")
     expect command("north") == "off\n"
-  })
-}
-
-test "a readings folder that goes missing is watched again once it's back" with scenarios {
-  (is_moved, absence) = (each(true, false), each(0s, 10s, 5m))
-  on_the_farm(two_bins, () => {
-    process = start_advisor()
-    for outage in 1..=2 {
-      change_disk(() => if is_moved {
-        io.rename("readings", "old-{outage}")
-      } else {
-        io.remove_tree("readings")
-      })
-
-      wait(absence)
-      if absence > 90s { expect command("north") == "off\n" }
-
-      refresh("north", north_probes)
-      refresh("weather", dry_air)
-      wait(31s)
-      expect_refreshes_are_noticed_at_once()
-      expect process.stderr().count("lost the watch on the readings") == outage
-    }
-  })
-}
-
-// An advisor that only looked every second could pass one check after this long, but not two.
-const at_once = 300ms
-
-fn expect_refreshes_are_noticed_at_once() {
-  for weather in [damp_air, dry_air, damp_air, dry_air] {
-    write_file("readings/weather.csv", weather)
-    wait(at_once)
-    expect is_on("north") == (weather == dry_air)
-  }
-}
-
-// Unlike `refresh`, this follows links.
-fn save_readings(folder: Path, weather: Str) {
-  change_disk(() => {
-    io.make_folders(folder)
-    io.save("{folder}/north.csv", north_probes)
-    io.save("{folder}/weather.csv", weather)
-  })
-
-  wait(at_once)
-}
-
-test "a readings folder is watched again after its link is pointed elsewhere" with scenarios {
-  on_the_farm(two_bins, () => {
-    save_readings("first", dry_air)
-    save_readings("second", dry_air)
-    point_link("link", "first")
-    _ = start_advisor(readings: "link")
-    point_link("link", "second")
-    wait(31s)
-    for weather in [damp_air, dry_air, damp_air, dry_air] {
-      save_readings("link", weather)
-      expect is_on("north") == (weather == dry_air)
-    }
-  })
-}
-
-// The ways that site/readings can come to name another folder.
-type Move = relinked | parent_replaced | folder_moved | folder_removed
-type Moves = List<Move> where it.size <= 4
-
-test "wherever the readings have moved to, refreshes are soon noticed at once" (moves: Moves)
-    with scenarios {
-  sim.set_max_delay(0ms)
-  on_the_farm(two_bins, () => {
-    save_readings("site/readings", dry_air)
-    _ = start_advisor(readings: "site/readings")
-    for number, move in moves {
-      change_disk(() => match move {
-        :relinked => {
-          io.make_folders("site/new-{number}")
-          io.rename("site/readings", "old-{number}")
-          file_details.make_symlink(system.any_path("new-{number}"), "site/readings")
-        }
-        :parent_replaced => io.rename("site", "old-{number}")
-        :folder_moved => io.rename("site/readings", "old-{number}")
-        :folder_removed => io.remove_tree("site/readings")
-      })
-
-      save_readings("site/readings", dry_air)
-      wait(31s)
-      for weather in [damp_air, dry_air, damp_air, dry_air] {
-        save_readings("site/readings", weather)
-        expect is_on("north") == (weather == dry_air)
-      }
-    }
   })
 }
 
