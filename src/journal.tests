@@ -1,30 +1,20 @@
 import json
 import system { FakeDisk }
-import ./decision { Readings, Seen, decide }
-import ./farm { Bin, Farm }
+import ./at_noon { damp_corn, decided, file_with, noon }
 import ./readings { Probe }
 
-const noon = Moment.from_seconds(1_799_323_200)
-const seen_at_noon = Seen { first: noon }
-
 fn logged(cable: Found<Cable>, field: Str) -> Text {
-  north = Bin { name: "north", grain: :corn, probes: 2 }
-  readings = Readings {
-    cable,
-    air: :parsed(Air { temperature: 10, humidity: 40.5 }, noon - 1m, seen_at_noon),
-  }
-
-  line = entry(decide(Farm { bins: [north] }, north, readings, :off, noon), Thresholds {})
+  air = file_with(Air { temperature: 10, humidity: 40.5 }, noon - 1m)
+  line = entry(decided(cable, air), Thresholds {})
   expect line.count("\n") == 1 and line.ends_with("\n")
   json.parse(line).at(field).text()
 }
 
 test "an entry has the readings, the command and the reason" {
-  cable = Found<Cable>.parsed(
-    [Probe { moisture: 15.5, temperature: 15 }, Probe { moisture: 16.5, temperature: -1 }],
-    noon,
-    seen_at_noon,
-  )
+  cable = file_with<Cable>([
+    Probe { moisture: 15.5, temperature: 15 },
+    Probe { moisture: 16.5, temperature: -1 },
+  ])
   expect logged(cable, "time") == "2027-01-07T12:00:00.000Z" and logged(cable, "bin") == "north"
   expect logged(cable, "probes")
     == "15.50% at 15.0 C, 16.50% at -1.0 C, written 2027-01-07T12:00:00.000Z"
@@ -34,11 +24,7 @@ test "an entry has the readings, the command and the reason" {
 }
 
 test "no probe of a long cable is left out" {
-  cable = Found<Cable>.parsed(
-    List.filled(500, Probe { moisture: 16, temperature: 15 }),
-    noon,
-    seen_at_noon,
-  )
+  cable = file_with<Cable>(List.filled(500, damp_corn))
   expect logged(cable, "probes").count("16.00% at 15.0 C") == 500
 }
 
@@ -49,9 +35,7 @@ test "an entry says why a file couldn't be read" {
 with Fs, Disk, FileInfo, FileControl = FakeDisk.new()
 
 fn record_at(edit journal: Journal, now: Moment) {
-  north = Bin { name: "north", grain: :corn, probes: 1 }
-  readings = Readings { cable: :unreadable("torn"), air: :unreadable("torn") }
-  journal.record(decide(Farm { bins: [north] }, north, readings, :off, now), Thresholds {})
+  journal.record(decided(:unreadable("torn"), :unreadable("torn"), now: now), Thresholds {})
 }
 
 fn times_logged_on(day: Str) -> List<Text> {

@@ -1,4 +1,5 @@
 import system { FakeDisk }
+import ./at_noon { noon }
 
 fn disk_with_folder() -> FakeDisk {
   var disk = FakeDisk.new()
@@ -8,7 +9,6 @@ fn disk_with_folder() -> FakeDisk {
 
 with Fs, Disk, FileInfo, FileControl = disk_with_folder()
 
-const noon = Moment.from_seconds(1_799_323_200)
 const saved_file = "commands/.north.csv.refused"
 
 // Returns when an advisor that has just started takes north.csv to have been first seen.

@@ -1,37 +1,20 @@
-import ./decision { Found, Readings, Seen, decide }
+import ./at_noon { damp_corn, decided, file_with, noon, north, running }
+import ./decision { Found }
 import ./fan { Command }
-import ./farm { Bin, Farm }
 import ./readings { Air, Cable, Probe }
 
-const noon = Moment.from_seconds(1_799_323_200)
-const seen_at_noon = Seen { first: noon }
-const north = Bin { name: "north", grain: :corn, probes: 1 }
-const running = Command.on(noon + 5m)
-
-fn cable_of(modified: Moment) -> Found<Cable> {
-  :parsed([Probe { moisture: 16, temperature: 15 }], modified, seen_at_noon)
-}
-
-fn decided(cable: Found<Cable>, air: Air, previous: Command) -> Decision {
-  decide(
-    Farm { bins: [north] },
-    north,
-    Readings { cable, air: :parsed(air, noon, seen_at_noon) },
-    previous,
-    noon,
-  )
-}
+fn cable_of(modified: Moment) -> Found<Cable> { file_with([damp_corn], modified) }
 
 const dry_air = Air { temperature: 15, humidity: 60 }
 
 test "a summary has the time, the bin, the command and the figures" {
-  expect summary(decided(cable_of(noon), dry_air, :off), Thresholds {})
+  expect summary(decided(cable_of(noon), file_with(dry_air), :off), Thresholds {})
     == "2027-01-07T12:00:00Z north ON: the air would dry the grain, and the margin of 2.65 is above "
       + "1.50, so the fan starts (grain 16.00% at 15.0 C, equilibrium 13.35% at 15.0 C)"
 }
 
 fn reason_in(air: Air, previous: Command) -> Text {
-  reason(decided(cable_of(noon), air, previous), Thresholds {})
+  reason(decided(cable_of(noon), file_with(air), previous), Thresholds {})
 }
 
 test "a reason says what the air would do, and which threshold counts" {
@@ -50,7 +33,7 @@ fn reason_with_no_drying(air: Air, previous: Command) -> Text {
     temperature: 15,
   }
 
-  reason(decided(:parsed([probe], noon, seen_at_noon), air, previous), Thresholds {})
+  reason(decided(file_with([probe]), file_with(air), previous), Thresholds {})
 }
 
 test "air that wouldn't dry the grain isn't said to" {
@@ -65,7 +48,7 @@ test "air that wouldn't dry the grain isn't said to" {
 }
 
 fn reason_for(cable: Found<Cable>, previous: Command) -> Text {
-  reason(decided(cable, dry_air, previous), Thresholds {})
+  reason(decided(cable, file_with(dry_air), previous), Thresholds {})
 }
 
 test "a reason says what's wrong with a file" {
@@ -73,10 +56,8 @@ test "a reason says what's wrong with a file" {
     == "the probe file is stale (last written 2027-01-07T11:00:00Z)"
   expect reason_for(cable_of(noon + 1h), :off)
     == "the probe file is dated in the future (2027-01-07T13:00:00Z)"
-  expect reason_for(
-    :parsed([Probe { moisture: 16, temperature: 15 }], noon, Seen { first: noon - 1h }),
-    :off,
-  ) == "the probe file was dated in the future (2027-01-07T12:00:00Z)"
+  expect reason_for(file_with([damp_corn], earliest: noon - 1h), :off)
+    == "the probe file was dated in the future (2027-01-07T12:00:00Z)"
   expect reason_for(:unreadable("torn"), :off) == "the probe file can't be used: torn"
   expect reason_for(:unreadable("torn"), running)
     == "the probe file can't be used: torn. Unless it's mended, the fan stops at 2027-01-07T12:01:00Z"
@@ -84,20 +65,11 @@ test "a reason says what's wrong with a file" {
 
 test "a summary says ON just when the command does, and names the weather file if it's at fault" {
   (air, previous, expected) = each(
-    (
-      Found<Air>.parsed(dry_air, noon - 1h, seen_at_noon),
-      running,
-      "OFF: the weather file is stale",
-    ),
-    (
-      Found<Air>.parsed(dry_air, noon + 1h, seen_at_noon),
-      running,
-      "OFF: the weather file is dated in the future",
-    ),
+    (file_with(dry_air, noon - 1h), running, "OFF: the weather file is stale"),
+    (file_with(dry_air, noon + 1h), running, "OFF: the weather file is dated in the future"),
     (Found<Air>.unreadable("torn"), Command.off, "OFF: the weather file can't be used: torn"),
     (Found<Air>.unreadable("torn"), running, "ON: the weather file can't be used: torn"),
   )
-  decision =
-    decide(Farm { bins: [north] }, north, Readings { cable: cable_of(noon), air }, previous, noon)
+  decision = decided(cable_of(noon), air, previous)
   expect summary(decision, Thresholds {}).starts_with("2027-01-07T12:00:00Z north {expected}")
 }
