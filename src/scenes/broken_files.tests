@@ -3,10 +3,10 @@ import sim
 import server/scenarios { consistently, set_disk_fault, wait, write_file }
 import /src/fan { Command }
 import /src/main { on_the_farm }
-import ./support/loggers { Breakage, break_file, humidity_at, refresh }
+import ./support/loggers { Breakage, break_file, humidity_at, point_link, refresh }
 import ./support/machine {
-  Offset, command, is_on, last_shown, log_lines, mend_it, nine, run_end, start_advisor, wait_offset,
-  wait_until,
+  Offset, command, is_on, last_shown, log_lines, mend_it, nine, run_end, start_advisor,
+  starts_on_60, wait_offset, wait_until,
 }
 import ./support/setups {
   Setup, air_at, bin_entry, marginal_air, north_probes, probes, torn_probes, two_bins, usual_probes,
@@ -27,6 +27,51 @@ test "a probe file that ends between two rows starts no fan" with scenarios {
     expect start_advisor()
       .stdout()
       .contains("north OFF: the probe file can't be used: it has 1 row")
+  })
+}
+
+test "a probe file may have a byte-order mark, CR LF and quotes" with scenarios {
+  contents = "\u{feff}moisture_pct,temp_c\r\n\"16\",\"20\"\r\n16,20\r\n"
+  on_the_farm(Setup { north: contents }, () => {
+    expect last_shown(start_advisor()) == starts_on_60 and is_on("north")
+  })
+}
+
+fn expect_probes_unusable(why: Str) {
+  shown = last_shown(start_advisor())
+  expect shown.starts_with("OFF: the probe file can't be used: ") and shown.contains(why)
+  expect command("north") == "off\n"
+}
+
+test "a probe file may have 1 MB, and not a byte more" with scenarios {
+  size = each(1 << 20, (1 << 20) + 1)
+  on_the_farm(() => {
+    refresh("north", "moisture_pct,temp_c,note\n16,20,\n16,20,".pad_end(size - 1, 'x') + "\n")
+    if size == 1 << 20 {
+      expect last_shown(start_advisor()) == starts_on_60 and is_on("north")
+    } else {
+      expect_probes_unusable("it's too large")
+    }
+  })
+}
+
+test "no two columns may have the same name, even if they aren't used" with scenarios {
+  on_the_farm(Setup { north: "moisture_pct,temp_c,note,note\n16,20,a,b\n16,20,a,b\n" }, () => {
+    expect_probes_unusable("two columns have the same name")
+  })
+}
+
+test "a link that leads out of the readings folder can't be used" with scenarios {
+  on_the_farm(() => {
+    write_file("outside.csv", usual_probes)
+    point_link("readings/north.csv", "../outside.csv")
+    expect_probes_unusable("access is denied")
+  })
+}
+
+test "if both files are broken, the probe file is the reason" with scenarios {
+  on_the_farm(Setup { north: probes([], at: []), weather: air_at(20, 60).trim_end() }, () => {
+    expect_probes_unusable("can't be used: it has 0 rows of readings, not 2")
   })
 }
 

@@ -4,9 +4,9 @@ import sim
 import server/scenarios { remove_file, run_command, wait, write_file }
 import /src/fan { Command }
 import /src/main { on_the_farm }
-import ./support/loggers { refresh }
+import ./support/loggers { refresh, set_date }
 import ./support/machine {
-  arguments, change_disk, command, is_on, last_shown, lose_commands_folder, start_advisor,
+  arguments, change_disk, command, is_on, last_shown, lose_commands_folder, nine, start_advisor,
   wait_until,
 }
 import ./support/setups { Setup, air_at, marginal_air, probes, two_bins }
@@ -16,6 +16,16 @@ test "each bin's command is written" with scenarios {
   on_the_farm(two_bins, () => {
     _ = start_advisor()
     expect command("north") == "on until 2027-03-01T09:15:00.000Z\n" and command("south") == "off\n"
+  })
+}
+
+test "a command's time has three decimals, or six if it needs them" with scenarios {
+  (fraction, decimals) = each((0s, "000"), (250ms, "250"), (218_400us, "218400"))
+  on_the_farm(() => {
+    set_date("weather", nine)
+    set_date("north", nine - 1m + fraction)
+    _ = start_advisor()
+    expect command("north") == "on until 2027-03-01T09:14:00.{decimals}Z\n"
   })
 }
 

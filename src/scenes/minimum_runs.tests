@@ -6,7 +6,7 @@ import /src/units { Humidity }
 import ./support/loggers { date_of, humidity_at, refresh }
 import ./support/machine {
   Steps, command, is_on, last_logged, last_shown, log_lines, nine, restart_advisor, run_end,
-  start_advisor, too_cold, wait_until, would_dry,
+  start_advisor, starts_on_60, too_cold, wait_until, would_dry,
 }
 import ./support/setups {
   Setup, air_at, bin_entry, minimum, north_with, plan, probes, usual_probes,
@@ -24,9 +24,6 @@ test "a bad minimum run is a bad farm file" with scenarios {
 
 // North has a minimum of 10 minutes.
 const ten_minutes = north_with([minimum("10")])
-
-const starts_on_60 = "ON: {would_dry} 3.10 is above 1.50, so the fan starts "
-  + "(grain 16.00% at 20.0 C, equilibrium 12.90% at 20.0 C)"
 
 const stays_on_70 = "ON: {would_dry} 1.36 isn't below 1.00, so the fan stays on "
   + "(grain 16.00% at 20.0 C, equilibrium 14.64% at 20.0 C)"

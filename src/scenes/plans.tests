@@ -165,6 +165,17 @@ test "a storing bin is cooled to its goal, and again once it's over 3 C warmer" 
   })
 }
 
+test "a hot spot raises no alarm, and gets no air that would wet the grain" with scenarios {
+  setup = Setup { ..planned(), north: probes([14, 14], at: [45, 12]), weather: air_at(2, 60) }
+  on_the_farm(setup, () => {
+    process = start_advisor()
+    expect process.stdout().lines().size == 1 and process.stderr() == ""
+    expect last_shown(process)
+      == "OFF (storing): the air would wet the grain, and the margin of 0.19 isn't above 1.50, so "
+        + "the fan stays off (grain 14.00% at 45.0 C, equilibrium 14.81% at 2.0 C)"
+  })
+}
+
 test "no fan runs on air below its bin's limit, or starts within a degree of it" with scenarios {
   steps = [
     step(air_at(-4, 50), "OFF (drying): {too_cold} stays off (air -4.0 C, limit -5.0 C)"),
@@ -235,6 +246,24 @@ test "a stage outlasts a stale file, and follows its plan's edits" with scenario
     kill_advisor(process)
     write_farm(Setup {})
     expect last_heading(start_advisor()) == "ON" and not last_logged().contains("stage")
+  })
+}
+
+test "a bin that gets its plan back goes on from the stage that it had" with scenarios {
+  on_the_farm(Setup { ..planned(), north: probes([15, 15]) }, () => {
+    first = start_advisor()
+    expect last_heading(first) == "OFF (storing)"
+
+    kill_advisor(first)
+    write_farm(Setup {})
+    refresh("north", probes([17, 17]))
+    second = start_advisor()
+    expect last_shown(second).starts_with("ON: {would_dry} 5.69 is above 1.50, so the fan starts")
+
+    kill_advisor(second)
+    write_farm(planned())
+    refresh("north", probes([15.3, 15.3]))
+    expect last_shown(start_advisor()).starts_with("OFF (storing): {too_warm} stops")
   })
 }
 

@@ -42,6 +42,14 @@ test "a dead logger's file starts no fan after this machine's clock is put back"
   })
 }
 
+test "a probe file's date is the reason, though the weather is stale too" with scenarios {
+  on_the_farm(() => {
+    set_date("north", nine + 1h)
+    set_date("weather", nine - 1h)
+    expect last_shown(start_advisor()).starts_with("OFF: the probe file is dated in the future")
+  })
+}
+
 test "a file that was dated in the future is still refused after a restart" with scenarios {
   (name, contents) = each(("north", usual_probes), ("weather", air_at(20, 60)))
   on_the_farm(limited_to_a_minute(name), () => {

@@ -1,13 +1,14 @@
 // A file that's older than its limit runs no fan, wherever the clock is set afterward.
 import sim
-import server/scenarios { move_clock, wait, write_file }
+import server/scenarios { consistently, move_clock, wait, write_file }
 import /src/main { on_the_farm }
 import ./support/loggers { Shuffle, date_of, refresh, refresh_now, set_date, shuffle }
 import ./support/machine {
-  command, is_on, last_shown, log_lines, nine, run_end, start_advisor, wait_until,
+  command, is_on, last_shown, log_lines, nine, run_end, start_advisor, starts_on_60, wait_until,
 }
 import ./support/setups {
   air_at, dry_air, file_and_other, fresh_for, limited_to_a_minute, north_probes, two_bins,
+  usual_probes,
 }
 
 test "a fan stops when its logger goes quiet, and starts when it's back" with scenarios {
@@ -22,6 +23,19 @@ test "a fan stops when its logger goes quiet, and starts when it's back" with sc
     expect process.stdout().contains("south OFF: the probe file is stale")
     refresh("north", north_probes)
     expect is_on("north")
+  })
+}
+
+test "a fan is told to stop within 2 s of a file's going stale, with nothing touched"
+    with scenarios {
+  sim.set_max_delay(0ms)
+  on_the_farm(limited_to_a_minute("north"), () => {
+    set_date("north", nine - 10s)
+    process = start_advisor()
+    expect is_on("north")
+    wait(nine + 52s - Clock.now())
+    expect command("north") == "off\n"
+    expect last_shown(process) == "OFF: the probe file is stale (last written 2027-03-01T08:59:50Z)"
   })
 }
 
@@ -94,6 +108,26 @@ test "a fan that stopped on a stale file stays off after the clock is put back" 
     refresh_now("weather")
     expect command("north") == "off\n"
     expect last_shown(process).starts_with("OFF: the probe file is stale")
+  })
+}
+
+test "a clock that's put forward and back leaves each file stale until it's refreshed"
+    with scenarios {
+  sim.set_max_delay(0ms)
+  on_the_farm(() => {
+    process = start_advisor()
+    expect is_on("north")
+    wait_until(10s)
+    move_clock(1h)
+    wait(5s)
+    expect command("north") == "off\n" and last_shown(process).contains("the probe file is stale")
+
+    move_clock(-1h)
+    expect consistently(1m, () => command("north") == "off\n")
+    refresh("north", usual_probes)
+    expect last_shown(process).starts_with("OFF: the weather file is stale")
+    refresh("weather", air_at(20, 60))
+    expect is_on("north") and last_shown(process) == starts_on_60
   })
 }
 

@@ -52,6 +52,10 @@ pub const would_dry = "the air would dry the grain, and the margin of"
 pub const too_cold = "the air is too cold, so the fan"
 pub const mend_it = "Unless it's mended"
 
+// The first line of a scene that has the default setup.
+pub const starts_on_60 = "ON: {would_dry} 3.10 is above 1.50, so the fan starts "
+  + "(grain 16.00% at 20.0 C, equilibrium 12.90% at 20.0 C)"
+
 pub fn expect_unbroken_run(process: HostProcess) {
   expect run_end() is not none and not process.stdout().contains("north OFF")
 }
