@@ -1,7 +1,8 @@
 // The moment, the bin and the readings that tests of a single decision begin with.
-import ./decision { Decision, Found, Readings, Seen, decide }
+import ./decision { Decision, Readings, decide }
 import ./fan { Command }
 import ./farm { Bin, Farm }
+import ./found { Found, Seen }
 import ./readings { Air, Cable, Probe }
 
 pub const noon = Moment.from_seconds(1_799_323_200)

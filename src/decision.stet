@@ -2,32 +2,16 @@
 import ./dew { Dew, dew_point }
 import ./fan { Command, Run, Switch }
 import ./farm { Bin, Farm }
+import ./found { Fault, Found, are_same }
 import ./margin { Conditions }
 import ./plan { Hold, Plan, Stage }
 import ./readings { Air, Cable }
 import ./units { Celsius, Moisture }
 
-// What was found in a logger's file.
-pub type Found<T> = parsed(value: T, modified: Moment, seen: Seen) | unreadable(why: Text)
-
-// What's remembered of a file with this date and these contents: the earliest time at which it's
-// known to have had them, and whether it has been found stale. A change of the clock undoes
-// neither.
-pub data Seen { first: Moment, as_stale: Bool = false }
-
 pub data Readings { cable: Found<Cable>, air: Found<Air> }
 
-// This leaves out what's remembered of the files, which can change though they haven't.
 pub fn Readings.are_same_as(self, other: Readings) -> Bool {
   are_same(@cable, other.cable) and are_same(@air, other.air)
-}
-
-fn are_same<T: Equal>(one: Found<T>, other: Found<T>) -> Bool {
-  if one is :parsed(value, date, _) and other is :parsed(other_value, other_date, _) {
-    value == other_value and date == other_date
-  } else {
-    one == other
-  }
 }
 
 pub type Source = probes | weather
@@ -38,9 +22,7 @@ pub type Reason =
   | condensing(Dew, was_running: Bool)
   | near_dew_point(Dew)
   | held_back(Hold, was_running: Bool)
-  | stale(Source, modified: Moment)
-  | future_dated(Source, modified: Moment)
-  | unreadable(Source, why: Text)
+  | bad_file(Source, Fault)
 
 pub fn Reason.is_about_the_air(self) -> Bool {
   self is :judged(_, _) | :kept_on(_, _) | :condensing(_, _) | :near_dew_point(_) | :held_back(_, _)
@@ -58,13 +40,6 @@ pub type Decision {
 
 // How long a running fan waits for a file that can't be read, as its logger may be rewriting it.
 const rewrite_grace = 1m
-
-// How far ahead of this machine's clock a logger's may be. A file that's dated any later would
-// look fresh long after its logger had died, so it's refused even once the clock has caught up.
-const clock_tolerance = 1m
-
-pub fn is_dated_ahead(modified: Moment, seen: Moment) -> Bool { modified - seen > clock_tolerance }
-pub fn is_too_old(modified: Moment, limit: Duration, now: Moment) -> Bool { now - modified > limit }
 
 // `previous` is the command that the fan controller has now. A running fan with no `run` has had
 // its minimum.
@@ -205,16 +180,16 @@ pub fn decide(
       and is_first_hold(hold, plan, cable, air, was_running)
       and (hold is :air_too_cold(_, _) or result.stage != :drying)
       and was_running == (previous is :on(end) and now <= end)
-    :stale(:probes, date) =>
+    :bad_file(:probes, :stale(date)) =>
       is_dated(readings.cable, date) and not is_fresh_at(now, readings.cable, bin.fresh_minutes)
-    :stale(:weather, date) => is_dated(readings.air, date)
+    :bad_file(:weather, :stale(date)) => is_dated(readings.air, date)
       and not is_fresh_at(now, readings.air, farm.weather_fresh_minutes)
-    :future_dated(:probes, date) =>
+    :bad_file(:probes, :future_dated(date)) =>
       is_dated(readings.cable, date) and is_far_ahead(now, readings.cable)
-    :future_dated(:weather, date) =>
+    :bad_file(:weather, :future_dated(date)) =>
       is_dated(readings.air, date) and is_far_ahead(now, readings.air)
-    :unreadable(:probes, why) => readings.cable == :unreadable(why)
-    :unreadable(:weather, why) => readings.air == :unreadable(why)
+    :bad_file(:probes, :unreadable(why)) => readings.cable == :unreadable(why)
+    :bad_file(:weather, :unreadable(why)) => readings.air == :unreadable(why)
   }
 
   (command, reason) = choose(farm, bin, readings, previous, now, run)
@@ -413,17 +388,17 @@ fn choose(
 ) -> (Command, Reason) {
   probe_limit = bin.fresh_minutes * 1m
   weather_limit = farm.weather_fresh_minutes * 1m
-  if date_problem(:probes, readings.cable, probe_limit, now) is some(reason) {
-    return (:off, reason)
+  if readings.cable.date_fault(probe_limit, now) is some(fault) {
+    return (:off, :bad_file(:probes, fault))
   }
 
-  if date_problem(:weather, readings.air, weather_limit, now) is some(reason) {
-    return (:off, reason)
+  if readings.air.date_fault(weather_limit, now) is some(fault) {
+    return (:off, :bad_file(:weather, fault))
   }
 
   match (readings.cable, readings.air) {
-    (:unreadable(why), _) => (wind_down(previous, now), :unreadable(:probes, why))
-    (_, :unreadable(why)) => (wind_down(previous, now), :unreadable(:weather, why))
+    (:unreadable(why), _) => (wind_down(previous, now), :bad_file(:probes, :unreadable(why)))
+    (_, :unreadable(why)) => (wind_down(previous, now), :bad_file(:weather, :unreadable(why)))
     (:parsed(cable, probed, _), :parsed(air, measured, _)) => {
       conditions = Conditions.of(bin.grain, cable, air)
       is_running = previous.runs_at(now)
@@ -445,13 +420,6 @@ fn choose(
       (if switch.runs { :on(fresh_until) } else { :off }, :judged(conditions, switch))
     }
   }
-}
-
-fn date_problem<T>(source: Source, found: Found<T>, limit: Duration, now: Moment) -> Reason? {
-  :parsed(_, modified, seen) = found else return none
-  if seen.as_stale or is_too_old(modified, limit, now) { return :stale(source, modified) }
-  if is_dated_ahead(modified, min(seen.first, now)) { return :future_dated(source, modified) }
-  none
 }
 
 // Asking again doesn't put the end off, so a file that stays unreadable does stop the fan.

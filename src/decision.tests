@@ -41,8 +41,10 @@ test "a run that has ended isn't taken up again near the dew point" {
 }
 
 test "bad readings come before the dew point" {
-  expect decide_on(cold_cable(0, age: 11m), air_aged(0s), running).reason is :stale(:probes, _)
-  expect decide_on(cold_cable(0), air_aged(-2m), running).reason is :future_dated(:weather, _)
+  expect decide_on(cold_cable(0, age: 11m), air_aged(0s), running).reason
+    is :bad_file(:probes, :stale(_))
+  expect decide_on(cold_cable(0), air_aged(-2m), running).reason
+    is :bad_file(:weather, :future_dated(_))
 }
 
 test "saturated air condenses only on grain that's colder than it is" {
@@ -63,22 +65,24 @@ test "a run ends when the first of its files goes stale" {
 test "a stale file means off" {
   previous = each(Command.off, running)
   old_probes = decide_on(cable_aged(601s), air_aged(0s), previous)
-  expect old_probes.command == :off and old_probes.reason == :stale(:probes, noon - 601s)
+  expect old_probes.command == :off and old_probes.reason == :bad_file(:probes, :stale(noon - 601s))
   old_weather = decide_on(:unreadable("torn"), air_aged(21m), previous)
-  expect old_weather.command == :off and old_weather.reason == :stale(:weather, noon - 21m)
+  expect old_weather.command == :off
+    and old_weather.reason == :bad_file(:weather, :stale(noon - 21m))
 }
 
 test "a file that's dated over a minute ahead means off" {
   expect decide_on(cable_aged(-1m), air_aged(0s), :off).command == :on(noon + 11m)
   decision = decide_on(cable_aged(-61s), air_aged(0s), running)
-  expect decision.command == :off and decision.reason == :future_dated(:probes, noon + 61s)
+  expect decision.command == :off
+    and decision.reason == :bad_file(:probes, :future_dated(noon + 61s))
 }
 
 test "a file that was first seen over a minute before its date means off" {
   expect decide_on(file_with([damp_corn], earliest: noon - 60s), air_aged(0s), :off).command
     == :on(noon + 10m)
   decision = decide_on(file_with([damp_corn], earliest: noon - 61s), air_aged(0s), running)
-  expect decision.command == :off and decision.reason == :future_dated(:probes, noon)
+  expect decision.command == :off and decision.reason == :bad_file(:probes, :future_dated(noon))
 }
 
 test "an unreadable file starts no fan, and leaves a running one a minute" {

@@ -4,7 +4,8 @@
 import io
 import system { LogField, LogRecord }
 import time
-import ./decision { Decision, Found }
+import ./decision { Decision }
+import ./found { Found }
 import ./margin { Thresholds }
 import ./readings { Air, Cable }
 import ./wording

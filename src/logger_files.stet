@@ -2,8 +2,8 @@
 import file_details
 import io
 import logging
-import ./decision { Found }
 import ./farm { Bin, Minutes, weather_file }
+import ./found { Found }
 import ./readings { Air, Cable, Malformed, parse_air, parse_cable }
 import ./sightings { Dates, Sightings, Version }
 

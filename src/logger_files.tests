@@ -1,5 +1,5 @@
 import system { At, FakeDisk, FileAccess, FileTime, OpenFile, OpenMode }
-import ./decision { Seen }
+import ./found { Seen }
 
 with Fs, Disk, FileInfo, FileControl = FakeDisk.new()
 

@@ -6,7 +6,7 @@
 import io
 import json { Json }
 import xxh
-import ./decision { Seen, is_dated_ahead, is_too_old }
+import ./found { Seen, is_dated_ahead, is_too_old }
 
 // Each goes by the file's name. `refused` has no entry until the saved refusal has been looked for.
 // `stale` has the last version that was found stale, and isn't saved.

@@ -3,6 +3,7 @@ import time
 import ./decision { Decision, Source }
 import ./dew { Dew, dew_band }
 import ./fan { Switch }
+import ./found { Fault }
 import ./margin { Conditions, Thresholds }
 import ./plan { Hold }
 
@@ -29,14 +30,19 @@ pub fn reason(decision: Decision, thresholds: Thresholds) -> Text {
       "{problem}, so the fan stays off ({dew_figures(dew)})"
     }
     :held_back(hold, was_running) => held_back(hold, so_it_is_off(was_running))
-    :stale(source, modified) =>
-      "the {file(source)} is stale (last written {to_the_second(modified)})"
-    :future_dated(source, modified) => {
+    :bad_file(source, fault) => "the {file(source)} {what_is_wrong(fault, decision)}"
+  }
+}
+
+fn what_is_wrong(fault: Fault, decision: Decision) -> Text {
+  match fault {
+    :stale(modified) => "is stale (last written {to_the_second(modified)})"
+    :future_dated(modified) => {
       verb = if modified > decision.time { "is" } else { "was" }
-      "the {file(source)} {verb} dated in the future ({to_the_second(modified)})"
+      "{verb} dated in the future ({to_the_second(modified)})"
     }
-    :unreadable(source, why) => {
-      problem = "the {file(source)} can't be used: {why}"
+    :unreadable(why) => {
+      problem = "can't be used: {why}"
       :on(until) = decision.command else return problem
       "{problem}. Unless it's mended, the fan stops at {to_the_second(until)}"
     }

@@ -1,6 +1,6 @@
 import ./at_noon { damp_corn, decided, file_with, noon, north, running }
-import ./decision { Found }
 import ./fan { Command }
+import ./found { Found }
 import ./readings { Air, Cable, Probe }
 
 fn cable_of(modified: Moment) -> Found<Cable> { file_with([damp_corn], modified) }
