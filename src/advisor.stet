@@ -138,7 +138,7 @@ fn Advisor.has_carried_out(self, decision: Decision) -> Bool {
 
   // On the same readings, a fan that "starts" goes on to "stay on", which is no news.
   is_same_reason = latest.reason == decision.reason
-    or (latest.reason.is_about_the_air() and decision.reason.is_about_the_air())
+    or (latest.reason.rests_on_good_readings() and decision.reason.rests_on_good_readings())
   latest.readings.are_same_as(decision.readings)
     and latest.stage == decision.stage
     and latest.command == decision.command

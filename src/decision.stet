@@ -16,16 +16,19 @@ pub fn Readings.are_same_as(self, other: Readings) -> Bool {
 
 pub type Source = probes | weather
 
+// These are in order: a decision's reason is the first that applies.
 pub type Reason =
-  | judged(Conditions, Switch)
-  | kept_on(Conditions, started: Moment)  // Only its minimum run keeps the fan on.
+  | bad_file(Source, Fault)
   | condensing(Dew, was_running: Bool)
   | near_dew_point(Dew)
   | held_back(Hold, was_running: Bool)
-  | bad_file(Source, Fault)
+  | kept_on(Conditions, started: Moment)  // Only its minimum run keeps the fan on.
+  | judged(Conditions, Switch)
 
-pub fn Reason.is_about_the_air(self) -> Bool {
-  self is :judged(_, _) | :kept_on(_, _) | :condensing(_, _) | :near_dew_point(_) | :held_back(_, _)
+pub fn Reason.rests_on_good_readings(self) -> Bool { self is not :bad_file(_, _) }
+
+fn Reason.runs_the_fan(self) -> Bool {
+  self is :kept_on(_, _) or (self is :judged(_, switch) and switch.runs)
 }
 
 // Only `decide` makes one, so a command can't be parted from the readings that it rests on.
@@ -160,7 +163,7 @@ pub fn decide(
   claim if readings.air is :parsed(_, _, seen) and seen.as_stale { result.command == :off }
 
   // The reason is true: it has the figures that were judged, or a fault that the file really has.
-  claim result.reason.is_about_the_air() == has_good_readings
+  claim result.reason.rests_on_good_readings() == has_good_readings
   claim match result.reason {
     :judged(conditions, switch) => readings.cable is :parsed(cable, _, _)
       and readings.air is :parsed(air, _, _)
@@ -192,29 +195,89 @@ pub fn decide(
     :bad_file(:weather, :unreadable(why)) => readings.air == :unreadable(why)
   }
 
-  (command, reason) = choose(farm, bin, readings, previous, now, run)
-  plan = bin.plan else return Decision { bin, time: now, readings, stage: none, command, reason }
-  stage = if reason.is_about_the_air() and readings.cable is :parsed(cable, _, _) {
-    plan.stage_for(cable) else previous_stage
-  } else {
-    previous_stage
-  }
-
-  is_running = previous.runs_at(now)
-  if command is :on(_)
-      and reason is :judged(conditions, _) | :kept_on(conditions, _)
-      and plan.hold(stage, conditions, is_running) is some(hold) {
-    return Decision {
-      bin,
-      time: now,
-      readings,
-      stage,
-      command: :off,
-      reason: :held_back(hold, is_running),
+  (stage, command, reason) = match readings.check(farm, bin, now) {
+    :bad(source, fault) =>
+      (previous_stage, wind_down(fault, previous, now), Reason.bad_file(source, fault))
+    :good(cable, air, fresh_until) => {
+      stage = bin.plan?.stage_for(cable) else previous_stage
+      reason = judge(farm, bin, cable, air, stage, previous.runs_at(now), run, now)
+      (stage, if reason.runs_the_fan() { Command.on(fresh_until) } else { :off }, reason)
     }
   }
 
-  Decision { bin, time: now, readings, stage, command, reason }
+  Decision {
+    bin,
+    time: now,
+    readings,
+    stage: if bin.plan is none { none } else { stage },
+    command,
+    reason,
+  }
+}
+
+// Good readings come with the last moment at which both files are fresh.
+type Checked = good(cable: read Cable, air: Air, fresh_until: Moment) | bad(Source, Fault)
+
+// A bad date comes first, since it stops a fan at once. Otherwise the probes come before the
+// weather.
+fn Readings.check(self, farm: Farm, bin: Bin, now: Moment) -> Checked {
+  probe_limit = bin.fresh_minutes * 1m
+  weather_limit = farm.weather_fresh_minutes * 1m
+  if @cable.date_fault(probe_limit, now) is some(fault) { return :bad(:probes, fault) }
+  if @air.date_fault(weather_limit, now) is some(fault) { return :bad(:weather, fault) }
+
+  match (@cable, @air) {
+    (:unreadable(why), _) => :bad(:probes, :unreadable(why))
+    (_, :unreadable(why)) => :bad(:weather, :unreadable(why))
+    (:parsed(cable, probed, _), :parsed(air, measured, _)) =>
+      :good(cable, air, min(probed + probe_limit, measured + weather_limit))
+  }
+}
+
+// Only an unreadable file leaves a running fan any time. Asking again doesn't put the end off, so a
+// file that stays unreadable does stop the fan.
+fn wind_down(fault: Fault, previous: Command, now: Moment) -> Command {
+  if fault is :unreadable(_) and previous is :on(until) and now <= until {
+    :on(min(until, now + rewrite_grace))
+  } else {
+    :off
+  }
+}
+
+// Returns the first reason that applies to good readings.
+fn judge(
+  farm: Farm,
+  bin: Bin,
+  cable: Cable,
+  air: Air,
+  stage: Stage?,
+  is_running: Bool,
+  run: Run?,
+  now: Moment,
+) -> Reason {
+  dew = Dew.of(cable, air)
+  if dew.would_condense() { return :condensing(dew, is_running) }
+
+  conditions = Conditions.of(bin.grain, cable, air)
+  switch = Switch.of(is_running, conditions.margin(farm.thresholds), farm.thresholds)
+  if switch is :starts and not dew.allows_start() { return :near_dew_point(dew) }
+
+  // A minimum run outlasts a low margin, but not air that would do the grain no good.
+  wanted: Reason = if switch is :stops
+      and conditions.would_do_good()
+      and run is some(so_far)
+      and not so_far.has_lasted(bin.min_run_minutes * 1m, now) {
+    :kept_on(conditions, so_far.started)
+  } else {
+    :judged(conditions, switch)
+  }
+
+  // A plan has the last word, but only on a fan that would run.
+  if wanted.runs_the_fan() and bin.plan?.hold(stage, conditions, is_running) is some(hold) {
+    return :held_back(hold, is_running)
+  }
+
+  wanted
 }
 
 // A plan does nothing but hold back a fan that would run on good readings.
@@ -240,7 +303,7 @@ pub proof fn only_holds_back(
     if planned.reason is :held_back(_, _) {
       planned.command == :off
         and unplanned.command is :on(_)
-        and unplanned.reason.is_about_the_air()
+        and unplanned.reason.rests_on_good_readings()
     } else {
       planned.command == unplanned.command and planned.reason == unplanned.reason
     }
@@ -375,54 +438,4 @@ spec fn is_far_ahead<T>(now: Moment, found: Found<T>) -> Bool {
   found is :parsed(_, modified, seen)
     and (modified.micros() - now.micros() > 60_000_000
       or modified.micros() - seen.first.micros() > 60_000_000)
-}
-
-// What the fan would do without a plan.
-fn choose(
-  farm: Farm,
-  bin: Bin,
-  readings: Readings,
-  previous: Command,
-  now: Moment,
-  run: Run?,
-) -> (Command, Reason) {
-  probe_limit = bin.fresh_minutes * 1m
-  weather_limit = farm.weather_fresh_minutes * 1m
-  if readings.cable.date_fault(probe_limit, now) is some(fault) {
-    return (:off, :bad_file(:probes, fault))
-  }
-
-  if readings.air.date_fault(weather_limit, now) is some(fault) {
-    return (:off, :bad_file(:weather, fault))
-  }
-
-  match (readings.cable, readings.air) {
-    (:unreadable(why), _) => (wind_down(previous, now), :bad_file(:probes, :unreadable(why)))
-    (_, :unreadable(why)) => (wind_down(previous, now), :bad_file(:weather, :unreadable(why)))
-    (:parsed(cable, probed, _), :parsed(air, measured, _)) => {
-      conditions = Conditions.of(bin.grain, cable, air)
-      is_running = previous.runs_at(now)
-      switch = Switch.of(is_running, conditions.margin(farm.thresholds), farm.thresholds)
-      dew = Dew.of(cable, air)
-      if dew.would_condense() { return (:off, :condensing(dew, is_running)) }
-      if switch is :starts and not dew.allows_start() { return (:off, :near_dew_point(dew)) }
-
-      fresh_until = min(probed + probe_limit, measured + weather_limit)
-
-      // A minimum run outlasts a low margin, but not air that would do the grain no good.
-      if switch is :stops
-          and conditions.would_do_good()
-          and run is some(so_far)
-          and not so_far.has_lasted(bin.min_run_minutes * 1m, now) {
-        return (:on(fresh_until), :kept_on(conditions, so_far.started))
-      }
-
-      (if switch.runs { :on(fresh_until) } else { :off }, :judged(conditions, switch))
-    }
-  }
-}
-
-// Asking again doesn't put the end off, so a file that stays unreadable does stop the fan.
-fn wind_down(previous: Command, now: Moment) -> Command {
-  if previous is :on(until) and now <= until { :on(min(until, now + rewrite_grace)) } else { :off }
 }
