@@ -18,7 +18,7 @@ pub fn file_with<T: Owned>(
   modified: Moment = noon,
   earliest: Moment = noon,
 ) -> Found<T> {
-  :parsed(value, modified, Seen { first: earliest })
+  :parsed(value, modified, Seen { earliest })
 }
 
 // The decision is for the farm's first bin.

@@ -268,10 +268,11 @@ spec fn is_dated<T>(found: Found<T>, date: Moment) -> Bool {
 spec fn is_far_ahead<T>(now: Moment, found: Found<T>) -> Bool {
   found is :parsed(_, modified, seen)
     and (modified.micros() - now.micros() > 60_000_000
-      or modified.micros() - seen.first.micros() > 60_000_000)
+      or modified.micros() - seen.earliest.micros() > 60_000_000)
 }
 
 // Whether the end is within the file's limit and a minute of when it was first seen.
 spec fn ends_soon_after_seen<T>(end: Moment, found: Found<T>, minutes: Int) -> Bool {
-  found is :parsed(_, _, seen) and end.micros() - seen.first.micros() <= (minutes + 1) * 60_000_000
+  found is :parsed(_, _, seen)
+    and end.micros() - seen.earliest.micros() <= (minutes + 1) * 60_000_000
 }

@@ -5,7 +5,7 @@ pub type Found<T> = parsed(value: T, modified: Moment, seen: Seen) | unreadable(
 // What's remembered of a file with this date and these contents: the earliest time at which it's
 // known to have had them, and whether it has been found stale. A change of the clock undoes
 // neither.
-pub data Seen { first: Moment, as_stale: Bool = false }
+pub data Seen { earliest: Moment, as_stale: Bool = false }
 
 // Why a file's readings can't be used.
 pub type Fault = stale(modified: Moment) | future_dated(modified: Moment) | unreadable(why: Text)
@@ -21,7 +21,7 @@ pub fn is_too_old(modified: Moment, limit: Duration, now: Moment) -> Bool { now 
 pub fn Found.date_fault(self, limit: Duration, now: Moment) -> Fault? {
   :parsed(_, modified, seen) = self else return none
   if seen.as_stale or is_too_old(modified, limit, now) { return :stale(modified) }
-  if is_dated_ahead(modified, min(seen.first, now)) { return :future_dated(modified) }
+  if is_dated_ahead(modified, min(seen.earliest, now)) { return :future_dated(modified) }
   none
 }
 

@@ -1,14 +1,11 @@
 // Reads the folder that the loggers write to.
-import file_details
 import io
 import logging
 import ./farm { Bin, Minutes, weather_file }
 import ./found { Found }
 import ./readings { Air, Cable, Malformed, parse_air, parse_cable }
-import ./sightings { Dates, Sightings, Version }
-
-// This is far more than any cable writes. It keeps one runaway logger from stopping every bin.
-const max_file_bytes = 1 << 20
+import ./sightings { Sightings }
+import ./snapshot { Snapshot, Version }
 
 // `reads` has each file's name with each version of it that has been read since `forget_reads`. The
 // weather's may have several, since it's read for each bin. None is a read that failed.
@@ -40,14 +37,11 @@ fn LoggerFiles.read<T: Owned>(
 ) -> Found<T> {
   var version: Version? = none
   found = {
-    (contents, dates) = read_with_date("{@folder}/{name}")
-    version = Version.of(contents, dates)
-    value = parse(contents)
-    Found<T>.parsed(
-      value,
-      dates.modified,
-      @sightings.note(name, dates, contents, limit, Clock.now()),
-    )
+    snapshot = Snapshot.read("{@folder}/{name}")
+    version = snapshot.version
+    value = parse(snapshot.contents)
+    seen = @sightings.note(name, snapshot, limit, Clock.now())
+    Found<T>.parsed(value, snapshot.version.modified, seen)
   } catch e {
     match e {
       Malformed(malformed) => :unreadable(malformed.why)
@@ -79,35 +73,12 @@ pub fn LoggerFiles.has_one_gone_stale(self) -> Bool {
   @fresh_until is some(end) and Clock.now() > end
 }
 
-// Returns whether any file now differs from a version that was read. It goes by the bytes as well
-// as the date, since a disk's dates may be too coarse to tell two writes apart.
+// Returns whether any file now differs from a version that was read.
 pub fn LoggerFiles.have_changed(self) -> Bool {
   @reads.any(((name, version)) => @version_now(name) != version)
 }
 
 fn LoggerFiles.version_now(self, name: Str) -> Version? {
-  (contents, dates) = read_with_date("{@folder}/{name}") catch io.Error(_) { return none }
-  Version.of(contents, dates)
-}
-
-// Old contents must never get the date of newer ones. So the date is read first, and from the open
-// file, since its name may be given to another at any moment.
-fn read_with_date(path: Path) -> (List<u8>, Dates) {
-  claim before io.File.read_all(file, _) {
-    any io.File.stat(dated) returned _ { dated == file }
-  }
-
-  claim after io.File.read_all(_, _) returned _ { io.File.stat never called }
-  claim if succeeds {
-    any io.File.stat(_) returned stat { result.1.modified == stat.modified.moment() }
-  }
-
-  claim if succeeds {
-    last io.File.read_all returned contents and result.0 == contents
-  }
-
-  file = file_details.open_regular_file(path)  // A pipe would hold up the read.
-  modified = file.stat().modified.moment()
-  changed = file_details.metadata_of(file).changed.moment()
-  (file.read_all(max_file_bytes), Dates { modified, changed })
+  snapshot = Snapshot.read("{@folder}/{name}") catch io.Error(_) { return none }
+  snapshot.version
 }

@@ -1,3 +1,4 @@
+import file_details
 import system { At, FakeDisk, FileAccess, FileTime, OpenFile, OpenMode }
 import ./found { Seen }
 
@@ -74,7 +75,7 @@ fn is_dated_no_later_than_measured(found: Found<Air>) -> Bool {
 }
 
 fn written_at_ten() -> Found<Air> {
-  seen = Seen { first: disk_time(), as_stale: true }
+  seen = Seen { earliest: disk_time(), as_stale: true }
   :parsed(Air { temperature: 10, humidity: 60 }, at_hour(10), seen)
 }
 

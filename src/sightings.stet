@@ -5,8 +5,8 @@
 // that's this advisor's alone, and nobody clears it out.
 import io
 import json { Json }
-import xxh
 import ./found { Seen, is_dated_ahead, is_too_old }
+import ./snapshot { Snapshot, Version }
 
 // Each goes by the file's name. `refused` has no entry until the saved refusal has been looked for.
 // `stale` has the last version that was found stale, and isn't saved.
@@ -17,17 +17,8 @@ pub type Sightings {
   stale: Map<Text, Version> = Map(),
 }
 
-// A logger can set `modified` to anything. The system sets `changed` by its own clock, whenever the
-// file is written, dated, renamed or given a new mode, so it can't stand in for a saved sighting.
-pub data Dates { modified: Moment, changed: Moment }
-
-// The checksum shows that a file has been written again, if it was given the same date.
-pub data Version { modified: Moment, checksum: u32 }
-
-pub fn Version.of(contents: [u8], dates: Dates) -> Version {
-  Version { modified: dates.modified, checksum: xxh.xxh32(contents) }
-}
-
+// A version of a file, with the earliest time at which it's known to have been there. The version's
+// fields are spelled out because this is also the form in which refusals have been saved.
 data Sighting { modified: Moment, checksum: u32, earliest: Moment }
 Sighting is Json { is_saved = true }
 
@@ -43,17 +34,16 @@ pub fn Sightings.new(take folder: Path) -> Sightings { Sightings { folder } }
 pub fn Sightings.note(
   edit self,
   name: Str,
-  dates: Dates,
-  contents: [u8],
+  snapshot: Snapshot,
   limit: Duration,
   now: Moment,
 ) -> Seen {
-  version = Version.of(contents, dates)
-  if is_too_old(dates.modified, limit, now) { @stale[name] = version }
+  version = snapshot.version
+  if is_too_old(version.modified, limit, now) { @stale[name] = version }
 
   // The file may have been written while no advisor was running. The disk's word for when is only
   // taken at the start, since a file server whose clock is slow would have every file refused.
-  var earliest = if @latest.has(name) { now } else { min(dates.changed, now) }
+  var earliest = if @latest.has(name) { now } else { min(snapshot.changed, now) }
   refusal = @last_refusal(name)
   for remembered in [refusal, @latest.get(name)] {
     if remembered is some(known) and known.version() == version {
@@ -61,10 +51,10 @@ pub fn Sightings.note(
     }
   }
 
-  sighting = Sighting { modified: dates.modified, checksum: version.checksum, earliest }
+  sighting = Sighting { modified: version.modified, checksum: version.checksum, earliest }
   @latest[name] = sighting
-  if is_dated_ahead(dates.modified, earliest) { @refused[name] = sighting }
-  Seen { first: earliest, as_stale: @stale.get(name) == version }
+  if is_dated_ahead(version.modified, earliest) { @refused[name] = sighting }
+  Seen { earliest, as_stale: @stale.get(name) == version }
 }
 
 // It goes by what's on the disk, so it makes up for a failed save or a folder that was removed.

@@ -11,12 +11,16 @@ with Fs, Disk, FileInfo, FileControl = disk_with_folder()
 
 const saved_file = "commands/.north.csv.refused"
 
+fn dated(modified: Moment, changed: Moment = noon, contents: Str = "15,20") -> Snapshot {
+  Snapshot(contents.bytes, modified, changed)
+}
+
 // Returns when an advisor that has just started takes north.csv to have been first seen.
 fn seen_after_restart(modified: Moment, now: Moment) -> Moment {
   var sightings = Sightings("commands")
-  seen = sightings.note("north.csv", Dates { modified, changed: now }, "15,20", 15m, now)
+  seen = sightings.note("north.csv", dated(modified, changed: now), 15m, now)
   sightings.save_if_refused("north.csv")
-  seen.first
+  seen.earliest
 }
 
 test "a refusal is saved once, and holds for just that date" {
@@ -29,15 +33,10 @@ test "a refusal is saved once, and holds for just that date" {
 
 test "the time that a file last changed counts only at its first reading" {
   var sightings = Sightings("commands")
-  expect sightings.note(
-    "north.csv",
-    Dates { modified: noon, changed: noon - 5m },
-    "15,20",
-    15m,
-    noon,
-  ).first == noon - 5m
-  later = Dates { modified: noon + 1m, changed: noon - 4m }
-  expect sightings.note("north.csv", later, "15,20", 15m, noon + 1m).first == noon + 1m
+  expect sightings.note("north.csv", dated(noon, changed: noon - 5m), 15m, noon).earliest
+    == noon - 5m
+  later = dated(noon + 1m, changed: noon - 4m)
+  expect sightings.note("north.csv", later, 15m, noon + 1m).earliest == noon + 1m
 }
 
 test "nothing is saved for a file that isn't refused" {
@@ -75,14 +74,12 @@ test "a refusal that an earlier release saved still holds" {
 
 test "a file stays stale from just past its limit, until its date or its contents change" {
   var sightings = Sightings("commands")
-  dates = Dates { modified: noon, changed: noon }
-  expect not sightings.note("north.csv", dates, "15,20", 15m, noon + 15m).as_stale
-  expect not sightings.note("north.csv", dates, "15,20", 15m, noon).as_stale
-  expect sightings.note("north.csv", dates, "15,20", 15m, noon + 15m + 1us).as_stale
-  expect sightings.note("north.csv", dates, "15,20", 15m, noon).as_stale
+  expect not sightings.note("north.csv", dated(noon), 15m, noon + 15m).as_stale
+  expect not sightings.note("north.csv", dated(noon), 15m, noon).as_stale
+  expect sightings.note("north.csv", dated(noon), 15m, noon + 15m + 1us).as_stale
+  expect sightings.note("north.csv", dated(noon), 15m, noon).as_stale
 
-  expect not sightings.note("south.csv", dates, "15,20", 15m, noon).as_stale
-  expect not sightings.note("north.csv", dates, "15,21", 15m, noon).as_stale
-  earlier = Dates { ..dates, modified: noon - 1us }
-  expect not sightings.note("north.csv", earlier, "15,20", 15m, noon).as_stale
+  expect not sightings.note("south.csv", dated(noon), 15m, noon).as_stale
+  expect not sightings.note("north.csv", dated(noon, contents: "15,21"), 15m, noon).as_stale
+  expect not sightings.note("north.csv", dated(noon - 1us), 15m, noon).as_stale
 }
