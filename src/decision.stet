@@ -4,7 +4,7 @@ part decision_spec
 import ./dew { Dew, dew_point }
 import ./fan { Command, Run, Switch }
 import ./farm { Bin, Farm }
-import ./found { Fault, Found, are_same }
+import ./found { Fault, Found, are_same, fresh_until }
 import ./margin { Conditions }
 import ./plan { Hold, Plan, Stage }
 import ./readings { Air, Cable }
@@ -108,10 +108,10 @@ pub fn decide(
   (stage, command, reason) = match readings.check(farm, bin, now) {
     :bad(source, fault) =>
       (previous_stage, wind_down(fault, previous, now), Reason.bad_file(source, fault))
-    :good(cable, air, fresh_until) => {
+    :good(cable, air, end) => {
       stage = bin.plan?.stage_for(cable) else previous_stage
       reason = judge(farm, bin, cable, air, stage, previous.runs_at(now), run, now)
-      (stage, if reason.runs_the_fan() { Command.on(fresh_until) } else { :off }, reason)
+      (stage, if reason.runs_the_fan() { Command.on(end) } else { :off }, reason)
     }
   }
 
@@ -131,8 +131,7 @@ type Checked = good(cable: read Cable, air: Air, fresh_until: Moment) | bad(Sour
 // A bad date comes first, since it stops a fan at once. Otherwise the probes come before the
 // weather.
 fn Readings.check(self, farm: Farm, bin: Bin, now: Moment) -> Checked {
-  probe_limit = bin.fresh_minutes * 1m
-  weather_limit = farm.weather_fresh_minutes * 1m
+  (probe_limit, weather_limit) = (bin.fresh_minutes, farm.weather_fresh_minutes)
   if @cable.date_fault(probe_limit, now) is some(fault) { return :bad(:probes, fault) }
   if @air.date_fault(weather_limit, now) is some(fault) { return :bad(:weather, fault) }
 
@@ -140,7 +139,7 @@ fn Readings.check(self, farm: Farm, bin: Bin, now: Moment) -> Checked {
     (:unreadable(why), _) => :bad(:probes, :unreadable(why))
     (_, :unreadable(why)) => :bad(:weather, :unreadable(why))
     (:parsed(cable, probed, _), :parsed(air, measured, _)) =>
-      :good(cable, air, min(probed + probe_limit, measured + weather_limit))
+      :good(cable, air, min(fresh_until(probed, probe_limit), fresh_until(measured, weather_limit)))
   }
 }
 

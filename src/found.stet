@@ -1,4 +1,5 @@
 // What was found in a logger's file, and the rules for its date. Nothing here touches the system.
+import ./farm { Minutes }
 
 pub type Found<T> = parsed(value: T, modified: Moment, seen: Seen) | unreadable(why: Text)
 
@@ -15,12 +16,14 @@ pub type Fault = stale(modified: Moment) | future_dated(modified: Moment) | unre
 const clock_tolerance = 1m
 
 pub fn is_dated_ahead(modified: Moment, seen: Moment) -> Bool { modified - seen > clock_tolerance }
-pub fn is_too_old(modified: Moment, limit: Duration, now: Moment) -> Bool { now - modified > limit }
+
+// The last moment at which a file with this date and this limit is fresh.
+pub fn fresh_until(modified: Moment, limit: Minutes) -> Moment { modified + limit * 1m }
 
 // Returns none for a file that's unreadable, since it has no date to judge.
-pub fn Found.date_fault(self, limit: Duration, now: Moment) -> Fault? {
+pub fn Found.date_fault(self, limit: Minutes, now: Moment) -> Fault? {
   :parsed(_, modified, seen) = self else return none
-  if seen.as_stale or is_too_old(modified, limit, now) { return :stale(modified) }
+  if seen.as_stale or now > fresh_until(modified, limit) { return :stale(modified) }
   if is_dated_ahead(modified, min(seen.earliest, now)) { return :future_dated(modified) }
   none
 }

@@ -1,8 +1,7 @@
 // Reads the folder that the loggers write to.
 import io
-import logging
 import ./farm { Bin, Minutes, weather_file }
-import ./found { Found }
+import ./found { Found, fresh_until }
 import ./readings { Air, Cable, Malformed, parse_air, parse_cable }
 import ./sightings { Sightings }
 import ./snapshot { Snapshot, Version }
@@ -22,17 +21,17 @@ pub fn LoggerFiles.new(take folder: Path, take sightings: Sightings) -> LoggerFi
 }
 
 pub fn LoggerFiles.read_cable(edit self, bin: Bin) -> Found<Cable> {
-  @read(bin.probe_file(), bin.fresh_minutes * 1m, contents => parse_cable(contents, bin.probes))
+  @read(bin.probe_file(), bin.fresh_minutes, contents => parse_cable(contents, bin.probes))
 }
 
 pub fn LoggerFiles.read_air(edit self, fresh_minutes: Minutes) -> Found<Air> {
-  @read(weather_file, fresh_minutes * 1m, parse_air)
+  @read(weather_file, fresh_minutes, parse_air)
 }
 
 fn LoggerFiles.read<T: Owned>(
   edit self,
   name: Str,
-  limit: Duration,
+  limit: Minutes,
   parse: fn([u8]) -> T fails Malformed,
 ) -> Found<T> {
   var version: Version? = none
@@ -40,7 +39,9 @@ fn LoggerFiles.read<T: Owned>(
     snapshot = Snapshot.read("{@folder}/{name}")
     version = snapshot.version
     value = parse(snapshot.contents)
-    seen = @sightings.note(name, snapshot, limit, Clock.now())
+    end = fresh_until(snapshot.version.modified, limit)
+    seen = @sightings.note(name, snapshot, end, Clock.now())
+    if not seen.as_stale { @fresh_until = min(@fresh_until else end, end) }
     Found<T>.parsed(value, snapshot.version.modified, seen)
   } catch e {
     match e {
@@ -50,16 +51,7 @@ fn LoggerFiles.read<T: Owned>(
   }
 
   @reads.add((name, version))
-  if found is :parsed(_, modified, seen) and not seen.as_stale {
-    end = modified + limit
-    @fresh_until = min(@fresh_until else end, end)
-  }
-
-  // The file is refused either way, so a failure mustn't hold up the fan's "off".
-  @sightings.save_if_refused(name) catch e {
-    logging.error("a refused file's date wasn't saved", [("file", "{name}"), ("cause", "{e}")])
-  }
-
+  @sightings.keep_refusal_saved(name)
   found
 }
 

@@ -78,7 +78,7 @@ claim never uses files except [
   files.read,
   Journal.record,
   commands.write,
-  Sightings.save_if_refused,
+  Sightings.keep_refusal_saved,
   Stages.record,
   io.make_folders,
   FolderLock.hold,

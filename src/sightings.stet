@@ -1,19 +1,17 @@
 // Remembers when each logger's file was first seen with its date, and whether it was found stale.
-//
-// The last sighting that got a file refused is kept apart, since that file may come back after
-// others. It's also saved, so that a restart can't forget it. It goes in the commands folder, since
-// that's this advisor's alone, and nobody clears it out.
+part refusals
+
 import io
 import json { Json }
-import ./found { Seen, is_dated_ahead, is_too_old }
+import logging
+import ./found { Seen, is_dated_ahead }
 import ./snapshot { Snapshot, Version }
 
-// Each goes by the file's name. `refused` has no entry until the saved refusal has been looked for.
-// `stale` has the last version that was found stale, and isn't saved.
+// Both maps go by the file's name, and neither is saved. `stale` has the last version that was
+// found stale.
 pub type Sightings {
-  folder: Path,
+  refusals: Refusals,
   latest: Map<Text, Sighting> = Map(),
-  refused: Map<Text, Sighting?> = Map(),
   stale: Map<Text, Version> = Map(),
 }
 
@@ -22,65 +20,62 @@ pub type Sightings {
 data Sighting { modified: Moment, checksum: u32, earliest: Moment }
 Sighting is Json { is_saved = true }
 
+fn Sighting.of(version: Version, earliest: Moment) -> Sighting {
+  Sighting { modified: version.modified, checksum: version.checksum, earliest }
+}
+
 fn Sighting.version(self) -> Version { Version { modified: @modified, checksum: @checksum } }
 
-// This is far more than a saved sighting takes.
-const max_saved_bytes = 1024
+// Refusals are saved in this folder.
+pub fn Sightings.new(take folder: Path) -> Sightings { Sightings { refusals: Refusals { folder } } }
 
-pub fn Sightings.new(take folder: Path) -> Sightings { Sightings { folder } }
-
-// Returns what's known of the file with this date and these contents. `limit` is its freshness
-// limit.
+// Returns what's known of this version of the file. It fails if a saved refusal can't be read, so
+// staleness is noted first.
 pub fn Sightings.note(
   edit self,
   name: Str,
   snapshot: Snapshot,
-  limit: Duration,
+  fresh_until: Moment,
   now: Moment,
 ) -> Seen {
-  version = snapshot.version
-  if is_too_old(version.modified, limit, now) { @stale[name] = version }
+  as_stale = @note_staleness(name, snapshot.version, is_too_old: now > fresh_until)
+  sighting = @note_sighting(name, snapshot, now)
+  @refusals.note(name, sighting)
+  Seen { earliest: sighting.earliest, as_stale }
+}
 
-  // The file may have been written while no advisor was running. The disk's word for when is only
-  // taken at the start, since a file server whose clock is slow would have every file refused.
-  var earliest = if @latest.has(name) { now } else { min(snapshot.changed, now) }
-  refusal = @last_refusal(name)
+// Returns whether this version has been found stale, now or before.
+fn Sightings.note_staleness(edit self, name: Str, version: Version, is_too_old: Bool) -> Bool {
+  if is_too_old { @stale[name] = version }
+  @stale.get(name) == version
+}
+
+fn Sightings.note_sighting(edit self, name: Str, snapshot: Snapshot, now: Moment) -> Sighting {
+  var earliest = @known_there_by(name, snapshot, now)
+  refusal = @refusals.last(name)
   for remembered in [refusal, @latest.get(name)] {
-    if remembered is some(known) and known.version() == version {
+    if remembered is some(known) and known.version() == snapshot.version {
       earliest = min(known.earliest, earliest)
     }
   }
 
-  sighting = Sighting { modified: version.modified, checksum: version.checksum, earliest }
+  sighting = Sighting.of(snapshot.version, earliest)
   @latest[name] = sighting
-  if is_dated_ahead(version.modified, earliest) { @refused[name] = sighting }
-  Seen { earliest, as_stale: @stale.get(name) == version }
+  sighting
 }
 
-// It goes by what's on the disk, so it makes up for a failed save or a folder that was removed.
-pub fn Sightings.save_if_refused(edit self, name: Str) {
-  claim before io.save(path, _, _) { path == (old self).file(name) }
-  claim never uses files except [files.read, io.save]
-
-  // If the saved one has yet to be read, `note` fails too, so there's no newer one to save.
-  refusal = (@last_refusal(name) catch _ { none }) else return
-  if @saved(name) != refusal { io.save(@file(name), json.encode(refusal)) }
+// The file may have been written while no advisor was running. The disk's word for when is only
+// taken at the start, since a file server whose clock is slow would have every file refused.
+fn Sightings.known_there_by(self, name: Str, snapshot: Snapshot, now: Moment) -> Moment {
+  if @latest.has(name) { now } else { min(snapshot.changed, now) }
 }
 
-fn Sightings.last_refusal(edit self, name: Str) -> Sighting? {
-  if not @refused.has(name) { @refused[name] = @saved(name) }
-  @refused[name]
-}
+// This keeps the file's last refusal on the disk, whatever stands in that file's place now. A
+// failure is only reported, so that it can't hold up the fan's "off".
+pub fn Sightings.keep_refusal_saved(edit self, name: Str) {
+  claim never uses files except [Refusals.keep_saved]
 
-// Returns none if the file is missing or damaged. One that can't be read may hold a refusal, so
-// that fails.
-fn Sightings.saved(self, name: Str) -> Sighting? {
-  contents = io.read(@file(name), max_saved_bytes) catch e {
-    if e.reason is :missing | :too_large { return none }
-    fail e
+  @refusals.keep_saved(name) catch e {
+    logging.error("a refused file's date wasn't saved", [("file", "{name}"), ("cause", "{e}")])
   }
-
-  json.try_decode<Sighting>(try contents.utf8())
 }
-
-fn Sightings.file(self, name: Str) -> Path { "{@folder}/.{name}.refused" }

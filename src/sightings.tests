@@ -1,5 +1,6 @@
 import system { FakeDisk }
 import ./at_noon { noon }
+import ./found { fresh_until }
 
 fn disk_with_folder() -> FakeDisk {
   var disk = FakeDisk.new()
@@ -15,11 +16,16 @@ fn dated(modified: Moment, changed: Moment = noon, contents: Str = "15,20") -> S
   Snapshot(contents.bytes, modified, changed)
 }
 
+// The file has a limit of 15 minutes.
+fn Sightings.see(edit self, snapshot: Snapshot, now: Moment, name: Str = "north.csv") -> Seen {
+  @note(name, snapshot, fresh_until(snapshot.version.modified, 15), now)
+}
+
 // Returns when an advisor that has just started takes north.csv to have been first seen.
 fn seen_after_restart(modified: Moment, now: Moment) -> Moment {
   var sightings = Sightings("commands")
-  seen = sightings.note("north.csv", dated(modified, changed: now), 15m, now)
-  sightings.save_if_refused("north.csv")
+  seen = sightings.see(dated(modified, changed: now), now)
+  sightings.refusals.keep_saved("north.csv")
   seen.earliest
 }
 
@@ -33,10 +39,9 @@ test "a refusal is saved once, and holds for just that date" {
 
 test "the time that a file last changed counts only at its first reading" {
   var sightings = Sightings("commands")
-  expect sightings.note("north.csv", dated(noon, changed: noon - 5m), 15m, noon).earliest
-    == noon - 5m
+  expect sightings.see(dated(noon, changed: noon - 5m), noon).earliest == noon - 5m
   later = dated(noon + 1m, changed: noon - 4m)
-  expect sightings.note("north.csv", later, 15m, noon + 1m).earliest == noon + 1m
+  expect sightings.see(later, noon + 1m).earliest == noon + 1m
 }
 
 test "nothing is saved for a file that isn't refused" {
@@ -59,9 +64,9 @@ test "a refusal that can't be read isn't taken for a missing one" {
 test "a refusal is saved again though its file has been missing since the start" {
   _ = seen_after_restart(noon + 3m, noon)
   var sightings = Sightings("commands")
-  sightings.save_if_refused("north.csv")
+  sightings.refusals.keep_saved("north.csv")
   io.remove(saved_file)
-  sightings.save_if_refused("north.csv")
+  sightings.refusals.keep_saved("north.csv")
   expect seen_after_restart(noon + 3m, noon + 4m) == noon
 }
 
@@ -74,12 +79,12 @@ test "a refusal that an earlier release saved still holds" {
 
 test "a file stays stale from just past its limit, until its date or its contents change" {
   var sightings = Sightings("commands")
-  expect not sightings.note("north.csv", dated(noon), 15m, noon + 15m).as_stale
-  expect not sightings.note("north.csv", dated(noon), 15m, noon).as_stale
-  expect sightings.note("north.csv", dated(noon), 15m, noon + 15m + 1us).as_stale
-  expect sightings.note("north.csv", dated(noon), 15m, noon).as_stale
+  expect not sightings.see(dated(noon), noon + 15m).as_stale
+  expect not sightings.see(dated(noon), noon).as_stale
+  expect sightings.see(dated(noon), noon + 15m + 1us).as_stale
+  expect sightings.see(dated(noon), noon).as_stale
 
-  expect not sightings.note("south.csv", dated(noon), 15m, noon).as_stale
-  expect not sightings.note("north.csv", dated(noon, contents: "15,21"), 15m, noon).as_stale
-  expect not sightings.note("north.csv", dated(noon - 1us), 15m, noon).as_stale
+  expect not sightings.see(dated(noon), noon, "south.csv").as_stale
+  expect not sightings.see(dated(noon, contents: "15,21"), noon).as_stale
+  expect not sightings.see(dated(noon - 1us), noon).as_stale
 }
