@@ -10,7 +10,7 @@ import ./farm { Bin, Farm }
 import ./folder_lock { FolderLock }
 import ./journal { Journal }
 import ./logger_files { LoggerFiles }
-import ./refreshes { Refreshes }
+import ./refreshes { Refreshes, Round }
 import ./runs { Runs }
 import ./sightings { Sightings }
 import ./stages { Stages }
@@ -19,7 +19,6 @@ import ./wording
 pub data Folders { readings: Path, commands: Path, log: Path }
 
 // `latest` has the last decision that was carried out for each bin, by the bin's name.
-// `was_held_up` is true if the last round gave up waiting on some bin, as for the log's lock.
 type Advisor {
   farm: Farm,
   folders: Folders,
@@ -29,7 +28,6 @@ type Advisor {
   commands_lock: FolderLock,
   runs: Runs = Runs(),
   latest: Map<Text, Decision> = Map(),
-  was_held_up: Bool = false,
 }
 
 fn Advisor.new(take farm: Farm, take folders: Folders) -> Advisor {
@@ -55,27 +53,22 @@ pub fn run(take farm: Farm, take folders: Folders) {
   advisor.commands_lock.hold()
   var refreshes = Refreshes.watch(folders.readings)
   while not tasks.is_canceled() {
-    advisor.advise_all()
-    refreshes.wait(() => advisor.has_news())
+    round = advisor.advise_all()
+    refreshes.wait(round)
   }
 }
 
 // A bin that fails keeps its last command, which ends by itself.
-fn Advisor.advise_all(edit self) {
-  @logger_files.forget_reads()
-  @was_held_up = false
+fn Advisor.advise_all(edit self) -> Round {
+  var was_held_up = false
   for bin in copy @farm.bins {
     @advise(bin) catch io.Error(e) {
-      if e.reason is :busy { @was_held_up = true }
+      if e.reason is :busy { was_held_up = true }
       logging.error("the fan's command wasn't updated", [("bin", "{bin.name}"), ("cause", "{e}")])
     }
   }
-}
 
-// A bin that was held up may have readings that have to renew its command before that ends. Other
-// failures aren't news, or a broken disk would be tried and reported every second.
-fn Advisor.has_news(self) -> Bool {
-  @was_held_up or @logger_files.has_one_gone_stale() or @logger_files.have_changed()
+  Round { reads: @logger_files.take_reads(), was_held_up }
 }
 
 fn Advisor.advise(edit self, bin: Bin) {

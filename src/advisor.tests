@@ -25,7 +25,7 @@ fn two_bins(plan: Plan? = none, min_run_minutes: Int = 0) -> Advisor {
 
 fn advise_two_bins(plan: Plan? = none) {
   var advisor = two_bins(plan)
-  advisor.advise_all()
+  _ = advisor.advise_all()
 }
 
 test "a bin's readings are logged and synced before its command file is begun" {
@@ -81,18 +81,18 @@ test "a stage is recorded after its readings are logged and synced, and before i
 test "readings that couldn't be logged change no stage" {
   var advisor = two_bins(at_target)
   Fs.denied = ["log/2027-03-01.jsonl"]
-  advisor.advise_all()
+  _ = advisor.advise_all()
   expect io.list_names("commands").is_empty()
 
   Fs.denied = []
   refresh_north("16.3")
-  advisor.advise_all()
+  _ = advisor.advise_all()
   expect is_north_on() and not io.exists(record)
 }
 
 test "a stage is recorded once, and never for a bin without a plan" {
   var advisor = two_bins(at_target)
-  for _ in 0..3 { advisor.advise_all() }
+  for _ in 0..3 { _ = advisor.advise_all() }
   expect io.list_names("commands") == [".north.stage", "north.fan", "south.fan"]
   expect Disk.draft.calls.size == 3
 }
@@ -111,12 +111,12 @@ test "a record that can't be read isn't taken for a missing one, or written over
   Fs.denied = [record]
   refresh_north("16.3")
   var advisor = two_bins(at_target)
-  advisor.advise_all()
+  _ = advisor.advise_all()
   expect not is_north_on() and Log.lines.count(line => line.contains("couldn't be read")) == 1
   expect not io.read_text("log/2027-03-01.jsonl").contains("stage")
 
   Fs.denied = []
-  advisor.advise_all()
+  _ = advisor.advise_all()
   expect is_north_on() == (recorded == "drying") and io.read_text(record) == "{recorded}\n"
   expect io.read_text("log/2027-03-01.jsonl").contains("\"stage\":\"{recorded}\"")
 }
@@ -126,21 +126,21 @@ test "good readings settle a stage whose record can't be read" {
   Fs.denied = [record]
   refresh_north("17")
   var advisor = two_bins(at_target)
-  advisor.advise_all()
+  _ = advisor.advise_all()
   expect is_north_on()
 
   Fs.denied = []
   refresh_north("16.3")
-  advisor.advise_all()
+  _ = advisor.advise_all()
   expect is_north_on() and io.read_text(record) == "drying\n"
 }
 
 test "whichever sync fails, the stage outlasts a power cut after the next reading" {
   var advisor = two_bins(at_target)
   Fs.syncs_before_failure = each(0..12)
-  advisor.advise_all()
+  _ = advisor.advise_all()
   Fs.syncs_before_failure = none
-  advisor.advise_all()
+  _ = advisor.advise_all()
   Disk.restart(each(0..10))
   expect io.read_text(record) == "storing\n"
 }
@@ -148,7 +148,7 @@ test "whichever sync fails, the stage outlasts a power cut after the next readin
 // North's margin is 2.65 at 60% humidity and 0.86 at 70%. At 75% the air would wet the grain.
 fn advise_on(edit advisor: Advisor, humidity: Int) {
   Fs.files["readings/weather.csv"] = "temp_c,humidity_pct\n15,{humidity}\n".bytes
-  advisor.advise_all()
+  _ = advisor.advise_all()
 }
 
 test "whichever sync fails as a fan starts or stops, it has its minimum just if it's running" {

@@ -122,20 +122,20 @@ test "a file has changed if its date or its bytes differ from any that were read
   write_weather("weather.csv", 10)
   var files = LoggerFiles(".", Sightings("commands"))
   _ = files.read_air(15)
-  expect not files.have_changed()
+  expect not files.reads.have_changed()
 
   (hour, date) = each((10, 11), (11, 10))
   write_weather("weather.csv", hour)
   file_details.set_times("weather.csv", FileTime.of(at_hour(date)), FileTime.of(at_hour(date)))
-  expect files.have_changed()
+  expect files.reads.have_changed()
 
   // One bin has gone by each version, so neither will do for both.
   _ = files.read_air(15)
-  expect files.have_changed()
+  expect files.reads.have_changed()
   write_weather("weather.csv", 10)
-  expect files.have_changed()
+  expect files.reads.have_changed()
 
-  files.forget_reads()
+  _ = files.take_reads()
   _ = files.read_air(15)
-  expect not files.have_changed()
+  expect not files.reads.have_changed()
 }
