@@ -5,11 +5,12 @@ import serving
 import tasks
 import ./commands
 import ./decision { Decision, Readings, decide }
-import ./fan { Command }
+import ./fan { Command, Run }
 import ./farm { Bin, Farm }
 import ./folder_lock { FolderLock }
 import ./journal { Journal }
 import ./logger_files { LoggerFiles }
+import ./plan { Stage }
 import ./refreshes { Refreshes, Round }
 import ./runs { Runs }
 import ./sightings { Sightings }
@@ -80,8 +81,28 @@ fn Advisor.advise(edit self, bin: Bin) {
   }
 
   @commands_lock.hold()
-  stage = @stages.current(bin)
-  @stages.record(bin)  // An earlier try may have failed.
+  state = @state_of(bin)
+  previous = state.command else :off
+  decision = decide(@farm, bin, state.readings, previous, Clock.now(), state.stage, state.run)
+  if @is_carried_out(decision, state) { return }
+
+  @carry_out(decision, state)
+  Console.print(wording.summary(decision, @farm.thresholds))
+  @latest[bin.name] = decision
+}
+
+// How a bin stands just before it's decided. `command` is none if its file is missing or damaged.
+// `run` is as of `monotonic_now`.
+data BinState {
+  stage: Stage?,
+  readings: Readings,
+  command: Command?,
+  monotonic_now: MonotonicTime,
+  run: Run?,
+}
+
+fn Advisor.state_of(edit self, bin: Bin) -> BinState {
+  stage = @stages.current_and_repaired(bin)
 
   // The weather is read for each bin, since the ones before it may have waited for the disk.
   readings = Readings {
@@ -89,30 +110,26 @@ fn Advisor.advise(edit self, bin: Bin) {
     air: @logger_files.read_air(@farm.weather_fresh_minutes),
   }
 
-  previous = commands.current(@folders.commands, bin)
+  command = commands.current(@folders.commands, bin)
   monotonic_now = Clock.monotonic()
-  run_so_far = @runs.current(bin, monotonic_now)
-  decision = decide(@farm, bin, readings, previous else :off, Clock.now(), stage, run_so_far)
+  BinState { stage, readings, command, monotonic_now, run: @runs.current(bin, monotonic_now) }
+}
 
-  // The texts are compared, since a very distant end doesn't read back exactly.
-  is_written = previous is some(command) and "{command}" == "{decision.command}"
-  if is_written and @has_carried_out(decision) { return }
-
+// The order of these steps matters, and src/main.stet has claims on it.
+fn Advisor.carry_out(edit self, decision: Decision, state: BinState) {
+  // Nothing changes until its readings have been logged.
   @journal.record(decision, @farm.thresholds)
 
-  // The stage goes first, or a crash could leave a fan stopped by a stage that's then forgotten.
-  if decision.stage != stage { @stages.change(decision) }
+  // The stage is next, or a crash could leave a fan stopped by a stage that's then forgotten.
+  if decision.stage != state.stage { @stages.change(decision) }
 
   // A write that fails may or may not have taken effect, so the count spans both writes.
-  if decision.reason is :judged(_, :starts) { @runs.begin(decision, monotonic_now) }
+  if decision.reason is :judged(_, :starts) { @runs.begin(decision, state.monotonic_now) }
   tasks.limit_waits(
-    time_to_write(decision, previous),
+    time_to_write(decision, state.command),
     () => commands.write(@folders.commands, decision),
   )
-  if decision.command is :off { @runs.end(bin) }
-
-  Console.print(wording.summary(decision, @farm.thresholds))
-  @latest[bin.name] = decision
+  if decision.command is :off { @runs.end(decision.bin) }
 }
 
 // A run has to be renewed before it ends. Any later, the command would start a fan that has
@@ -126,7 +143,13 @@ fn time_to_write(decision: Decision, previous: Command?) -> Duration {
 }
 
 // Without this, every bin would be logged again whenever any file changed.
-fn Advisor.has_carried_out(self, decision: Decision) -> Bool {
+fn Advisor.is_carried_out(self, decision: Decision, state: BinState) -> Bool {
+  // The texts are compared, since a very distant end doesn't read back exactly.
+  is_written = state.command is some(command) and "{command}" == "{decision.command}"
+  is_written and @is_same_as_latest(decision)
+}
+
+fn Advisor.is_same_as_latest(self, decision: Decision) -> Bool {
   latest = @latest.get(decision.bin.name) else return false
 
   // On the same readings, a fan that "starts" goes on to "stay on", which is no news.

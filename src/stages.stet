@@ -18,8 +18,15 @@ const max_record_bytes = 1024
 
 pub fn Stages.new(take folder: Path) -> Stages { Stages { folder, known: Map(), unsaved: Set() } }
 
+// Returns the bin's stage, and puts its record right if that's lost or an earlier save failed.
+pub fn Stages.current_and_repaired(edit self, bin: Bin) -> Stage? {
+  stage = @current(bin)
+  @record(bin)
+  stage
+}
+
 // Returns none for a bin without a plan, or while its record can't be read.
-pub fn Stages.current(edit self, bin: Bin) -> Stage? {
+fn Stages.current(edit self, bin: Bin) -> Stage? {
   if bin.plan is none { return none }
   if @known.get(bin.name) is some(stage) { return stage }
 
@@ -40,7 +47,7 @@ pub fn Stages.change(edit self, decision: Decision) {
 
 // It goes by what's on the disk, so it makes up for a folder that was removed. A failure is only
 // reported, so that it can't hold up the fan's command.
-pub fn Stages.record(edit self, bin: Bin) {
+fn Stages.record(edit self, bin: Bin) {
   claim before io.save(path, contents, _) {
     path == (old self).file(bin)
       and (old @known).get(bin.name) is some(stage)
