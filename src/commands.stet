@@ -6,6 +6,7 @@ import io
 import ./decision { Decision }
 import ./fan { Command, says_on_until }
 import ./farm { Bin }
+import ./small_files
 
 // A larger file is damaged, whatever it begins with.
 const max_file_bytes = 1 << 20
@@ -36,12 +37,8 @@ pub fn current(folder: Path, bin: Bin) -> Command? {
   // Only a file that's over 1 MB is too large.
   claim before io.read(_, max_bytes) { max_bytes == 1 << 20 }
 
-  contents = io.read(file(folder, bin), max_file_bytes) catch e {
-    if e.reason is :missing | :too_large { return none }
-    fail e
-  }
-
-  Command.parse((try contents.utf8()).trim())
+  text = try small_files.read(file(folder, bin), max_file_bytes)
+  Command.parse(text.trim())
 }
 
 // The controller sees either the old command or the new one, and never part of one.

@@ -31,12 +31,7 @@ fn Refusals.keep_saved(edit self, name: Str) {
 // Returns none if the file is missing or damaged. One that can't be read may hold a refusal, so
 // that fails.
 fn Refusals.saved(self, name: Str) -> Sighting? {
-  contents = io.read(@file(name), max_saved_bytes) catch e {
-    if e.reason is :missing | :too_large { return none }
-    fail e
-  }
-
-  json.try_decode<Sighting>(try contents.utf8())
+  json.try_decode<Sighting>(try small_files.read(@file(name), max_saved_bytes))
 }
 
 fn Refusals.file(self, name: Str) -> Path { "{@folder}/.{name}.refused" }

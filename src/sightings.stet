@@ -5,6 +5,7 @@ import io
 import json { Json }
 import logging
 import ./found { Seen, is_dated_ahead }
+import ./small_files
 import ./snapshot { Snapshot, Version }
 
 // Both maps go by the file's name, and neither is saved. `stale` has the last version that was

@@ -2,12 +2,12 @@
 //
 // It's also recorded, so that a restart can't forget it. The record goes in the commands folder,
 // since that's this advisor's alone, and nobody clears it out.
-import file_details
 import io
 import logging
 import ./decision { Decision }
 import ./farm { Bin }
 import ./plan { Stage }
+import ./small_files
 
 // Both go by the bin's name. `unsaved` has the bins whose last save failed, since such a record may
 // look right and still not outlast a power cut.
@@ -72,12 +72,7 @@ fn Stages.record(edit self, bin: Bin) {
 // A record that's missing or damaged means drying. One that can't be read may say either, so that
 // fails.
 fn Stages.recorded(self, bin: Bin) -> Stage {
-  contents = file_details.open_regular_file(@file(bin)).read_all(max_record_bytes) catch e {
-    if e.reason is :missing | :too_large | :is_folder | :not_file { return :drying }
-    fail e
-  }
-
-  text = contents.utf8() else return :drying
+  text = small_files.read_if_regular(@file(bin), max_record_bytes) else return :drying
   Stage.from_name(text.trim()) else :drying
 }
 
