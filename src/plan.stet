@@ -2,9 +2,9 @@
 import json { Json }
 import ./margin { Conditions }
 import ./readings { Cable, average_moisture }
-import ./units { Celsius, Degrees, Moisture, Points }
+import ./units { Celsius, Degrees, Points, SensedMoisture }
 
-pub data Plan { target: Target, cool_to: Celsius = 5, min_air: Celsius = -5 }
+pub data Plan { target: SensedMoisture, cool_to: Celsius = 5, min_air: Celsius = -5 }
   where min_air < cool_to, "min_air_c has to be below cool_to_c"
 
 pub Plan is Json {
@@ -12,9 +12,6 @@ pub Plan is Json {
   cool_to as "cool_to_c"
   min_air as "min_air_c"
 }
-
-// This is the range of a probe's readings.
-pub type Target = Moisture where 1 <= it <= 50
 
 pub type Stage = drying | storing
 

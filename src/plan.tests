@@ -1,4 +1,5 @@
 import ./readings { Probe }
+import ./units { Moisture }
 
 const plan = Plan { target: 15 }
 

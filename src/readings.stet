@@ -3,7 +3,7 @@
 // A logger may be partway through a file when it's read. So a file has to have exactly the rows
 // that are expected, and end in a line break. No first part of a good file passes both tests.
 import csv
-import ./units { Celsius, Degrees, Moisture, Percent, Points, SensedHumidity }
+import ./units { Celsius, Degrees, Moisture, Percent, Points, SensedHumidity, SensedMoisture }
 
 pub data Probe { moisture: Moisture, temperature: Celsius }
 pub type Cable = List<Probe> where it.size > 0
@@ -58,20 +58,19 @@ fn parse_rows<T: Owned>(
   rows
 }
 
-// No stored grain is outside this range, so such a reading comes from a broken probe.
-fn read_moisture(row: csv.Reader) -> Moisture {
-  moisture = Points.from_float(read_number(row, "moisture_pct", 1, 50), :half_even)
-  moisture else panic("it's in range")
+fn read_moisture(row: csv.Reader) -> SensedMoisture {
+  number = read_number(row, "moisture_pct", units.min_sensed_moisture, units.max_sensed_moisture)
+  Points.from_float(number, :half_even) else panic("it's in range")
 }
 
 fn read_temperature(row: csv.Reader) -> Celsius {
-  temperature = Degrees.from_float(read_number(row, "temp_c", -45, 80), :half_even)
-  temperature else panic("it's in range")
+  number = read_number(row, "temp_c", units.min_celsius, units.max_celsius)
+  Degrees.from_float(number, :half_even) else panic("it's in range")
 }
 
 fn read_humidity(row: csv.Reader) -> SensedHumidity {
-  humidity = Percent.from_float(read_number(row, "humidity_pct", 2, 100), :half_even)
-  humidity else panic("it's in range")
+  number = read_number(row, "humidity_pct", units.min_sensed_humidity, units.max_humidity)
+  Percent.from_float(number, :half_even) else panic("it's in range")
 }
 
 fn read_number(row: csv.Reader, column: Str, low: Int, high: Int) -> F64 {
