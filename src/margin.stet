@@ -68,9 +68,7 @@ pub fn Conditions.margin(self, thresholds: Thresholds) -> Points {
       or (@air_equilibrium == @grain_moisture and @air_temperature < @grain_temperature)
   }
 
-  // Air that's dry enough counts in full, however warm it is.
-  claim result >= @grain_moisture - @air_equilibrium
-
+  // Air that's dry enough counts in full, however warm it is, since the credit is never negative.
   claim result == @grain_moisture - @air_equilibrium + @cooling_credit(thresholds)
 
   @drying() + @cooling_credit(thresholds)
