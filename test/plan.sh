@@ -1,15 +1,7 @@
 #!/bin/sh
 # Runs the built program, $PROGRAM, on a bin with a plan, and with a probe file of nearly 1 MB.
 set -eu
-
-await() {
-  for _ in $(seq 200); do
-    if grep -qsF -- "$1" shown; then return; fi
-    sleep 0.1
-  done
-  echo "expected '$1', but got: $(cat shown)"
-  exit 1
-}
+. "$(dirname "$0")/await.sh"
 
 start() {
   : > shown
@@ -36,15 +28,15 @@ probes 16.01
 
 start
 trap stop EXIT
-await 'north ON (drying)'
+await shown 'north ON (drying)'
 probes 16
-await 'north OFF (storing)'
+await shown 'north OFF (storing)'
 
 # Inside the band, only the record says which stage it is.
 stop
 probes 16.5
 start
-await 'north OFF (storing)'
+await shown 'north OFF (storing)'
 [ "$(cat commands/north.fan)" = off ]
 
 # A pipe in the record's place is damage, and holds nothing up.
@@ -52,4 +44,4 @@ stop
 rm commands/.north.stage
 mkfifo commands/.north.stage
 start
-await 'north ON (drying)'
+await shown 'north ON (drying)'

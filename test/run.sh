@@ -1,17 +1,7 @@
 #!/bin/sh
 # Runs the built program, $PROGRAM, on real files. It starts in an empty folder.
 set -eu
-
-# Waits for a file to contain some text. The limit is below the 30 s after which the advisor decides
-# anyway, so this passes only if it notices each change.
-await() {
-  for _ in $(seq 200); do
-    if grep -qsF -- "$2" "$1"; then return; fi
-    sleep 0.1
-  done
-  echo "expected '$2' in $1, but got: $(cat "$1")"
-  exit 1
-}
+. "$(dirname "$0")/await.sh"
 
 weather() { printf 'temp_c,humidity_pct\n15,%s\n' "$1"; }
 
