@@ -54,8 +54,8 @@ There are none.
 - `min_run_minutes` is written in plain digits, as `probes` is, so 30.0 and "30" are refused.
 
 **The loggers' files**
-- A file doesn't parse if it's over 1 MB, isn't UTF-8 or has two columns of the same name, even ones
-  that aren't used.
+- A file doesn't parse if it's over 1 MB (1,048,576 bytes), isn't UTF-8 or has two columns of the
+  same name, even ones that aren't used.
 - A file may be a link, but one that leads out of the readings folder can't be read.
 - Moisture is rounded to 0.01, and temperature and humidity to 0.1. The dew point goes by the
   rounded readings.
@@ -63,12 +63,10 @@ There are none.
 - A saved refusal is kept up until another replaces it, even after good files.
 
 **Plans and minimum runs**
-- Cooling alone starts no fan, even in a storing bin, since the margin's dead band has to stay.
 - No plan cuts short the minute that rule 4 gives a running fan.
 - A bin whose plan is taken away keeps its record, and goes on from it if it's given a plan again.
-- Each start begins a new count, even if its command's write is reported as failed but took effect.
-  A file that's mended within rule 4's minute doesn't end the count or begin another.
-- Putting the clock back doesn't lengthen a minimum run. Putting it forward shortens one.
+- A file that's mended within rule 4's minute doesn't end a minimum run's count or begin another.
+- Putting the clock forward shortens a minimum run.
 
 **When something fails**
 
@@ -85,9 +83,8 @@ Each failure in the first four lines goes to standard error, and is tried again 
 - If a refusal can't be saved, the fan is still told to stop.
 - If a saved refusal can't be read at the start, its file counts as unreadable. A damaged one counts
   as missing.
-- A command file that's missing, damaged or over 1 MB (1,048,576 bytes) counts as "off", and is
-  written again. A larger one takes no more memory than a 1 MB one. The commands folder and the
-  log's are made again if they go missing.
+- A command file that's missing or damaged counts as "off", and is written again. The commands
+  folder and the log's are made again if they go missing.
 - After a start or a failed write, the day's log is replaced by a copy of itself before it's added
   to. With no room for the copy, no command changes until there is, or until midnight UTC. A reader
   has to follow the log by name, as `tail -F` does.
